@@ -1,0 +1,31 @@
+type Offset = Int where 0 <= it <= 40
+
+fn between(a: Size, b: Size) -> Span { Span { start: min(a, b), end: max(a, b) } }
+
+test "spans that touch or overlap become one" {
+  var set = SpanSet.new()
+  for (start, end) in [(10, 20), (30, 40), (50, 50), (21, 25)] { set.add(between(start, end)) }
+  expect set.spans == [between(10, 20), between(21, 25), between(30, 40)]
+  set.add(between(20, 30))
+  expect set.spans == [between(10, 40)]
+}
+
+test "a set agrees with a flag for each offset" (
+  added: List<(Offset, Offset)>,
+  a: Offset,
+  b: Offset,
+) {
+  var set = SpanSet.new(), flags = [false; 40]
+  for (x, y) in added {
+    set.add(between(x, y))
+    flags[min(x, y)..max(x, y)].fill(true)
+  }
+
+  Span { start, end } = between(a, b)
+  part = flags[start..end]
+  expect set.run_end(start, end) == start + (part.find(false) else part.size)
+  expect set.gap_end(start, end) == start + (part.find(true) else part.size)
+  expect set.covers(Span { start, end }) == not part.has(false)
+  expect set.count() == flags.count(flag => flag)
+  expect set.is_empty() == not flags.has(true)
+}
