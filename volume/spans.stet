@@ -64,6 +64,16 @@ pub fn SpanSet.covers(self, span: Span) -> Bool {
   @run_end(span.start, span.end) == span.end
 }
 
+// Whether the set has any offset in start..end.
+pub fn SpanSet.overlaps(self, start: Int, end: Int) -> Bool {
+  require start < end
+  claim if not result {
+    every at in start..end { not @has(at) }
+  }
+
+  @spans.get(@count_ended_by(start)) is some(span) and span.start < end
+}
+
 pub fn SpanSet.add(edit self, span: Span) {
   claim every at: Int { @has(at) == ((old self).has(at) or span.has(at)) }
 

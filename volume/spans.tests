@@ -26,6 +26,7 @@ test "a set agrees with a flag for each offset" (
   expect set.run_end(start, end) == start + (part.find(false) else part.size)
   expect set.gap_end(start, end) == start + (part.find(true) else part.size)
   expect set.covers(Span { start, end }) == not part.has(false)
+  if start < end { expect set.overlaps(start, end) == part.has(true) }
   expect set.count() == flags.count(flag => flag)
   expect set.is_empty() == not flags.has(true)
 }

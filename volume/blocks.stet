@@ -1,0 +1,87 @@
+// One file's share of the simulated disk: a sparse set of blocks, as in a real volume. A block may
+// be only partly filled, and it's up to the file to know which of its bytes mean anything.
+
+import ./spans { Span, SpanSet }
+
+pub const block_size = 4096
+
+type Block = Box<[u8; block_size]>
+
+pub type Blocks { by_number: Map<Int, Block> }
+
+// The byte that's stored at an offset, or none if there's no block there.
+pub spec fn Blocks.byte(self, at: Size) -> u8? {
+  block = try @by_number.get(at / block_size)
+  block[at % block_size]
+}
+
+pub fn Blocks.new() -> Blocks { Blocks { by_number: Map() } }
+
+// Returns the space that the blocks take, in bytes.
+pub fn Blocks.space(self) -> Int { @by_number.size * block_size }
+
+// Returns how much more space it would take to store all of a span.
+pub fn Blocks.space_needed(self, span: Span) -> Int {
+  if span.start == span.end { return 0 }
+  first = span.start / block_size
+  end = span.end.ceil_div(block_size)
+
+  // A span may be far larger than the disk, so this goes through whichever is shorter.
+  var held = 0
+  if end - first <= @by_number.size {
+    for number in first..end { held += Int(@by_number.has(number)) }
+  } else {
+    held = @by_number.count((number, _) => first <= number < end)
+  }
+
+  (end - first - held) * block_size
+}
+
+pub fn Blocks.put(edit self, span: Span, bytes: [u8]) {
+  require bytes.size == span.size()
+  claim every at in span.start..span.end { @byte(at) == bytes[at - span.start] }
+  claim every at: Size {
+    if not span.has(at) and (old self).byte(at) is not none { @byte(at) == (old self).byte(at) }
+  }
+
+  var next = span.start
+  while next < span.end {
+    offset = next % block_size
+    size = min(block_size - offset, span.end - next)
+    from = next - span.start
+    edit block = @by_number.get_or_insert_by(next / block_size, () => Box.of([u8(0); block_size]))
+    block[offset..offset + size].copy_from(bytes[from..from + size])
+    next += size
+  }
+}
+
+pub fn Blocks.get(self, span: Span) -> List<u8> {
+  proved require every at in span.start..span.end { @byte(at) is not none }
+  claim result.size == span.size()
+  claim every i, byte in result { @byte(span.start + i) == byte }
+
+  var bytes = List<u8>(), next = span.start
+  bytes.reserve_exact(span.size())
+  while next < span.end {
+    offset = next % block_size
+    size = min(block_size - offset, span.end - next)
+    bytes.extend(@by_number[next / block_size][offset..offset + size])
+    next += size
+  }
+
+  bytes
+}
+
+// Frees each block that holds none of the given offsets.
+pub fn Blocks.keep_only(edit self, kept: SpanSet) {
+  claim every at: Size {
+    if kept.has(at) { @byte(at) == (old self).byte(at) }
+  }
+
+  @by_number.retain((number, _) => {
+    start = number * block_size
+    kept.overlaps(start, start + block_size)
+  })
+
+  @by_number.shrink_to_fit()
+}
