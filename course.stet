@@ -1,0 +1,13 @@
+// What a volume needs from the tutor's server.
+
+pub module
+
+// One version of a file. The tag has to change whenever the file's bytes do, as an ETag does.
+pub data Edition { tag: Text, size: Size }
+
+// Asks for the bytes of one edition from start up to, but not including, end.
+pub data Request { path: Text, tag: Text, start: Size, end: Size }
+
+// What came back for a request. Its tag and start are the ones that the server reported, and it may
+// have fewer bytes than were asked for.
+pub data Piece { tag: Text, start: Size, bytes: List<u8> }

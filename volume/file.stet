@@ -1,0 +1,110 @@
+// A placeholder for one edition of one file, which fills up as its pieces arrive. Its edition never
+// changes, so a new edition is always a new File.
+
+import ../course { Edition, Piece, Request }
+import ./blocks { Blocks }
+import ./plan { Link }
+import ./problem { Problem }
+import ./spans { Span, SpanSet }
+
+pub type File {
+  pub readonly path: Text,  // This is where the file is on the server.
+  pub readonly edition: Edition,
+  pub readonly size: Size,
+  pub readonly present: SpanSet,
+  pub readonly notes: SpanSet,  // These are the offsets that the student has written.
+  blocks: Blocks,
+}
+  claim every at: Int {
+    if @notes.has(at) { @present.has(at) }
+  }
+  claim every at: Size {
+    if @present.has(at) { at < @size and @blocks.byte(at) is not none }
+  }
+
+  // Only notes make a file longer than its edition.
+  claim @edition.size <= @size and every at in @edition.size..@size { @notes.has(at) }
+
+// The byte at an offset, or none if it's missing.
+pub spec fn File.byte(self, at: Size) -> u8? {
+  if @present.has(at) { @blocks.byte(at) } else { none }
+}
+
+pub fn File.new(take path: Text, take edition: Edition) -> File {
+  claim every at: Size { result.byte(at) is none }
+
+  size = edition.size
+  File { path, edition, size, present: SpanSet.new(), notes: SpanSet.new(), blocks: Blocks.new() }
+}
+
+// Returns the part of a range that's inside the file.
+pub fn File.clip(self, at: Size, size: Size) -> Span {
+  claim result.start == min(at, @size) and result.end == min(at + size, @size)
+
+  Span { start: min(at, @size), end: min(at + size, @size) }
+}
+
+pub fn File.space(self) -> Int { @blocks.space() }
+
+pub fn File.space_needed(self, span: Span) -> Int { @blocks.space_needed(span) }
+
+pub fn File.read(self, span: Span) -> List<u8> fails Problem {
+  claim succeeds == every at in span.start..span.end { @byte(at) is not none }
+  claim if succeeds {
+    result.size == span.size() and every i, byte in result { @byte(span.start + i) == byte }
+  }
+
+  if not @present.covers(span) { fail :not_present }
+  @blocks.get(span)
+}
+
+// Returns what to ask the server for next, or none if all of the span is here.
+pub fn File.next_request(self, wanted: Span, link: Link) -> Request? {
+  require wanted.end <= @size
+  claim (result is none) == every at in wanted.start..wanted.end { @byte(at) is not none }
+  claim if result is some(request) {
+    request.path == @path
+      and request.tag == @edition.tag
+      and request.start < request.end <= @edition.size
+      and @byte(request.start) is none
+      and every at in request.start..request.end { not @notes.has(at) }
+  }
+
+  Span { start, end } = try plan.next_request(@present, @notes, wanted, link)
+  Request { path: @path, tag: @edition.tag, start, end }
+}
+
+// Stores the bytes of a piece that are still missing. The others are left alone, since the student
+// may have written there while the piece was on its way.
+pub fn File.fill(edit self, piece: Piece, free_space: Int) fails Problem {
+  claim if fails { identical(self, old self) }
+  claim identical(self, File { ..old self, present: @present, blocks: @blocks })
+  claim if succeeds { piece.tag == @edition.tag }
+  claim if succeeds {
+    every at: Size {
+      if (old self).byte(at) is none and piece.start <= at < piece.start + piece.bytes.size {
+        @byte(at) == piece.bytes[at - piece.start]
+      } else {
+        @byte(at) == (old self).byte(at)
+      }
+    }
+  }
+
+  if piece.tag != @edition.tag { fail :gone(@path) }
+  if piece.bytes.size > @edition.size - piece.start { fail :bad_reply }
+  span = Span { start: piece.start, end: piece.start + piece.bytes.size }
+  check_space(@space_needed(span), free_space)
+
+  var start = @present.run_end(span.start, span.end)
+  while start < span.end {
+    end = @present.gap_end(start, span.end)
+    @blocks.put(Span { start, end }, piece.bytes[start - span.start..end - span.start])
+    start = @present.run_end(end, span.end)
+  }
+
+  @present.add(span)
+}
+
+pub fn check_space(needed: Int, free_space: Int) fails Problem {
+  if needed > free_space { fail :no_space(needed - free_space) }
+}

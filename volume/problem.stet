@@ -1,0 +1,18 @@
+// The ways in which a volume's calls fail.
+
+pub type Problem =
+  | not_present
+  | no_space(Int)  // This many more bytes would have to be free.
+  | gone(Text)     // The server no longer has this path, or not at the edition that's here.
+  | bad_reply
+
+Problem is Shown {
+  fn text(self) -> Text {
+    match self {
+      :not_present => "that part hasn't been downloaded"
+      :no_space(short) => "the volume needs {short} more bytes of free space"
+      :gone(path) => "the server has changed or removed /{path}"
+      :bad_reply => "the server's reply doesn't fit what was asked"
+    }
+  }
+}
