@@ -30,6 +30,11 @@ pub spec fn File.byte(self, at: Size) -> u8? {
   if @present.has(at) { @blocks.byte(at) } else { none }
 }
 
+// What the student wrote at an offset, if anything.
+pub spec fn File.note(self, at: Size) -> u8? {
+  if @notes.has(at) { @byte(at) } else { none }
+}
+
 pub fn File.new(take path: Text, take edition: Edition) -> File {
   claim every at: Size { result.byte(at) is none }
 
@@ -103,6 +108,41 @@ pub fn File.fill(edit self, piece: Piece, free_space: Int) fails Problem {
   }
 
   @present.add(span)
+}
+
+// Writes a note. Nothing has to be fetched first, since presence is tracked for each byte.
+pub fn File.write(edit self, start: Size, bytes: [u8], free_space: Int) fails Problem {
+  claim if fails { identical(self, old self) }
+  claim @path == old @path and @edition == old @edition
+  claim if succeeds {
+    @size == max(old @size, start + bytes.size) and every at: Size {
+      if start <= at < start + bytes.size {
+        @note(at) == bytes[at - start]
+      } else {
+        @byte(at) == (old self).byte(at) and @note(at) == (old self).note(at)
+      }
+    }
+  }
+
+  // The hole that this would leave has no bytes anywhere, so it could only be read as zeros.
+  if start > @size { fail :past_end }
+  end = Size.of(start + bytes.size) else fail :too_large
+  span = Span { start, end }
+  check_space(@space_needed(span), free_space)
+
+  @blocks.put(span, bytes)
+  @present.add(span)
+  @notes.add(span)
+  @size = max(@size, end)
+}
+
+// Turns everything but the notes back into a placeholder.
+pub fn File.release(edit self) {
+  claim identical(self, File { ..old self, present: @present, blocks: @blocks })
+  claim every at: Size { @byte(at) == (old self).note(at) }
+
+  @present = @notes
+  @blocks.keep_only(@notes)
 }
 
 pub fn check_space(needed: Int, free_space: Int) fails Problem {

@@ -31,3 +31,30 @@ test "a piece is refused if it's of another edition, or too long, or there's no 
   expect file.present.is_empty() and file.space() == 0
   expect file.fill(piece(0, "abc"), 4096) succeeds
 }
+
+test "a note survives a piece that covers it, and a release" {
+  var file = placeholder(10_000)
+  file.write(5000, "note", plenty)
+  file.fill(piece(0, List.filled(10_000, u8('x'))), plenty)
+  expect file.read(file.clip(4999, 6)) == "xnotex" and file.space() == 3 * 4096
+
+  file.release()
+  expect file.read(file.clip(5000, 4)) == "note" and file.space() == 4096
+  expect file.read(file.clip(4999, 2)) fails :not_present
+}
+
+test "a note can make a file longer, but can't leave a hole" {
+  var file = placeholder(3)
+  file.write(2, "CD", plenty)
+  file.write(4, "E", plenty)
+  expect file.write(6, "G", plenty) fails :past_end
+  expect file.read(file.clip(2, 99)) == "CDE"
+  expect file.next_request(file.clip(0, 99), Link {})?.end == 2
+}
+
+test "a note is refused if there's no space, or the file can't be any longer" {
+  var file = placeholder(1 << 56)
+  expect file.write(0, "a", 0) fails :no_space(4096)
+  expect file.write(1 << 56, "a", plenty) fails :too_large
+  expect file.notes.is_empty()
+}

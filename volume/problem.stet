@@ -1,7 +1,9 @@
 // The ways in which a volume's calls fail.
 
 pub type Problem =
-  | not_present
+  | not_present  // The call can't use the network, and some of the bytes haven't been fetched.
+  | past_end
+  | too_large
   | no_space(Int)  // This many more bytes would have to be free.
   | gone(Text)     // The server no longer has this path, or not at the edition that's here.
   | bad_reply
@@ -10,6 +12,8 @@ Problem is Shown {
   fn text(self) -> Text {
     match self {
       :not_present => "that part hasn't been downloaded"
+      :past_end => "a write can't start past the end of the file"
+      :too_large => "that's more bytes than can be counted"
       :no_space(short) => "the volume needs {short} more bytes of free space"
       :gone(path) => "the server has changed or removed /{path}"
       :bad_reply => "the server's reply doesn't fit what was asked"
