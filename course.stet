@@ -2,6 +2,20 @@
 
 pub module
 
+// A path has names with "/" between them, and the top folder's is "". No name is "." or "..". Only
+// the provider knows how slow is too slow, so it sets its own time limits.
+pub port Course {
+  list(path: Str) within forever -> listed(List<Entry>) | gone | unreachable
+}
+
+pub type Entry = folder(Text) | file(Text, Edition)
+
+pub fn Entry.name(self) -> Str {
+  match self {
+    :folder(name) | :file(name, _) => name
+  }
+}
+
 // One version of a file. The tag has to change whenever the file's bytes do, as an ETag does.
 pub data Edition { tag: Text, size: Size }
 

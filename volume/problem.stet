@@ -1,22 +1,30 @@
 // The ways in which a volume's calls fail.
 
 pub type Problem =
+  | not_found
+  | not_a_folder
   | not_present  // The call can't use the network, and some of the bytes haven't been fetched.
   | past_end
   | too_large
   | no_space(Int)  // This many more bytes would have to be free.
   | gone(Text)     // The server no longer has this path, or not at the edition that's here.
   | bad_reply
+  | unreachable
+  | interrupted  // The wait for the server timed out or was canceled.
 
 Problem is Shown {
   fn text(self) -> Text {
     match self {
+      :not_found => "there's no such file or folder"
+      :not_a_folder => "that's a file, and not a folder"
       :not_present => "that part hasn't been downloaded"
       :past_end => "a write can't start past the end of the file"
       :too_large => "that's more bytes than can be counted"
       :no_space(short) => "the volume needs {short} more bytes of free space"
       :gone(path) => "the server has changed or removed /{path}"
       :bad_reply => "the server's reply doesn't fit what was asked"
+      :unreachable => "the server can't be reached"
+      :interrupted => "the wait for the server timed out or was canceled"
     }
   }
 }

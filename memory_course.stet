@@ -1,0 +1,41 @@
+// A course that's held in memory, for demos and tests. It only keeps each file's latest edition.
+
+pub module
+
+import ./course { Course, Edition, Entry }
+
+type Published { tag: Text, bytes: List<u8> }
+
+pub shared type MemoryCourse {
+  files: Map<Text, Published> = Map(),
+  editions: Int = 0,
+  pub is_online: Bool = true,
+  pub readonly requests: Int = 0,
+}
+
+pub fn MemoryCourse.new() -> MemoryCourse { MemoryCourse {} }
+
+// Adds a file, or a new edition of one. A folder exists for as long as it has a file.
+pub fn MemoryCourse.publish(edit self, path: Str, bytes: [u8]) {
+  @editions += 1
+  @files[path] = Published { tag: "{@editions}", bytes }
+}
+
+pub fn MemoryCourse.withdraw(edit self, path: Str) { @files.swap_remove(path) }
+
+pub MemoryCourse is Course {
+  fn list(edit self, path: Str) -> Course.list {
+    if not @is_online { return :unreachable }
+    @requests += 1
+
+    prefix = if path.is_empty() { "" } else { "{path}/" }
+    var entries = Map<Text, Entry>()
+    for file_path, file in @files {
+      (name, rest) = (file_path.strip_prefix(prefix) else continue).cut('/')
+      edition = Edition { tag: file.tag, size: file.bytes.size }
+      entries[name] = if rest is none { :file(name, edition) } else { :folder(name) }
+    }
+
+    if entries.is_empty() and not path.is_empty() { :gone } else { :listed(entries.values()) }
+  }
+}

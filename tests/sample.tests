@@ -1,0 +1,20 @@
+// The course that most of the tests use.
+
+import memory_course { MemoryCourse }
+
+// Returns bytes that are never zero, and that differ at every offset from those of the next seeds.
+pub fn pattern(size: Size, seed: Size = 0) -> List<u8> {
+  List.filled_by(size, at => u8(1 + (at + at / 251 + seed) % 251))
+}
+
+pub const audio = pattern(20_000)
+
+pub fn sample_course() -> MemoryCourse {
+  var course = MemoryCourse.new()
+  course.publish("welcome.txt", "Bienvenue")
+  course.publish("unit-1/audio.ogg", audio)
+  course.publish("unit-1/workbook.txt", "Je ____ Anna.")
+  course.publish("unit-1/extra/song.txt", "Frere Jacques")
+  course.publish("unit-2/words.txt", "chat chien")
+  course
+}

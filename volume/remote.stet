@@ -1,0 +1,24 @@
+// Calls the server, and checks what it says.
+
+import ../course { Course, Entry }
+import ./problem { Problem }
+
+pub fn list(path: Str) -> List<Entry> fails Problem {
+  entries = match take Course.list(path) {
+    :listed(entries) => entries
+    :gone => fail :gone(path)
+    :unreachable => fail :unreachable
+    :timed_out | :canceled => fail :interrupted
+    :malformed => fail :bad_reply
+  }
+
+  // A name that's used twice, or isn't a name, would make a path lead to the wrong file.
+  var names = Set<Str>()
+  for entry in entries {
+    if not is_name(entry.name()) or not names.add(entry.name()) { fail :bad_reply }
+  }
+
+  entries
+}
+
+pub fn is_name(text: Str) -> Bool { not (text is "" | "." | ".." or text.has('/')) }
