@@ -6,6 +6,9 @@ pub module
 // the provider knows how slow is too slow, so it sets its own time limits.
 pub port Course {
   list(path: Str) within forever -> listed(List<Entry>) | gone | unreachable
+
+  // Answers :gone if the server no longer has the edition that was asked for.
+  fetch(request: Request) within forever -> sent(Piece) | gone | unreachable
 }
 
 pub type Entry = folder(Text) | file(Text, Edition)

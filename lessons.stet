@@ -4,11 +4,17 @@
 pub module
 
 import ./course { Course }
+import ./volume/plan
 import ./volume/problem
-import ./volume/store { Store }
+import ./volume/spans
+import ./volume/store { FileId, Store }
 import ./volume/tree { Node, Tree }
 
+pub type RequestSize = plan.RequestSize
+
+pub type Link = plan.Link
 pub type Problem = problem.Problem
+pub type Span = spans.Span
 
 // Refers to a folder, or to one edition of a file. Use it only with the volume that it came from.
 pub type Handle { node: Node }
@@ -18,10 +24,15 @@ Handle is Equal
 // An entry in a folder. Its size is none if it's a folder too.
 pub data Item { name: Text, handle: Handle, size: Size? }
 
-pub type Volume { tree: Tree, store: Store }
+pub type Volume { tree: Tree, store: Store, pub link: Link }
 
-// Makes a volume without calling the server.
-pub fn Volume.new() -> Volume { Volume { tree: Tree.new(), store: Store.new() } }
+// Makes a volume that holds at most this many bytes, without calling the server.
+pub fn Volume.new(capacity: Size, link: Link = Link {}) -> Volume {
+  Volume { tree: Tree.new(), store: Store.new(capacity), link }
+}
+
+// Placeholders are free, and a file's contents take space in blocks of 4 KiB.
+pub fn Volume.free_space(self) -> Int { @store.free_space }
 
 // Finds a file or a folder by a path such as "unit-1/audio.ogg". The top folder's is "". It lists
 // the folders on the way that haven't been visited, and downloads no part of any file.
@@ -37,4 +48,34 @@ pub fn Volume.list(edit self, folder: Handle) -> List<Item> fails Problem uses C
     size = if node is :file(file) { some(@store.files[file].size) } else { none }
     Item { name, handle: Handle { node }, size }
   })
+}
+
+// Returns a file's bytes, after fetching any that are missing. It returns fewer than were asked for
+// only at the end of the file.
+pub fn Volume.read(edit self, file: Handle, at: Size, size: Size) -> List<u8> fails Problem
+    uses Course {
+  @fetch(file, at, size)
+  @read_offline(file, at, size)
+}
+
+// Is like read, but fails with :not_present where that would call the server.
+pub fn Volume.read_offline(self, file: Handle, at: Size, size: Size) -> List<u8> fails Problem {
+  stored = @store.files[@file_id(file)]
+  stored.read(stored.clip(at, size))
+}
+
+// Fetches what's missing from a range, as a player does to read ahead.
+pub fn Volume.fetch(edit self, file: Handle, at: Size, size: Size) fails Problem uses Course {
+  id = @file_id(file)
+  @store.fetch(id, @store.files[id].clip(at, size), @link)
+}
+
+// Returns exactly which parts of a file are here, whether they were fetched or written.
+pub fn Volume.present(self, file: Handle) -> [Span] fails Problem {
+  @store.files[@file_id(file)].present.spans
+}
+
+fn Volume.file_id(self, handle: Handle) -> FileId fails Problem {
+  :file(id) = handle.node else fail :not_a_file
+  id
 }

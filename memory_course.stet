@@ -2,7 +2,7 @@
 
 pub module
 
-import ./course { Course, Edition, Entry }
+import ./course { Course, Edition, Entry, Piece, Request }
 
 type Published { tag: Text, bytes: List<u8> }
 
@@ -11,6 +11,7 @@ pub shared type MemoryCourse {
   editions: Int = 0,
   pub is_online: Bool = true,
   pub readonly requests: Int = 0,
+  pub readonly bytes_sent: Int = 0,
 }
 
 pub fn MemoryCourse.new() -> MemoryCourse { MemoryCourse {} }
@@ -37,5 +38,16 @@ pub MemoryCourse is Course {
     }
 
     if entries.is_empty() and not path.is_empty() { :gone } else { :listed(entries.values()) }
+  }
+
+  fn fetch(edit self, request: Request) -> Course.fetch {
+    if not @is_online { return :unreachable }
+    @requests += 1
+
+    file = @files.get(request.path) else return :gone
+    if file.tag != request.tag { return :gone }
+    @bytes_sent += request.end - request.start
+    bytes = file.bytes[request.start..request.end]
+    :sent(Piece { tag: file.tag, start: request.start, bytes })
   }
 }

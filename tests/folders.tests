@@ -7,7 +7,7 @@ with Course = sample_course()
 fn listed_paths() -> List<Text> { Course.list.calls.map(call => call.args.path) }
 
 test "a folder is listed on its first visit, and only then" {
-  var volume = Volume.new()
+  var volume = Volume.new(0)
   top = volume.open("")
   expect listed_paths() == []
 
@@ -20,7 +20,7 @@ test "a folder is listed on its first visit, and only then" {
 }
 
 test "extra slashes don't change a path, and dots lead nowhere" {
-  var volume = Volume.new()
+  var volume = Volume.new(0)
   expect volume.open("/unit-1//extra/") == volume.open("unit-1/extra")
   expect volume.open("unit-1/../welcome.txt") fails :not_found
   expect volume.open("unit-3") fails :not_found
@@ -29,7 +29,7 @@ test "extra slashes don't change a path, and dots lead nowhere" {
 }
 
 test "a folder that couldn't be listed isn't shown as empty" {
-  var volume = Volume.new()
+  var volume = Volume.new(0)
   unit = volume.open("unit-2")
   Course.list.answer_next(each(:unreachable, :gone, :timed_out, :canceled, :malformed))
   expect volume.list(unit) fails _
@@ -37,7 +37,7 @@ test "a folder that couldn't be listed isn't shown as empty" {
 }
 
 test "a listing with a bad or repeated name is refused" {
-  var volume = Volume.new()
+  var volume = Volume.new(0)
   file = Entry.file(each("", ".", "..", "a/b", "twin"), Edition { tag: "1", size: 1 })
   Course.list.answer_next(:listed([:folder("twin"), file]))
   expect volume.list(volume.open("")) fails :bad_reply

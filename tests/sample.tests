@@ -1,5 +1,7 @@
 // The course that most of the tests use.
 
+import course { Course }
+import lessons { Span }
 import memory_course { MemoryCourse }
 
 // Returns bytes that are never zero, and that differ at every offset from those of the next seeds.
@@ -7,6 +9,7 @@ pub fn pattern(size: Size, seed: Size = 0) -> List<u8> {
   List.filled_by(size, at => u8(1 + (at + at / 251 + seed) % 251))
 }
 
+pub const plenty = 1 << 30
 pub const audio = pattern(20_000)
 
 pub fn sample_course() -> MemoryCourse {
@@ -17,4 +20,11 @@ pub fn sample_course() -> MemoryCourse {
   course.publish("unit-1/extra/song.txt", "Frere Jacques")
   course.publish("unit-2/words.txt", "chat chien")
   course
+}
+
+pub fn pairs(spans: [Span]) -> List<(Size, Size)> { spans.map(span => (span.start, span.end)) }
+
+// Returns the start and end of each range that the test has asked the server for.
+pub fn requested() -> List<(Size, Size)> {
+  Course.fetch.calls.map(call => (call.args.request.start, call.args.request.end))
 }

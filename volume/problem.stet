@@ -2,6 +2,7 @@
 
 pub type Problem =
   | not_found
+  | not_a_file
   | not_a_folder
   | not_present  // The call can't use the network, and some of the bytes haven't been fetched.
   | past_end
@@ -16,6 +17,7 @@ Problem is Shown {
   fn text(self) -> Text {
     match self {
       :not_found => "there's no such file or folder"
+      :not_a_file => "that's a folder, and not a file"
       :not_a_folder => "that's a file, and not a folder"
       :not_present => "that part hasn't been downloaded"
       :past_end => "a write can't start past the end of the file"

@@ -1,6 +1,6 @@
 // Calls the server, and checks what it says.
 
-import ../course { Course, Entry }
+import ../course { Course, Entry, Piece, Request }
 import ./problem { Problem }
 
 pub fn list(path: Str) -> List<Entry> fails Problem {
@@ -22,3 +22,13 @@ pub fn list(path: Str) -> List<Entry> fails Problem {
 }
 
 pub fn is_name(text: Str) -> Bool { not (text is "" | "." | ".." or text.has('/')) }
+
+pub fn fetch(request: Request) -> Piece fails Problem {
+  match take Course.fetch(request) {
+    :sent(piece) => piece
+    :gone => fail :gone(request.path)
+    :unreachable => fail :unreachable
+    :timed_out | :canceled => fail :interrupted
+    :malformed => fail :bad_reply
+  }
+}

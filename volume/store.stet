@@ -1,19 +1,51 @@
 // All of a volume's files, and the space that they share.
 
-import ../course { Edition }
-import ./file { File }
+import ../course { Edition, Piece, Request }
+import ./file { File, check_space }
+import ./plan { Link }
+import ./problem { Problem }
+import ./remote
+import ./spans { Span }
 
 // An id is never used for a second file.
 pub type FileId = distinct Int
 
-pub type Store { pub readonly files: Map<FileId, File>, next_id: Int }
+pub type Store { pub readonly files: Map<FileId, File>, pub readonly free_space: Int, next_id: Int }
   claim every id, _ in @files { Int(id) < @next_id }
 
-pub fn Store.new() -> Store { Store { files: Map(), next_id: 0 } }
+pub fn Store.new(capacity: Size) -> Store {
+  Store { files: Map(), free_space: capacity, next_id: 0 }
+}
 
 pub fn Store.add(edit self, take path: Text, take edition: Edition) -> FileId {
   id = FileId(@next_id)
   @next_id += 1
   @files[id] = File.new(path, edition)
   id
+}
+
+// Downloads what's missing from a span. If it fails, the pieces that have arrived are kept.
+pub fn Store.fetch(edit self, id: FileId, span: Span, link: Link) fails Problem {
+  if @files[id].present.covers(span) { return }
+  check_space(@files[id].space_needed(span), @free_space)
+
+  while @files[id].next_request(span, link) is some(request) {
+    @fill(id, request, remote.fetch(request))
+  }
+}
+
+// Stores the answer to a request.
+pub fn Store.fill(edit self, id: FileId, request: Request, piece: Piece) fails Problem {
+  // A piece of another edition says that ours is gone, whatever its size.
+  if piece.tag == request.tag and not answers(piece, request) { fail :bad_reply }
+
+  edit file = @files[id]
+  space_before = file.space()
+  file.fill(piece, @free_space)
+  @free_space -= file.space() - space_before
+}
+
+// A piece may stop short. But it has to have the first byte, or we could be asking forever.
+fn answers(piece: Piece, request: Request) -> Bool {
+  piece.start == request.start and 1 <= piece.bytes.size <= request.end - request.start
 }
