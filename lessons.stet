@@ -70,9 +70,20 @@ pub fn Volume.fetch(edit self, file: Handle, at: Size, size: Size) fails Problem
   @store.fetch(id, @store.files[id].clip(at, size), @link)
 }
 
+// Writes a note over a file's bytes, or at its end, without calling the server. It's all written or
+// else nothing is.
+pub fn Volume.write(edit self, file: Handle, at: Size, bytes: [u8]) fails Problem {
+  @store.write(@file_id(file), at, bytes)
+}
+
 // Returns exactly which parts of a file are here, whether they were fetched or written.
 pub fn Volume.present(self, file: Handle) -> [Span] fails Problem {
   @store.files[@file_id(file)].present.spans
+}
+
+// Returns which parts of a file the student has written.
+pub fn Volume.notes(self, file: Handle) -> [Span] fails Problem {
+  @store.files[@file_id(file)].notes.spans
 }
 
 fn Volume.file_id(self, handle: Handle) -> FileId fails Problem {

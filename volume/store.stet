@@ -45,6 +45,13 @@ pub fn Store.fill(edit self, id: FileId, request: Request, piece: Piece) fails P
   @free_space -= file.space() - space_before
 }
 
+pub fn Store.write(edit self, id: FileId, at: Size, bytes: [u8]) fails Problem {
+  edit file = @files[id]
+  space_before = file.space()
+  file.write(at, bytes, @free_space)
+  @free_space -= file.space() - space_before
+}
+
 // A piece may stop short. But it has to have the first byte, or we could be asking forever.
 fn answers(piece: Piece, request: Request) -> Bool {
   piece.start == request.start and 1 <= piece.bytes.size <= request.end - request.start
