@@ -8,7 +8,7 @@ import ./volume/plan
 import ./volume/problem
 import ./volume/spans
 import ./volume/store { FileId, Store }
-import ./volume/tree { Node, Tree }
+import ./volume/tree { Node, Subtree, Tree }
 
 pub type RequestSize = plan.RequestSize
 
@@ -23,6 +23,18 @@ Handle is Equal
 
 // An entry in a folder. Its size is none if it's a folder too.
 pub data Item { name: Text, handle: Handle, size: Size? }
+
+// The state of a file, or the totals for a folder. Those only count the folders that have been
+// visited.
+pub data Status {
+  size: Int,
+  present: Int,  // This counts the notes too.
+  notes: Int,
+  space: Int,  // This is what it takes on the volume.
+  unvisited_folders: Int,
+  is_pinned: Bool,
+  is_ready_offline: Bool,
+}
 
 pub type Volume { tree: Tree, store: Store, pub link: Link }
 
@@ -74,6 +86,42 @@ pub fn Volume.fetch(edit self, file: Handle, at: Size, size: Size) fails Problem
 // else nothing is.
 pub fn Volume.write(edit self, file: Handle, at: Size, bytes: [u8]) fails Problem {
   @store.write(@file_id(file), at, bytes)
+}
+
+// Saves a file, or everything in a folder, for use offline. If that can't fit, nothing is pinned or
+// downloaded. After any other failure, call it again to go on from where it stopped.
+pub fn Volume.pin(edit self, handle: Handle) fails Problem uses Course {
+  @tree.visit_all(edit @store, handle.node)
+  @store.pin(@tree.subtree(handle.node).files, @link)
+}
+
+// Lets a file, or everything in a folder, be released. It frees nothing itself.
+pub fn Volume.unpin(edit self, handle: Handle) { @store.unpin(@tree.subtree(handle.node).files) }
+
+pub fn Volume.status(self, handle: Handle) -> Status fails Problem {
+  Subtree { files, folders } = @tree.subtree(handle.node)
+  unvisited = folders.count(id => not @tree.folders[id].is_visited)
+  var status = Status {
+    size: 0,
+    present: 0,
+    notes: 0,
+    space: 0,
+    unvisited_folders: unvisited,
+    is_pinned: unvisited == 0,
+    is_ready_offline: unvisited == 0,
+  }
+
+  for id in files {
+    file = @store.files[id]
+    status.size = status.size.checked_add(file.size) else fail :too_large
+    status.present += file.present.count()
+    status.notes += file.notes.count()
+    status.space += file.space()
+    if not file.is_pinned { status.is_pinned = false }
+    if not file.is_ready_offline() { status.is_ready_offline = false }
+  }
+
+  status
 }
 
 // Returns exactly which parts of a file are here, whether they were fetched or written.

@@ -13,6 +13,7 @@ pub type File {
   pub readonly size: Size,
   pub readonly present: SpanSet,
   pub readonly notes: SpanSet,  // These are the offsets that the student has written.
+  pub is_pinned: Bool = false,
   blocks: Blocks,
 }
   claim every at: Int {
@@ -47,6 +48,14 @@ pub fn File.clip(self, at: Size, size: Size) -> Span {
   claim result.start == min(at, @size) and result.end == min(at + size, @size)
 
   Span { start: min(at, @size), end: min(at + size, @size) }
+}
+
+pub fn File.whole(self) -> Span { Span { start: 0, end: @size } }
+
+pub fn File.is_ready_offline(self) -> Bool {
+  claim result == (@is_pinned and every at in 0..@size { @byte(at) is not none })
+
+  @is_pinned and @present.covers(@whole())
 }
 
 pub fn File.space(self) -> Int { @blocks.space() }

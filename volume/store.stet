@@ -52,6 +52,32 @@ pub fn Store.write(edit self, id: FileId, at: Size, bytes: [u8]) fails Problem {
   @free_space -= file.space() - space_before
 }
 
+// Pins files and downloads the rest of them. If they can't all fit, it changes nothing.
+pub fn Store.pin(edit self, ids: [FileId], link: Link) fails Problem {
+  var needed = 0
+  for id in ids {
+    file = @files[id]
+    needed = needed.checked_add(file.space_needed(file.whole())) else fail :too_large
+  }
+
+  check_space(needed, @free_space)
+  for id in ids { @files[id].is_pinned = true }
+
+  // A file that the server has dropped mustn't hold up the ones after it.
+  var first_gone: Text? = none
+  for id in ids {
+    @fetch(id, @files[id].whole(), link) catch :gone(path) {
+      if first_gone is none { first_gone = path }
+    }
+  }
+
+  if first_gone is some(path) { fail :gone(path) }
+}
+
+pub fn Store.unpin(edit self, ids: [FileId]) {
+  for id in ids { @files[id].is_pinned = false }
+}
+
 // A piece may stop short. But it has to have the first byte, or we could be asking forever.
 fn answers(piece: Piece, request: Request) -> Bool {
   piece.start == request.start and 1 <= piece.bytes.size <= request.end - request.start

@@ -12,6 +12,16 @@ pub type Node = file(FileId) | folder(FolderId)
 
 pub data Folder { path: Text, is_visited: Bool = false, entries: Map<Text, Node> = Map() }
 
+// The files and folders at or below a node. Each folder comes before the ones inside it.
+pub data Subtree { files: List<FileId> = [], folders: List<FolderId> = [] }
+
+fn Subtree.add(edit self, node: Node) {
+  match node {
+    :file(id) => @files.push(id)
+    :folder(id) => @folders.push(id)
+  }
+}
+
 pub type Tree { pub readonly folders: Map<FolderId, Folder>, next_id: Int }
 
 const top = FolderId(0)
@@ -44,6 +54,28 @@ pub fn Tree.visit(edit self, edit store: Store, id: FolderId) fails Problem {
 
   @folders[id].entries = entries
   @folders[id].is_visited = true
+}
+
+// Visits every folder at or below a node.
+pub fn Tree.visit_all(edit self, edit store: Store, top_node: Node) fails Problem {
+  var waiting: List<Node> = [top_node]
+  while waiting.pop() is some(node) {
+    :folder(id) = node else continue
+    @visit(edit store, id)
+    for _, child in @folders[id].entries { waiting.push(child) }
+  }
+}
+
+// Returns what's known to be at or below a node, without calling the server.
+pub fn Tree.subtree(self, node: Node) -> Subtree {
+  var found = Subtree {}, next = 0
+  found.add(node)
+  while next < found.folders.size {
+    for _, child in @folders[found.folders[next]].entries { found.add(child) }
+    next += 1
+  }
+
+  found
 }
 
 // Makes a placeholder for an entry in a folder's listing.
