@@ -36,6 +36,9 @@ pub data Status {
   is_ready_offline: Bool,
 }
 
+// How many bytes a release freed, and how many files it left alone because they're pinned.
+pub data Released { freed: Int, pinned_files: Int }
+
 pub type Volume { tree: Tree, store: Store, pub link: Link }
 
 // Makes a volume that holds at most this many bytes, without calling the server.
@@ -97,6 +100,17 @@ pub fn Volume.pin(edit self, handle: Handle) fails Problem uses Course {
 
 // Lets a file, or everything in a folder, be released. It frees nothing itself.
 pub fn Volume.unpin(edit self, handle: Handle) { @store.unpin(@tree.subtree(handle.node).files) }
+
+// Turns a file, or everything in a folder, back into placeholders. Notes and pinned files stay.
+pub fn Volume.release(edit self, handle: Handle) -> Released {
+  files = @tree.subtree(handle.node).files
+  free_before = @store.free_space
+  @store.release(files)
+  Released {
+    freed: @store.free_space - free_before,
+    pinned_files: files.count(id => @store.files[id].is_pinned),
+  }
+}
 
 pub fn Volume.status(self, handle: Handle) -> Status fails Problem {
   Subtree { files, folders } = @tree.subtree(handle.node)

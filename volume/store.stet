@@ -78,6 +78,17 @@ pub fn Store.unpin(edit self, ids: [FileId]) {
   for id in ids { @files[id].is_pinned = false }
 }
 
+// Frees all but the notes of each file that isn't pinned.
+pub fn Store.release(edit self, ids: [FileId]) {
+  for id in ids {
+    edit file = @files[id]
+    if file.is_pinned { continue }
+    space_before = file.space()
+    file.release()
+    @free_space += space_before - file.space()
+  }
+}
+
 // A piece may stop short. But it has to have the first byte, or we could be asking forever.
 fn answers(piece: Piece, request: Request) -> Bool {
   piece.start == request.start and 1 <= piece.bytes.size <= request.end - request.start

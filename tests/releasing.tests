@@ -1,0 +1,43 @@
+import course { Course }
+import lessons { Released, Volume }
+import ./sample { audio, pairs, plenty, requested, sample_course }
+
+with Course = sample_course()
+
+test "releasing a finished unit makes room for the next" {
+  var volume = Volume.new(7 * 4096)
+  (first, second) = (volume.open("unit-1"), volume.open("unit-2"))
+  volume.pin(first)
+  expect volume.pin(second) fails :no_space(4096)
+  expect volume.release(first) == Released { freed: 0, pinned_files: 3 }
+  expect volume.status(first).is_ready_offline
+
+  volume.unpin(first)
+  expect volume.release(first) == Released { freed: 7 * 4096, pinned_files: 0 }
+  volume.pin(second)
+  expect volume.list(first).size == 3 and volume.status(first).present == 0
+}
+
+test "a release keeps the notes, and the rest is fetched again around them" {
+  var volume = Volume.new(plenty)
+  file = volume.open("unit-1/audio.ogg")
+  volume.fetch(file, 0, audio.size)
+  volume.write(file, 5000, "note")
+  expect volume.release(volume.open("")).freed == 4 * 4096
+  expect pairs(volume.present(file)) == [(5000, 5004)]
+  expect volume.read_offline(file, 4999, 2) fails :not_present
+
+  expect volume.read(file, 0, audio.size) == concat([audio[..5000], "note", audio[5004..]])
+  expect requested()[1..] == [(0, 5000), (5004, audio.size)]
+}
+
+test "a lesson that's larger than the volume can be played by releasing what's been heard" {
+  var volume = Volume.new(4096), heard = List<u8>()
+  file = volume.open("unit-1/audio.ogg")
+  while heard.size < audio.size {
+    heard.append(volume.read(file, heard.size, 4096))
+    _ = volume.release(file)
+  }
+
+  expect heard == audio and Course.bytes_sent == audio.size
+}
