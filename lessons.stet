@@ -8,7 +8,7 @@ import ./volume/plan
 import ./volume/problem
 import ./volume/spans
 import ./volume/store { FileId, Store }
-import ./volume/tree { Node, Subtree, Tree }
+import ./volume/tree { FolderId, Node, Subtree, Tree }
 
 pub type RequestSize = plan.RequestSize
 
@@ -32,6 +32,7 @@ pub data Status {
   notes: Int,
   space: Int,  // This is what it takes on the volume.
   unvisited_folders: Int,
+  outdated_files: Int,  // A refresh kept these, though the server has replaced or removed them.
   is_pinned: Bool,
   is_ready_offline: Bool,
 }
@@ -57,7 +58,7 @@ pub fn Volume.open(edit self, path: Str) -> Handle fails Problem uses Course {
 
 // Returns what's in a folder, in the server's order. Only the first visit calls the server.
 pub fn Volume.list(edit self, folder: Handle) -> List<Item> fails Problem uses Course {
-  :folder(id) = folder.node else fail :not_a_folder
+  id = @folder_id(folder)
   @tree.visit(edit @store, id)
   @tree.folders[id].entries.map((name, node) => {
     size = if node is :file(file) { some(@store.files[file].size) } else { none }
@@ -94,16 +95,21 @@ pub fn Volume.write(edit self, file: Handle, at: Size, bytes: [u8]) fails Proble
 // Saves a file, or everything in a folder, for use offline. If that can't fit, nothing is pinned or
 // downloaded. After any other failure, call it again to go on from where it stopped.
 pub fn Volume.pin(edit self, handle: Handle) fails Problem uses Course {
-  @tree.visit_all(edit @store, handle.node)
-  @store.pin(@tree.subtree(handle.node).files, @link)
+  node = @node(handle)
+  @tree.visit_all(edit @store, node)
+  Subtree { files, folders } = @tree.subtree(node)
+  @store.pin(files, @link)
+  if @tree.first_remnant(folders) is some(path) { fail :gone(path) }
 }
 
 // Lets a file, or everything in a folder, be released. It frees nothing itself.
-pub fn Volume.unpin(edit self, handle: Handle) { @store.unpin(@tree.subtree(handle.node).files) }
+pub fn Volume.unpin(edit self, handle: Handle) fails Problem {
+  @store.set_pinned(@tree.subtree(@node(handle)).files, false)
+}
 
 // Turns a file, or everything in a folder, back into placeholders. Notes and pinned files stay.
-pub fn Volume.release(edit self, handle: Handle) -> Released {
-  files = @tree.subtree(handle.node).files
+pub fn Volume.release(edit self, handle: Handle) -> Released fails Problem {
+  files = @tree.subtree(@node(handle)).files
   free_before = @store.free_space
   @store.release(files)
   Released {
@@ -112,8 +118,15 @@ pub fn Volume.release(edit self, handle: Handle) -> Released {
   }
 }
 
+// Looks for changes in a folder, and in the visited folders below it. A file that has changed
+// becomes a new placeholder, and its old handle goes stale. But one that has notes or is ready
+// offline stays as it is, and counts as outdated.
+pub fn Volume.refresh(edit self, folder: Handle) fails Problem uses Course {
+  @tree.refresh(edit @store, @folder_id(folder))
+}
+
 pub fn Volume.status(self, handle: Handle) -> Status fails Problem {
-  Subtree { files, folders } = @tree.subtree(handle.node)
+  Subtree { files, folders } = @tree.subtree(@node(handle))
   unvisited = folders.count(id => not @tree.folders[id].is_visited)
   var status = Status {
     size: 0,
@@ -121,8 +134,9 @@ pub fn Volume.status(self, handle: Handle) -> Status fails Problem {
     notes: 0,
     space: 0,
     unvisited_folders: unvisited,
+    outdated_files: 0,
     is_pinned: unvisited == 0,
-    is_ready_offline: unvisited == 0,
+    is_ready_offline: unvisited == 0 and @tree.first_remnant(folders) is none,
   }
 
   for id in files {
@@ -131,6 +145,7 @@ pub fn Volume.status(self, handle: Handle) -> Status fails Problem {
     status.present += file.present.count()
     status.notes += file.notes.count()
     status.space += file.space()
+    if file.is_outdated { status.outdated_files += 1 }
     if not file.is_pinned { status.is_pinned = false }
     if not file.is_ready_offline() { status.is_ready_offline = false }
   }
@@ -148,7 +163,17 @@ pub fn Volume.notes(self, file: Handle) -> [Span] fails Problem {
   @store.files[@file_id(file)].notes.spans
 }
 
+fn Volume.node(self, handle: Handle) -> Node fails Problem {
+  if not @tree.has(@store, handle.node) { fail :stale_handle }
+  handle.node
+}
+
+fn Volume.folder_id(self, handle: Handle) -> FolderId fails Problem {
+  :folder(id) = @node(handle) else fail :not_a_folder
+  id
+}
+
 fn Volume.file_id(self, handle: Handle) -> FileId fails Problem {
-  :file(id) = handle.node else fail :not_a_file
+  :file(id) = @node(handle) else fail :not_a_file
   id
 }

@@ -15,6 +15,7 @@ test "a pinned unit can all be read offline" {
     notes: 4,
     space: 7 * 4096,
     unvisited_folders: 0,
+    outdated_files: 0,
     is_pinned: true,
     is_ready_offline: true,
   }

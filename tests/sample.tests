@@ -1,7 +1,7 @@
 // The course that most of the tests use.
 
 import course { Course }
-import lessons { Span }
+import lessons { Span, Volume }
 import memory_course { MemoryCourse }
 
 // Returns bytes that are never zero, and that differ at every offset from those of the next seeds.
@@ -27,4 +27,12 @@ pub fn pairs(spans: [Span]) -> List<(Size, Size)> { spans.map(span => (span.star
 // Returns the start and end of each range that the test has asked the server for.
 pub fn requested() -> List<(Size, Size)> {
   Course.fetch.calls.map(call => (call.args.request.start, call.args.request.end))
+}
+
+pub fn text_at(edit volume: Volume, path: Str) -> Text {
+  volume.read(volume.open(path), 0, plenty).into_text_lossy()
+}
+
+pub fn names_in(edit volume: Volume, path: Str) -> List<Text> {
+  volume.list(volume.open(path)).map(item => item.name)
 }

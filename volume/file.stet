@@ -14,6 +14,7 @@ pub type File {
   pub readonly present: SpanSet,
   pub readonly notes: SpanSet,  // These are the offsets that the student has written.
   pub is_pinned: Bool = false,
+  pub is_outdated: Bool = false,  // The server was last seen to list something else, or nothing.
   blocks: Blocks,
 }
   claim every at: Int {

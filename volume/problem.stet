@@ -4,7 +4,8 @@ pub type Problem =
   | not_found
   | not_a_file
   | not_a_folder
-  | not_present  // The call can't use the network, and some of the bytes haven't been fetched.
+  | stale_handle  // A refresh has replaced or removed what the handle referred to.
+  | not_present   // The call can't use the network, and some of the bytes haven't been fetched.
   | past_end
   | too_large
   | no_space(Int)  // This many more bytes would have to be free.
@@ -19,6 +20,7 @@ Problem is Shown {
       :not_found => "there's no such file or folder"
       :not_a_file => "that's a folder, and not a file"
       :not_a_folder => "that's a file, and not a folder"
+      :stale_handle => "a refresh has replaced or removed that, so it has to be opened again"
       :not_present => "that part hasn't been downloaded"
       :past_end => "a write can't start past the end of the file"
       :too_large => "that's more bytes than can be counted"

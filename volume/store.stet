@@ -61,7 +61,7 @@ pub fn Store.pin(edit self, ids: [FileId], link: Link) fails Problem {
   }
 
   check_space(needed, @free_space)
-  for id in ids { @files[id].is_pinned = true }
+  @set_pinned(ids, true)
 
   // A file that the server has dropped mustn't hold up the ones after it.
   var first_gone: Text? = none
@@ -74,8 +74,8 @@ pub fn Store.pin(edit self, ids: [FileId], link: Link) fails Problem {
   if first_gone is some(path) { fail :gone(path) }
 }
 
-pub fn Store.unpin(edit self, ids: [FileId]) {
-  for id in ids { @files[id].is_pinned = false }
+pub fn Store.set_pinned(edit self, ids: [FileId], is_pinned: Bool) {
+  for id in ids { @files[id].is_pinned = is_pinned }
 }
 
 // Frees all but the notes of each file that isn't pinned.
@@ -88,6 +88,19 @@ pub fn Store.release(edit self, ids: [FileId]) {
     @free_space += space_before - file.space()
   }
 }
+
+// Removes a file that the server no longer lists, unless the student relies on it.
+pub fn Store.retire(edit self, id: FileId) {
+  edit file = @files[id]
+  if not file.notes.is_empty() or file.is_ready_offline() {
+    file.is_outdated = true
+  } else {
+    @free_space += file.space()
+    @files.swap_remove(id)
+  }
+}
+
+pub fn Store.mark_current(edit self, id: FileId) { @files[id].is_outdated = false }
 
 // A piece may stop short. But it has to have the first byte, or we could be asking forever.
 fn answers(piece: Piece, request: Request) -> Bool {

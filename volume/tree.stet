@@ -10,7 +10,15 @@ pub type FolderId = distinct Int
 
 pub type Node = file(FileId) | folder(FolderId)
 
-pub data Folder { path: Text, is_visited: Bool = false, entries: Map<Text, Node> = Map() }
+pub data Folder {
+  path: Text,
+  entries: Map<Text, Node> = Map(),
+  is_visited: Bool = false,
+
+  // The server has dropped this folder, and only some of its entries were kept. What's left mustn't
+  // pass for a whole lesson.
+  is_remnant: Bool = false,
+}
 
 // The files and folders at or below a node. Each folder comes before the ones inside it.
 pub data Subtree { files: List<FileId> = [], folders: List<FolderId> = [] }
@@ -30,6 +38,13 @@ pub fn Tree.new() -> Tree {
   Tree { folders: Map.of_pairs([(top, Folder { path: "" })]), next_id: 1 }
 }
 
+pub fn Tree.has(self, store: Store, node: Node) -> Bool {
+  match node {
+    :file(id) => store.files.has(id)
+    :folder(id) => @folders.has(id)
+  }
+}
+
 // Follows a path, and visits each folder that it passes through.
 pub fn Tree.find(edit self, edit store: Store, path: Str) -> Node fails Problem {
   var node = Node.folder(top)
@@ -45,15 +60,24 @@ pub fn Tree.find(edit self, edit store: Store, path: Str) -> Node fails Problem 
 
 // Fills a folder with placeholders, unless that's been done.
 pub fn Tree.visit(edit self, edit store: Store, id: FolderId) fails Problem {
-  if @folders[id].is_visited { return }
+  if not @folders[id].is_visited { @merge(edit store, id, remote.list(@folders[id].path)) }
+}
 
-  var entries = Map<Text, Node>()
-  for entry in remote.list(@folders[id].path) {
-    entries[entry.name()] = @add(edit store, id, entry)
+// Lists a folder again, and each visited folder below it that the server still has.
+pub fn Tree.refresh(edit self, edit store: Store, first: FolderId) fails Problem {
+  var waiting: List<FolderId> = [first]
+  while waiting.pop() is some(id) {
+    listing = remote.list(@folders[id].path)
+    @merge(edit store, id, listing)
+    for entry in listing {
+      node = @folders[id].entries[entry.name()]
+      if node is :folder(child)
+          and @folders[child].is_visited
+          and @is_same(store, id, node, entry) {
+        waiting.push(child)
+      }
+    }
   }
-
-  @folders[id].entries = entries
-  @folders[id].is_visited = true
 }
 
 // Visits every folder at or below a node.
@@ -76,6 +100,77 @@ pub fn Tree.subtree(self, node: Node) -> Subtree {
   }
 
   found
+}
+
+pub fn Tree.first_remnant(self, ids: [FolderId]) -> Str? {
+  @folders[try ids.first_where(id => @folders[id].is_remnant)].path
+}
+
+// Brings a folder's entries into line with the server's listing.
+fn Tree.merge(edit self, edit store: Store, id: FolderId, listing: [Entry]) {
+  before = replace(edit @folders[id].entries, Map())
+  var entries = Map<Text, Node>()
+  for entry in listing {
+    entries[entry.name()] = if before.get(entry.name()) is some(node) {
+      @update(edit store, id, node, entry)
+    } else {
+      @add(edit store, id, entry)
+    }
+  }
+
+  for name, node in before {
+    if entries.has(name) { continue }
+    @retire(edit store, node)
+    if @has(store, node) { entries[name] = node }
+  }
+
+  @folders[id].entries = entries
+  @folders[id].is_visited = true
+  @folders[id].is_remnant = false
+}
+
+// Returns what should have a node's name, now that the server lists this entry under it.
+fn Tree.update(edit self, edit store: Store, parent: FolderId, node: Node, entry: Entry) -> Node {
+  if @is_same(store, parent, node, entry) {
+    if node is :file(id) { store.mark_current(id) }
+    return node
+  }
+
+  was_pinned = node is :file(id) and store.files[id].is_pinned
+  @retire(edit store, node)
+  if @has(store, node) { return node }
+
+  placeholder = @add(edit store, parent, entry)
+  if was_pinned and placeholder is :file(id) { store.set_pinned([id], true) }
+  placeholder
+}
+
+// Whether a node is the very folder or edition that an entry describes.
+fn Tree.is_same(self, store: Store, parent: FolderId, node: Node, entry: Entry) -> Bool {
+  path = join(@folders[parent].path, entry.name())
+  match node {
+    :folder(id) => entry is :folder(_) and @folders[id].path == path
+    :file(id) => {
+      file = store.files[id]
+      entry is :file(_, edition) and file.edition == edition and file.path == path
+    }
+  }
+}
+
+// Removes what's at or below a node, apart from the files that the student relies on and the
+// folders that lead to them.
+fn Tree.retire(edit self, edit store: Store, node: Node) {
+  Subtree { files, folders } = @subtree(node)
+  for id in files { store.retire(id) }
+  for id in reverse folders {
+    kept = @folders[id].entries.filter((_, child) => @has(store, child))
+    if kept.is_empty() {
+      @folders.swap_remove(id)
+    } else if kept.size < @folders[id].entries.size {
+      @folders[id].entries = kept
+      @folders[id].is_remnant = true
+    }
+  }
 }
 
 // Makes a placeholder for an entry in a folder's listing.

@@ -1,0 +1,107 @@
+import course { Course, Edition }
+import lessons { Volume }
+import ./sample { names_in, plenty, sample_course, text_at }
+
+with Course = sample_course()
+
+test "a refresh swaps in a new edition whole, and a reader of the old one is told" {
+  var volume = Volume.new(plenty)
+  (words, welcome) = (volume.open("unit-2/words.txt"), volume.open("welcome.txt"))
+  expect volume.read(words, 0, 5) == "chat " and volume.read(welcome, 0, 4) == "Bien"
+  Course.publish("unit-2/words.txt", "lait pomme")
+  volume.refresh(volume.open(""))
+
+  expect volume.read(words, 5, 5) fails :stale_handle
+  expect volume.write(words, 0, "a") fails :stale_handle
+  expect volume.free_space() == plenty - 4096 and volume.read_offline(welcome, 0, 4) == "Bien"
+  expect text_at(edit volume, "unit-2/words.txt") == "lait pomme"
+  expect Course.list("unit-1") never called
+}
+
+test "a file whose size has changed is a new edition, even if its tag hasn't" {
+  var volume = Volume.new(plenty)
+  welcome = volume.open("welcome.txt")
+  Course.list.answer_next(:listed([:file("welcome.txt", Edition { tag: "1", size: 4 })]))
+  volume.refresh(volume.open(""))
+  expect volume.status(welcome) fails :stale_handle
+}
+
+test "a lesson that's ready offline keeps its edition until it's unpinned" {
+  var volume = Volume.new(plenty)
+  unit = volume.open("unit-2")
+  volume.pin(unit)
+  Course.publish("unit-2/words.txt", "lait")
+  volume.refresh(unit)
+  expect volume.status(unit).is_ready_offline and volume.status(unit).outdated_files == 1
+  expect text_at(edit volume, "unit-2/words.txt") == "chat chien"
+
+  volume.unpin(unit)
+  volume.refresh(unit)
+  expect text_at(edit volume, "unit-2/words.txt") == "lait"
+}
+
+test "a pin that was never completed moves to the new edition" {
+  var volume = Volume.new(plenty)
+  unit = volume.open("unit-2")
+  _ = volume.list(unit)
+  Course.publish("unit-2/words.txt", "lait")
+  expect volume.pin(unit) fails :gone("unit-2/words.txt")
+  volume.refresh(unit)
+  expect volume.status(unit).is_pinned and not volume.status(unit).is_ready_offline
+  expect text_at(edit volume, "unit-2/words.txt") == "lait"
+  expect volume.status(unit).is_ready_offline
+}
+
+test "a unit that gains a lesson is no longer ready" {
+  var volume = Volume.new(plenty)
+  unit = volume.open("unit-2")
+  volume.pin(unit)
+  Course.publish(each("unit-2/new.txt", "unit-2/new/a.txt"), "neuf")
+  volume.refresh(unit)
+  expect not volume.status(unit).is_ready_offline
+}
+
+test "notes outlive their unit, which is current again if it comes back" {
+  var volume = Volume.new(plenty)
+  (top, unit) = (volume.open(""), volume.open("unit-1"))
+  song = volume.open("unit-1/extra/song.txt")
+  volume.write(song, 0, "Soeur")
+  volume.fetch(volume.open("unit-1/audio.ogg"), 0, 10)
+
+  // The unit is either dropped, or replaced by a file.
+  Course.list.answer_next(:listed(each([], [:file("unit-1", Edition { tag: "9", size: 1 })])))
+  volume.refresh(top)
+  expect names_in(edit volume, "") == ["unit-1"] and names_in(edit volume, "unit-1") == ["extra"]
+  expect volume.read(song, 0, 5) == "Soeur" and volume.status(top).outdated_files == 1
+  expect volume.free_space() == plenty - 4096
+
+  volume.refresh(top)
+  expect volume.list(unit).size == 3 and volume.status(top).outdated_files == 0
+  expect text_at(edit volume, "unit-1/extra/song.txt") == "Soeur Jacques"
+}
+
+test "a folder that's dropped goes stale" {
+  var volume = Volume.new(plenty)
+  unit = volume.open("unit-2")
+  Course.withdraw("unit-2/words.txt")
+  expect volume.list(unit) fails :gone("unit-2")
+  volume.refresh(volume.open(""))
+  expect volume.list(unit) fails :stale_handle
+  expect volume.release(unit) fails :stale_handle
+  expect volume.open("unit-2") fails :not_found
+}
+
+test "a dropped unit is ready offline only if all of it had been saved" {
+  var volume = Volume.new(plenty)
+  (top, first, second) = (volume.open(""), volume.open("unit-1"), volume.open("unit-2"))
+  volume.pin(volume.open("unit-1/workbook.txt"))
+  volume.pin(second)
+  Course.list.answer_next(:listed([]))
+  volume.refresh(top)
+  expect volume.status(second).is_ready_offline and not volume.status(first).is_ready_offline
+  expect volume.pin(first) fails :gone("unit-1")
+
+  volume.refresh(top)
+  volume.pin(first)
+  expect volume.status(first).is_ready_offline
+}
