@@ -125,6 +125,15 @@ pub fn Volume.refresh(edit self, folder: Handle) fails Problem uses Course {
   @tree.refresh(edit @store, @folder_id(folder))
 }
 
+// Renames a workbook that has notes, so that its latest edition can have the name. The old one
+// keeps its notes, its edition and its handle.
+pub fn Volume.set_aside(edit self, folder: Handle, name: Str, new_name: Str) fails Problem
+    uses Course {
+  id = @folder_id(folder)
+  @tree.visit(edit @store, id)
+  @tree.set_aside(edit @store, id, name, new_name)
+}
+
 pub fn Volume.status(self, handle: Handle) -> Status fails Problem {
   Subtree { files, folders } = @tree.subtree(@node(handle))
   unvisited = folders.count(id => not @tree.folders[id].is_visited)

@@ -105,3 +105,40 @@ test "a dropped unit is ready offline only if all of it had been saved" {
   volume.pin(first)
   expect volume.status(first).is_ready_offline
 }
+
+test "a workbook with notes keeps its edition, and can be set aside for the new one" {
+  var volume = Volume.new(plenty)
+  (unit, workbook) = (volume.open("unit-1"), volume.open("unit-1/workbook.txt"))
+  volume.fetch(workbook, 0, 99)
+  volume.write(workbook, 3, "suis")
+  Course.publish("unit-1/workbook.txt", "Bonjour, tu __ Anna ?")
+  volume.refresh(unit)
+  expect text_at(edit volume, "unit-1/workbook.txt") == "Je suis Anna."
+
+  volume.set_aside(unit, "workbook.txt", "mine.txt")
+  volume.refresh(unit)
+  expect text_at(edit volume, "unit-1/workbook.txt") == "Bonjour, tu __ Anna ?"
+  expect text_at(edit volume, "unit-1/mine.txt") == "Je suis Anna."
+  expect volume.open("unit-1/mine.txt") == workbook and volume.status(workbook).outdated_files == 1
+}
+
+test "setting something aside never takes another's name" {
+  var volume = Volume.new(plenty)
+  unit = volume.open("unit-1")
+  volume.write(volume.open("unit-1/workbook.txt"), 3, "suis")
+  Course.publish("unit-1/new.txt", "neuf")
+  expect volume.set_aside(unit, "workbook.txt", each("extra", "new.txt")) fails :name_taken
+  expect volume.set_aside(unit, "workbook.txt", "../a") fails :bad_name
+  expect volume.set_aside(unit, "audio.ogg", "a") fails :no_notes
+  expect volume.set_aside(unit, "nothing", "a") fails :not_found
+  expect names_in(edit volume, "unit-1") == ["audio.ogg", "workbook.txt", "extra"]
+}
+
+test "a dropped folder that holds notes can be set aside too" {
+  var volume = Volume.new(plenty)
+  volume.write(volume.open("unit-2/words.txt"), 0, "CHAT")
+  Course.withdraw("unit-2/words.txt")
+  volume.set_aside(volume.open(""), "unit-2", "old")
+  expect names_in(edit volume, "") == ["welcome.txt", "unit-1", "old"]
+  expect volume.read(volume.open("old/words.txt"), 0, 4) == "CHAT"
+}

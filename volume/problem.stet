@@ -7,6 +7,9 @@ pub type Problem =
   | stale_handle  // A refresh has replaced or removed what the handle referred to.
   | not_present   // The call can't use the network, and some of the bytes haven't been fetched.
   | past_end
+  | no_notes
+  | bad_name
+  | name_taken
   | too_large
   | no_space(Int)  // This many more bytes would have to be free.
   | gone(Text)     // The server no longer has this path, or not at the edition that's here.
@@ -23,6 +26,9 @@ Problem is Shown {
       :stale_handle => "a refresh has replaced or removed that, so it has to be opened again"
       :not_present => "that part hasn't been downloaded"
       :past_end => "a write can't start past the end of the file"
+      :no_notes => "only something with notes in it can be set aside"
+      :bad_name => "a name can't be empty, . or .., or have a /"
+      :name_taken => "that name is in use"
       :too_large => "that's more bytes than can be counted"
       :no_space(short) => "the volume needs {short} more bytes of free space"
       :gone(path) => "the server has changed or removed /{path}"

@@ -80,6 +80,27 @@ pub fn Tree.refresh(edit self, edit store: Store, first: FolderId) fails Problem
   }
 }
 
+// Renames an entry that has notes, and gives its name to whatever the server lists under it now.
+pub fn Tree.set_aside(edit self, edit store: Store, id: FolderId, name: Str, new_name: Str)
+    fails Problem {
+  node = @folders[id].entries.get(name) else fail :not_found
+  if @subtree(node).files.all(file => store.files[file].notes.is_empty()) { fail :no_notes }
+  if not remote.is_name(new_name) { fail :bad_name }
+  if @folders[id].entries.has(new_name) { fail :name_taken }
+  listing = remote.list(@folders[id].path)
+  if listing.any(entry => entry.name() == new_name) { fail :name_taken }
+
+  @retire(edit store, node)
+  if listing.first_where(entry => entry.name() == name) is some(entry) {
+    placeholder = @add(edit store, id, entry)
+    @folders[id].entries[name] = placeholder
+  } else {
+    @folders[id].entries.retain((other, _) => other != name)
+  }
+
+  @folders[id].entries[new_name] = node
+}
+
 // Visits every folder at or below a node.
 pub fn Tree.visit_all(edit self, edit store: Store, top_node: Node) fails Problem {
   var waiting: List<Node> = [top_node]
