@@ -3,7 +3,7 @@
 
 pub module
 
-import ./course { Course }
+import ./course { Course, Piece, Request }
 import ./volume/plan
 import ./volume/problem
 import ./volume/spans
@@ -39,6 +39,9 @@ pub data Status {
 
 // How many bytes a release freed, and how many files it left alone because they're pinned.
 pub data Released { freed: Int, pinned_files: Int }
+
+// A request that the caller makes itself, so that the volume can be used while it waits.
+pub type Download { file: Handle, pub readonly request: Request }
 
 pub type Volume { tree: Tree, store: Store, pub link: Link }
 
@@ -84,6 +87,23 @@ pub fn Volume.read_offline(self, file: Handle, at: Size, size: Size) -> List<u8>
 pub fn Volume.fetch(edit self, file: Handle, at: Size, size: Size) fails Problem uses Course {
   id = @file_id(file)
   @store.fetch(id, @store.files[id].clip(at, size), @link)
+}
+
+// Returns the next request that fetch would make, or none if the range is all here.
+pub fn Volume.next_download(self, file: Handle, at: Size, size: Size) -> Download? fails Problem {
+  id = @file_id(file)
+  stored = @store.files[id]
+  span = stored.clip(at, size)
+
+  // Only this request is checked, since checking the rest each time would be slow in a large file.
+  request = try stored.next_request(span, @link)
+  @store.check_fits(id, Span { start: request.start, end: request.end })
+  Download { file, request }
+}
+
+// Stores what a download brought. A note that was written in the meantime stays as it is.
+pub fn Volume.deliver(edit self, download: Download, piece: Piece) fails Problem {
+  @store.fill(@file_id(download.file), download.request, piece)
 }
 
 // Writes a note over a file's bytes, or at its end, without calling the server. It's all written or

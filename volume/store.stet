@@ -26,12 +26,16 @@ pub fn Store.add(edit self, take path: Text, take edition: Edition) -> FileId {
 
 // Downloads what's missing from a span. If it fails, the pieces that have arrived are kept.
 pub fn Store.fetch(edit self, id: FileId, span: Span, link: Link) fails Problem {
-  if @files[id].present.covers(span) { return }
-  check_space(@files[id].space_needed(span), @free_space)
-
+  @check_fits(id, span)
   while @files[id].next_request(span, link) is some(request) {
     @fill(id, request, remote.fetch(request))
   }
+}
+
+// Fails unless there's space for all of a span, so that nothing is downloaded in vain.
+pub fn Store.check_fits(self, id: FileId, span: Span) fails Problem {
+  file = @files[id]
+  if not file.present.covers(span) { check_space(file.space_needed(span), @free_space) }
 }
 
 // Stores the answer to a request.
