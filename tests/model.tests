@@ -1,0 +1,269 @@
+// Compares a volume with a plain model that keeps a cell for each byte.
+
+import course { Course }
+import lessons { Handle, Link, Problem, Volume }
+import memory_course { MemoryCourse }
+import sim
+import ./sample { pairs, pattern }
+
+const paths: List<Text> = ["a", "unit/b", "unit/more/c"]
+const folders: List<Text> = ["", "unit", "unit/more"]
+
+fn small_course() -> MemoryCourse {
+  var course = MemoryCourse.new()
+  for path in paths { course.publish(path, pattern(5000)) }
+  course
+}
+
+with Course = small_course()
+
+// These are near the ends of blocks and files, and there are few, so that steps often overlap.
+const offsets = [0, 1, 5, 9, 60, 4090, 4095, 4096, 4097, 4999, 5000, 5003, 8192, 8200]
+
+type Offset = Int where 0 <= it < offsets.size
+type Pick = Int where 0 <= it < 3
+
+type Step =
+  | read(Pick, Offset, Offset)
+  | write(Pick, Offset, u8)
+  | pin(Pick)
+  | unpin(Pick)
+  | release(Pick)
+  | publish(Pick, Offset)
+  | refresh
+
+type Steps = List<Step> where it.size <= 24
+
+type Cell = missing | fetched | note(u8)
+
+data ModelFile { edition: Int, original: List<u8>, cells: List<Cell>, is_pinned: Bool = false }
+
+fn placeholder(edition: Int, size: Size) -> ModelFile {
+  ModelFile { edition, original: pattern(size, seed: edition), cells: List.filled(size, :missing) }
+}
+
+fn ModelFile.is_ready(self) -> Bool { @is_pinned and not @cells.has(:missing) }
+
+fn ModelFile.has_notes(self) -> Bool { @cells.any(cell => cell is :note(_)) }
+
+fn ModelFile.bytes(self, start: Int, end: Int) -> List<u8> {
+  List.filled_by(end - start, i => {
+    if @cells[start + i] is :note(byte) { byte } else { @original[start + i] }
+  })
+}
+
+fn ModelFile.runs(self, matches: fn(Cell) -> Bool) -> List<(Size, Size)> {
+  var runs = List<(Size, Size)>()
+  for at, cell in @cells {
+    if not matches(cell) { continue }
+    if edit runs.last() is some(run) and run.1 == at { run.1 += 1 } else { runs.push((at, at + 1)) }
+  }
+
+  runs
+}
+
+fn blocks_held(cells: [Cell]) -> Int {
+  cells.chunks(4096).list().count(block => block.any(cell => cell != :missing))
+}
+
+const capacity_blocks = 5
+
+data Model { files: List<ModelFile>, published: List<ModelFile>, calls_seen: Size = 0 }
+
+fn Model.free_blocks(self) -> Int {
+  capacity_blocks - @files.sum(file => blocks_held(file.cells))
+}
+
+// Returns how many more blocks a file needs to hold a range.
+fn Model.blocks_for(self, pick: Int, start: Int, end: Int) -> Int {
+  var cells = copy @files[pick].cells
+  cells.grow_to(end, :missing)
+  cells[start..end].fill(:fetched)
+  blocks_held(cells) - blocks_held(@files[pick].cells)
+}
+
+fn Model.is_gone(self, pick: Int, start: Int, end: Int) -> Bool {
+  @files[pick].edition != @published[pick].edition and @files[pick].cells[start..end].has(:missing)
+}
+
+// Goes through the requests since the last step. It marks what arrived, and returns whether any
+// request was lost.
+fn Model.watch_network(edit self) -> Bool {
+  var was_lost = false
+  for call in Course.fetch.calls[@calls_seen..] {
+    request = call.args.request
+    edit file = @files[paths.find(request.path) else panic("it asked for an unknown file")]
+    edit cells = file.cells[request.start..request.end]
+    expect not cells.any(cell => cell is :note(_))
+    expect cells.first() == :missing and cells.last() == :missing
+    if call.result is :sent(_) {
+      cells.fill(:fetched)
+    } else if call.result is not :gone {
+      was_lost = true
+    }
+  }
+
+  @calls_seen = Course.fetch.calls.size
+  was_lost
+}
+
+type Outcome = done | no_space | gone | past_end | lost
+
+fn outcome(action: fn() fails Problem) -> Outcome {
+  action() catch problem {
+    return match problem {
+      :no_space(_) => :no_space
+      :gone(_) => :gone
+      :past_end => :past_end
+      :interrupted | :unreachable | :bad_reply => :lost
+      else => panic("{problem}")
+    }
+  }
+
+  :done
+}
+
+fn check_read(edit volume: Volume, edit model: Model, pick: Pick, a: Size, b: Size) {
+  size = model.files[pick].cells.size
+  (start, end) = (min(min(a, b), size), min(max(a, b), size))
+  expected: Outcome = if model.blocks_for(pick, start, end) > model.free_blocks() {
+    :no_space
+  } else if model.is_gone(pick, start, end) {
+    :gone
+  } else {
+    :done
+  }
+
+  actual = outcome(() => {
+    bytes = volume.read(volume.open(paths[pick]), min(a, b), (a - b).abs())
+    expect bytes == model.files[pick].bytes(start, end)
+  })
+
+  expect actual == if model.watch_network() { :lost } else { expected }
+}
+
+fn check_write(edit volume: Volume, edit model: Model, pick: Pick, start: Size, byte: u8) {
+  end = start + 4
+  expected: Outcome = if start > model.files[pick].cells.size {
+    :past_end
+  } else if model.blocks_for(pick, start, end) > model.free_blocks() {
+    :no_space
+  } else {
+    :done
+  }
+
+  expect outcome(() => volume.write(volume.open(paths[pick]), start, [byte; 4])) == expected
+  if expected == :done {
+    model.files[pick].cells.grow_to(end, :missing)
+    model.files[pick].cells[start..end].fill(:note(byte))
+  }
+}
+
+// The folder with a given number holds the files from that number on.
+fn check_pin(edit volume: Volume, edit model: Model, pick: Pick) {
+  var needed = 0, expected = Outcome.done
+  for inside in pick..3 {
+    size = model.files[inside].cells.size
+    needed += model.blocks_for(inside, 0, size)
+    if model.is_gone(inside, 0, size) { expected = :gone }
+  }
+
+  if needed > model.free_blocks() {
+    expected = :no_space
+  } else {
+    for edit file in model.files[pick..] { file.is_pinned = true }
+  }
+
+  actual = outcome(() => volume.pin(volume.open(folders[pick])))
+  expect actual == if model.watch_network() { :lost } else { expected }
+  if actual == :done { expect model.files[pick..].all(file => file.is_ready()) }
+}
+
+fn take_step(edit volume: Volume, edit model: Model, step: Step) {
+  match step {
+    :read(pick, a, b) => check_read(edit volume, edit model, pick, offsets[a], offsets[b])
+    :write(pick, at, byte) => check_write(edit volume, edit model, pick, offsets[at], byte)
+    :pin(pick) => check_pin(edit volume, edit model, pick)
+    :unpin(pick) => {
+      volume.unpin(volume.open(folders[pick]))
+      for edit file in model.files[pick..] { file.is_pinned = false }
+    }
+    :release(pick) => {
+      _ = volume.release(volume.open(folders[pick]))
+      for edit file in model.files[pick..] {
+        if file.is_pinned { continue }
+        for edit cell in file.cells {
+          if cell == :fetched { cell = :missing }
+        }
+      }
+    }
+    :publish(pick, size) => {
+      model.published[pick] = placeholder(model.published[pick].edition + 1, offsets[size])
+      Course.publish(paths[pick], model.published[pick].original)
+    }
+    :refresh => {
+      volume.refresh(volume.open(""))
+      for pick, latest in model.published {
+        edit file = model.files[pick]
+        if file.edition == latest.edition or file.has_notes() or file.is_ready() { continue }
+        file = ModelFile { ..latest, is_pinned: file.is_pinned }
+      }
+    }
+  }
+}
+
+fn expect_same(edit volume: Volume, model: Model) {
+  expect volume.free_space() == model.free_blocks() * 4096
+  for pick, file in model.files {
+    handle = volume.open(paths[pick])
+    present = file.runs(cell => cell != :missing)
+    expect pairs(volume.present(handle)) == present
+    expect pairs(volume.notes(handle)) == file.runs(cell => cell is :note(_))
+    for (start, end) in present {
+      expect volume.read_offline(handle, start, end - start) == file.bytes(start, end)
+    }
+
+    expect volume.status(handle).size == file.cells.size
+    expect volume.status(handle).is_pinned == file.is_pinned
+    expect volume.status(volume.open(folders[pick])).is_ready_offline
+      == model.files[pick..].all(inside => inside.is_ready())
+  }
+}
+
+fn start() -> (Volume, Model) {
+  var volume = Volume.new(capacity_blocks * 4096, Link { request_cost: 8, max_request: 3000 })
+  for path in paths { _ = volume.open(path) }
+  files = List.filled(3, placeholder(0, 5000))
+  (volume, Model { files, published: files })
+}
+
+test "a volume agrees with the model" (steps: Steps) {
+  var (volume, model) = start()
+  for step in steps {
+    take_step(edit volume, edit model, step)
+    expect_same(edit volume, model)
+  }
+}
+
+test "a volume agrees with the model when requests and replies are lost" {
+  var (volume, model) = start()
+  steps: List<Step> = [
+    :read(1, 2, 3),
+    :write(1, 6, 0),
+    :pin(1),
+    :unpin(2),
+    :read(0, 0, 7),
+    :release(0),
+    :publish(2, 4),
+    :read(2, 0, 13),
+    :pin(1),
+  ]
+
+  simulate(
+    () => for step in steps {
+      Course.is_online = not sim.should_fail("the connection is down")
+      take_step(edit volume, edit model, step)
+      expect_same(edit volume, model)
+    }
+  )
+}
