@@ -183,13 +183,13 @@ pub fn Volume.status(self, handle: Handle) -> Status fails Problem {
 }
 
 // Returns exactly which parts of a file are here, whether they were fetched or written.
-pub fn Volume.present(self, file: Handle) -> [Span] fails Problem {
-  @store.files[@file_id(file)].present.spans
+pub fn Volume.present(self, file: Handle) -> List<Span> fails Problem {
+  @store.files[@file_id(file)].present.list()
 }
 
 // Returns which parts of a file the student has written.
-pub fn Volume.notes(self, file: Handle) -> [Span] fails Problem {
-  @store.files[@file_id(file)].notes.spans
+pub fn Volume.notes(self, file: Handle) -> List<Span> fails Problem {
+  @store.files[@file_id(file)].notes.list()
 }
 
 fn Volume.node(self, handle: Handle) -> Node fails Problem {

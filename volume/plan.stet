@@ -41,8 +41,10 @@ pub fn next_request(present: SpanSet, notes: SpanSet, wanted: Span, link: Link) 
 
   // Each stretch that's downloaded again costs less than the request that it saves.
   claim if result is some(request) {
-    every span in present.spans {
-      if request.start < span.start < request.end { span.end - span.start < link.request_cost }
+    every from in request.start..request.end {
+      every to in from + 1..=request.end {
+        if (every at in from..to { present.has(at) }) { to - from < link.request_cost }
+      }
     }
   }
 

@@ -1,6 +1,10 @@
 // Sets of byte offsets, kept as sorted ranges. They're exact to the byte, and their size depends on
 // how scattered the offsets are and not on how large the file is.
 
+import sorted { SortedMap }
+
+const max_size = 1 << 56
+
 // The offsets from start up to, but not including, end.
 pub data Span { start: Size, end: Size } where start <= end
 
@@ -8,21 +12,27 @@ pub fn Span.size(self) -> Size { @end - @start }
 
 pub spec fn Span.has(self, at: Int) -> Bool { @start <= at < @end }
 
-pub type SpanSet { pub readonly spans: List<Span> = [] }
-  // The spans are in order, and none is empty or touches another.
-  claim every span in @spans { span.start < span.end }
-  claim every j in 0..@spans.size {
-    every i in 0..j { @spans[i].end < @spans[j].start }
+// Each span is an entry from its end to its start, so that one search finds the span that has an
+// offset, or else the next one.
+pub type SpanSet { start_by_end: SortedMap<Int, Size> }
+  claim @start_by_end.is_valid()
+
+  // No span is empty or touches another.
+  claim every entry in @start_by_end.entries() { entry.value < entry.key <= max_size }
+  claim every a in @start_by_end.entries() {
+    every b in @start_by_end.entries() {
+      if a.key < b.key { a.key < b.value }
+    }
   }
 
 pub spec fn SpanSet.has(self, at: Int) -> Bool {
-  any span in @spans { span.has(at) }
+  any entry in @start_by_end.entries() { entry.value <= at < entry.key }
 }
 
 pub fn SpanSet.new() -> SpanSet {
   claim every at: Int { not result.has(at) }
 
-  SpanSet {}
+  SpanSet { start_by_end: SortedMap.new() }
 }
 
 pub fn SpanSet.is_empty(self) -> Bool {
@@ -30,11 +40,20 @@ pub fn SpanSet.is_empty(self) -> Bool {
     every at: Int { not @has(at) }
   }
 
-  @spans.is_empty()
+  @start_by_end.is_empty()
+}
+
+// Returns the spans in order.
+pub fn SpanSet.list(self) -> List<Span> {
+  @start_by_end.iter().map((end, start) => Span { start, end })
 }
 
 // Returns how many offsets the set has.
-pub fn SpanSet.count(self) -> Int { @spans.sum(span => span.size()) }
+pub fn SpanSet.count(self) -> Int {
+  var count = 0
+  for (end, start) in @start_by_end.pairs() { count += end - start }
+  count
+}
 
 // Returns the first offset in from..limit that isn't in the set, or limit if there's none.
 pub fn SpanSet.run_end(self, from: Size, limit: Size) -> Size {
@@ -43,7 +62,7 @@ pub fn SpanSet.run_end(self, from: Size, limit: Size) -> Size {
   claim every at in from..result { @has(at) }
   claim result == limit or not @has(result)
 
-  span = @spans.get(@count_ended_by(from)) else return from
+  span = @first_ending_after(from) else return from
   if span.start <= from { min(span.end, limit) } else { from }
 }
 
@@ -54,7 +73,7 @@ pub fn SpanSet.gap_end(self, from: Size, limit: Size) -> Size {
   claim every at in from..result { not @has(at) }
   claim result == limit or @has(result)
 
-  span = @spans.get(@count_ended_by(from)) else return limit
+  span = @first_ending_after(from) else return limit
   min(max(span.start, from), limit)
 }
 
@@ -71,7 +90,7 @@ pub fn SpanSet.overlaps(self, start: Int, end: Int) -> Bool {
     every at in start..end { not @has(at) }
   }
 
-  @spans.get(@count_ended_by(start)) is some(span) and span.start < end
+  @first_ending_after(start) is some(span) and span.start < end
 }
 
 pub fn SpanSet.add(edit self, span: Span) {
@@ -79,25 +98,67 @@ pub fn SpanSet.add(edit self, span: Span) {
 
   if span.start == span.end { return }
 
-  // The spans in first..last overlap or touch the new one.
-  first = @count_ended_by(span.start - 1)
-  var last = first
-  while last < @spans.size and @spans[last].start <= span.end { last += 1 }
+  // Take out each span that overlaps or touches the new one.
+  var joined = span
+  while @first_ending_after(span.start - 1) is some(other) and other.start <= span.end {
+    invariant joined.start <= span.start and span.end <= joined.end
+    invariant every at: Int {
+      (@has(at) or joined.has(at)) == ((old self).has(at) or span.has(at))
+    }
 
-  if first == last {
-    @spans.insert(first, span)
-  } else {
-    start = min(span.start, @spans[first].start)
-    end = max(span.end, @spans[last - 1].end)
-    @spans[first] = Span { start, end }
-    @spans.remove_range(first + 1, last)
+    invariant every entry in @start_by_end.entries() {
+      entry.key < joined.start
+        or joined.end < entry.value
+        or (span.start <= entry.key and entry.value <= span.end)
+    }
+
+    decreases @start_by_end.size
+
+    joined = Span { start: min(joined.start, other.start), end: max(joined.end, other.end) }
+    @remove_whole(other)
   }
+
+  @put_apart(joined)
 }
 
-// Returns how many spans end at or before an offset.
-fn SpanSet.count_ended_by(self, at: Int) -> Size {
-  claim result <= @spans.size
-  claim every i, span in @spans { (i < result) == (span.end <= at) }
+fn SpanSet.remove_whole(edit self, span: Span) {
+  proved require any entry in @start_by_end.entries() {
+    entry.key == span.end and entry.value == span.start
+  }
 
-  @spans.partition_point(span => span.end <= at)
+  claim every at: Int { @has(at) == ((old self).has(at) and not span.has(at)) }
+  claim every entry in @start_by_end.entries() {
+    entry.key != span.end and (old @start_by_end).entries().has(entry)
+  }
+
+  claim @start_by_end.size == old @start_by_end.size - 1
+
+  _ = @start_by_end.remove(span.end)
+}
+
+fn SpanSet.put_apart(edit self, span: Span) {
+  proved require span.start < span.end
+  proved require every entry in @start_by_end.entries() {
+    entry.key < span.start or span.end < entry.value
+  }
+
+  claim every at: Int { @has(at) == ((old self).has(at) or span.has(at)) }
+
+  _ = @start_by_end.put(span.end, span.start)
+}
+
+fn SpanSet.first_ending_after(self, at: Int) -> Span? {
+  claim if result is some(span) {
+    at < span.end and any entry in @start_by_end.entries() {
+      entry.key == span.end and entry.value == span.start
+    }
+  }
+
+  claim every entry in @start_by_end.entries() {
+    entry.key <= at or (result is some(span) and span.end <= entry.key)
+  }
+
+  var later = @start_by_end.iter().greater_than(at)
+  entry = try later.next()
+  Span { start: entry.value, end: entry.key }
 }

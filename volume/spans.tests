@@ -5,9 +5,9 @@ fn between(a: Size, b: Size) -> Span { Span { start: min(a, b), end: max(a, b) }
 test "spans that touch or overlap become one" {
   var set = SpanSet.new()
   for (start, end) in [(10, 20), (30, 40), (50, 50), (21, 25)] { set.add(between(start, end)) }
-  expect set.spans == [between(10, 20), between(21, 25), between(30, 40)]
+  expect set.list() == [between(10, 20), between(21, 25), between(30, 40)]
   set.add(between(20, 30))
-  expect set.spans == [between(10, 40)]
+  expect set.list() == [between(10, 40)]
 }
 
 test "a set agrees with a flag for each offset" (
