@@ -1,6 +1,6 @@
 // All of a volume's files, and the space that they share.
 
-import ../course { Edition, Piece, Request }
+import ../course { Course, Edition, Piece, Request }
 import ./file { File, check_space }
 import ./plan { Link }
 import ./problem { Problem }
@@ -12,6 +12,34 @@ pub type FileId = distinct Int
 
 pub type Store { pub readonly files: Map<FileId, File>, pub readonly free_space: Int, next_id: Int }
   claim every id, _ in @files { Int(id) < @next_id }
+  claim every method { keeps_editions(old self, self) }
+  claim every method except [write] { keeps_notes(old self, self) }
+
+pub spec fn Store.byte(self, id: FileId, at: Size) -> u8? { (try @files.get(id)).byte(at) }
+
+pub spec fn Store.note(self, id: FileId, at: Size) -> u8? { (try @files.get(id)).note(at) }
+
+pub spec fn keeps_notes(before: Store, after: Store) -> Bool {
+  every id: FileId {
+    every at: Size { after.note(id, at) == before.note(id, at) }
+  }
+}
+
+// No id comes to mean another file or another edition, even after its file has been removed.
+pub spec fn keeps_editions(before: Store, after: Store) -> Bool {
+  before.next_id <= after.next_id and every id, file in after.files {
+    if before.files.get(id) is some(earlier) {
+      file.path == earlier.path and file.edition == earlier.edition
+    } else {
+      Int(id) >= before.next_id
+    }
+  }
+}
+
+// Whether a piece is of this edition, and has this byte at this offset.
+pub spec fn supplies(piece: Piece, edition: Edition, at: Size, byte: u8) -> Bool {
+  piece.tag == edition.tag and piece.bytes.get(at - piece.start) == byte
+}
 
 pub fn Store.new(capacity: Size) -> Store {
   Store { files: Map(), free_space: capacity, next_id: 0 }
@@ -26,6 +54,30 @@ pub fn Store.add(edit self, take path: Text, take edition: Edition) -> FileId {
 
 // Downloads what's missing from a span. If it fails, the pieces that have arrived are kept.
 pub fn Store.fetch(edit self, id: FileId, span: Span, link: Link) fails Problem {
+  require @files.has(id)
+  spec file = old @files[id]
+
+  claim @files.has(id) and @files[id].size == file.size
+  claim if succeeds {
+    every at in span.start..span.end { @byte(id, at) is not none }
+  }
+
+  claim before Course.fetch(request) {
+    request.path == file.path
+      and request.tag == file.edition.tag
+      and every at in request.start..request.end { file.note(at) is none }
+  }
+
+  // Each byte is as it was, or else it was missing and the server sent it for this edition.
+  claim every at: Size {
+    @byte(id, at) == file.byte(at)
+      or (file.byte(at) is none
+        and @byte(id, at) is some(byte)
+        and any Course.fetch(_) returned reply {
+          reply is :sent(piece) and supplies(piece, file.edition, at, byte)
+        })
+  }
+
   @check_fits(id, span)
   while @files[id].next_request(span, link) is some(request) {
     @fill(id, request, remote.fetch(request))
@@ -40,6 +92,17 @@ pub fn Store.check_fits(self, id: FileId, span: Span) fails Problem {
 
 // Stores the answer to a request.
 pub fn Store.fill(edit self, id: FileId, request: Request, piece: Piece) fails Problem {
+  require @files.has(id)
+  spec before = old @files[id]
+
+  claim @files.has(id) and @files[id].size == before.size
+  claim every at: Size {
+    @byte(id, at) == before.byte(at)
+      or (before.byte(at) is none
+        and @byte(id, at) is some(byte)
+        and supplies(piece, before.edition, at, byte))
+  }
+
   // A piece of another edition says that ours is gone, whatever its size.
   if piece.tag == request.tag and not answers(piece, request) { fail :bad_reply }
 
@@ -50,6 +113,17 @@ pub fn Store.fill(edit self, id: FileId, request: Request, piece: Piece) fails P
 }
 
 pub fn Store.write(edit self, id: FileId, at: Size, bytes: [u8]) fails Problem {
+  claim every other: FileId {
+    every offset: Size {
+      if succeeds and other == id and at <= offset < at + bytes.size {
+        @note(other, offset) == bytes[offset - at]
+      } else {
+        @note(other, offset) == (old self).note(other, offset)
+          and @byte(other, offset) == (old self).byte(other, offset)
+      }
+    }
+  }
+
   edit file = @files[id]
   space_before = file.space()
   file.write(at, bytes, @free_space)
