@@ -7,13 +7,15 @@ import ./course { Course, Piece, Request }
 import ./volume/plan
 import ./volume/problem
 import ./volume/spans
-import ./volume/store { FileId, Store }
+import ./volume/store { FileId, Store, keeps_editions, keeps_notes }
 import ./volume/tree { FolderId, Node, Subtree, Tree }
 
-pub type RequestSize = plan.RequestSize
+// There's one way to download, so the claims on it cover every request.
+claim never uses Course.fetch except [Store.fetch]
 
 pub type Link = plan.Link
 pub type Problem = problem.Problem
+pub type RequestSize = plan.RequestSize
 pub type Span = spans.Span
 
 // Refers to a folder, or to one edition of a file. Use it only with the volume that it came from.
@@ -44,6 +46,30 @@ pub data Released { freed: Int, pinned_files: Int }
 pub type Download { file: Handle, pub readonly request: Request }
 
 pub type Volume { tree: Tree, store: Store, pub link: Link }
+  claim every pub method { keeps_editions(old @store, @store) }
+  claim every pub method except [write] { keeps_notes(old @store, @store) }
+
+// The byte that's stored at an offset, or none if it's missing.
+pub spec fn Volume.byte(self, file: Handle, at: Size) -> u8? {
+  if file.node is :file(id) { @store.byte(id, at) } else { none }
+}
+
+// What the student wrote at an offset, if anything.
+pub spec fn Volume.note(self, file: Handle, at: Size) -> u8? {
+  if file.node is :file(id) { @store.note(id, at) } else { none }
+}
+
+spec fn Volume.size_of(self, file: Handle) -> Size? {
+  :file(id) = file.node else return none
+  @store.files.get(id)?.size
+}
+
+// Whether these are all of a range's bytes, as far as the file goes, and none of them is missing.
+spec fn Volume.holds(self, file: Handle, at: Size, size: Size, bytes: [u8]) -> Bool {
+  @size_of(file) is some(end)
+    and bytes.size == max(min(size, end - at), 0)
+    and every i, byte in bytes { @byte(file, at + i) == byte }
+}
 
 // Makes a volume that holds at most this many bytes, without calling the server.
 pub fn Volume.new(capacity: Size, link: Link = Link {}) -> Volume {
@@ -73,12 +99,19 @@ pub fn Volume.list(edit self, folder: Handle) -> List<Item> fails Problem uses C
 // only at the end of the file.
 pub fn Volume.read(edit self, file: Handle, at: Size, size: Size) -> List<u8> fails Problem
     uses Course {
+  claim if succeeds { @holds(file, at, size, result) }
+
   @fetch(file, at, size)
   @read_offline(file, at, size)
 }
 
 // Is like read, but fails with :not_present where that would call the server.
 pub fn Volume.read_offline(self, file: Handle, at: Size, size: Size) -> List<u8> fails Problem {
+  claim if succeeds { @holds(file, at, size, result) }
+  claim succeeds
+    == (@size_of(file) is some(end)
+      and every offset in at..min(at + size, end) { @byte(file, offset) is not none })
+
   stored = @store.files[@file_id(file)]
   stored.read(stored.clip(at, size))
 }
@@ -91,6 +124,12 @@ pub fn Volume.fetch(edit self, file: Handle, at: Size, size: Size) fails Problem
 
 // Returns the next request that fetch would make, or none if the range is all here.
 pub fn Volume.next_download(self, file: Handle, at: Size, size: Size) -> Download? fails Problem {
+  claim if succeeds and result is some(download) {
+    download.file == file and every offset in download.request.start..download.request.end {
+      @note(file, offset) is none
+    }
+  }
+
   id = @file_id(file)
   stored = @store.files[id]
   span = stored.clip(at, size)
@@ -109,6 +148,14 @@ pub fn Volume.deliver(edit self, download: Download, piece: Piece) fails Problem
 // Writes a note over a file's bytes, or at its end, without calling the server. It's all written or
 // else nothing is.
 pub fn Volume.write(edit self, file: Handle, at: Size, bytes: [u8]) fails Problem {
+  claim every other: Handle {
+    every offset: Size {
+      is_written = succeeds and other == file and at <= offset < at + bytes.size
+      @note(other, offset)
+        == if is_written { some(bytes[offset - at]) } else { (old self).note(other, offset) }
+    }
+  }
+
   @store.write(@file_id(file), at, bytes)
 }
 
@@ -154,7 +201,12 @@ pub fn Volume.set_aside(edit self, folder: Handle, name: Str, new_name: Str) fai
   @tree.set_aside(edit @store, id, name, new_name)
 }
 
+// Says how much of a file or a folder is here, without calling the server.
 pub fn Volume.status(self, handle: Handle) -> Status fails Problem {
+  claim if succeeds and result.is_ready_offline and @size_of(handle) is some(size) {
+    every at in 0..size { @byte(handle, at) is not none }
+  }
+
   Subtree { files, folders } = @tree.subtree(@node(handle))
   unvisited = folders.count(id => not @tree.folders[id].is_visited)
   var status = Status {
@@ -168,7 +220,13 @@ pub fn Volume.status(self, handle: Handle) -> Status fails Problem {
     is_ready_offline: unvisited == 0 and @tree.first_remnant(folders) is none,
   }
 
-  for id in files {
+  for index, id in files {
+    invariant if status.is_ready_offline {
+      every done in files[..index] {
+        @store.files.get(done) is some(seen) and seen.is_ready_offline()
+      }
+    }
+
     file = @store.files[id]
     status.size = status.size.checked_add(file.size) else fail :too_large
     status.present += file.present.count()

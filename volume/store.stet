@@ -36,6 +36,10 @@ pub spec fn keeps_editions(before: Store, after: Store) -> Bool {
   }
 }
 
+pub spec fn keeps_notes_and_editions(before: Store, after: Store) -> Bool {
+  keeps_notes(before, after) and keeps_editions(before, after)
+}
+
 // Whether a piece is of this edition, and has this byte at this offset.
 pub spec fn supplies(piece: Piece, edition: Edition, at: Size, byte: u8) -> Bool {
   piece.tag == edition.tag and piece.bytes.get(at - piece.start) == byte

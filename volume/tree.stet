@@ -3,7 +3,7 @@
 import ../course { Entry }
 import ./problem { Problem }
 import ./remote
-import ./store { FileId, Store }
+import ./store { FileId, Store, keeps_notes_and_editions }
 
 // An id is never used for a second folder.
 pub type FolderId = distinct Int
@@ -47,6 +47,8 @@ pub fn Tree.has(self, store: Store, node: Node) -> Bool {
 
 // Follows a path, and visits each folder that it passes through.
 pub fn Tree.find(edit self, edit store: Store, path: Str) -> Node fails Problem {
+  claim keeps_notes_and_editions(old store, store)
+
   var node = Node.folder(top)
   for name in path.split('/') {
     if name.is_empty() { continue }
@@ -60,11 +62,15 @@ pub fn Tree.find(edit self, edit store: Store, path: Str) -> Node fails Problem 
 
 // Fills a folder with placeholders, unless that's been done.
 pub fn Tree.visit(edit self, edit store: Store, id: FolderId) fails Problem {
+  claim keeps_notes_and_editions(old store, store)
+
   if not @folders[id].is_visited { @merge(edit store, id, remote.list(@folders[id].path)) }
 }
 
 // Lists a folder again, and each visited folder below it that the server still has.
 pub fn Tree.refresh(edit self, edit store: Store, first: FolderId) fails Problem {
+  claim keeps_notes_and_editions(old store, store)
+
   var waiting: List<FolderId> = [first]
   while waiting.pop() is some(id) {
     listing = remote.list(@folders[id].path)
@@ -83,6 +89,8 @@ pub fn Tree.refresh(edit self, edit store: Store, first: FolderId) fails Problem
 // Renames an entry that has notes, and gives its name to whatever the server lists under it now.
 pub fn Tree.set_aside(edit self, edit store: Store, id: FolderId, name: Str, new_name: Str)
     fails Problem {
+  claim keeps_notes_and_editions(old store, store)
+
   node = @folders[id].entries.get(name) else fail :not_found
   if @subtree(node).files.all(file => store.files[file].notes.is_empty()) { fail :no_notes }
   if not remote.is_name(new_name) { fail :bad_name }
@@ -103,6 +111,8 @@ pub fn Tree.set_aside(edit self, edit store: Store, id: FolderId, name: Str, new
 
 // Visits every folder at or below a node.
 pub fn Tree.visit_all(edit self, edit store: Store, top_node: Node) fails Problem {
+  claim keeps_notes_and_editions(old store, store)
+
   var waiting: List<Node> = [top_node]
   while waiting.pop() is some(node) {
     :folder(id) = node else continue
@@ -113,6 +123,8 @@ pub fn Tree.visit_all(edit self, edit store: Store, top_node: Node) fails Proble
 
 // Returns what's known to be at or below a node, without calling the server.
 pub fn Tree.subtree(self, node: Node) -> Subtree {
+  claim if node is :file(id) { result.files == [id] }
+
   var found = Subtree {}, next = 0
   found.add(node)
   while next < found.folders.size {
@@ -129,6 +141,8 @@ pub fn Tree.first_remnant(self, ids: [FolderId]) -> Str? {
 
 // Brings a folder's entries into line with the server's listing.
 fn Tree.merge(edit self, edit store: Store, id: FolderId, listing: [Entry]) {
+  claim keeps_notes_and_editions(old store, store)
+
   before = replace(edit @folders[id].entries, Map())
   var entries = Map<Text, Node>()
   for entry in listing {
@@ -152,6 +166,8 @@ fn Tree.merge(edit self, edit store: Store, id: FolderId, listing: [Entry]) {
 
 // Returns what should have a node's name, now that the server lists this entry under it.
 fn Tree.update(edit self, edit store: Store, parent: FolderId, node: Node, entry: Entry) -> Node {
+  claim keeps_notes_and_editions(old store, store)
+
   if @is_same(store, parent, node, entry) {
     if node is :file(id) { store.mark_current(id) }
     return node
@@ -181,6 +197,8 @@ fn Tree.is_same(self, store: Store, parent: FolderId, node: Node, entry: Entry) 
 // Removes what's at or below a node, apart from the files that the student relies on and the
 // folders that lead to them.
 fn Tree.retire(edit self, edit store: Store, node: Node) {
+  claim keeps_notes_and_editions(old store, store)
+
   Subtree { files, folders } = @subtree(node)
   for id in files { store.retire(id) }
   for id in reverse folders {
