@@ -39,8 +39,8 @@ pub data Status {
   is_ready_offline: Bool,
 }
 
-// How many bytes a release freed, and how many files it left alone because they're pinned.
-pub data Released { freed: Int, pinned_files: Int }
+// How many bytes a release freed, and how many files it left alone.
+pub data Released { freed: Int, kept_files: Int }
 
 // A request that the caller makes itself, so that the volume can be used while it waits.
 pub type Download { file: Handle, pub readonly request: Request }
@@ -175,14 +175,21 @@ pub fn Volume.unpin(edit self, handle: Handle) fails Problem {
 }
 
 // Turns a file, or everything in a folder, back into placeholders. Notes and pinned files stay.
+// So does an outdated workbook in a folder, since the text around its notes may be the last copy.
+// To release that, pass its own handle.
 pub fn Volume.release(edit self, handle: Handle) -> Released fails Problem {
-  files = @tree.subtree(@node(handle)).files
-  free_before = @store.free_space
-  @store.release(files)
-  Released {
-    freed: @store.free_space - free_before,
-    pinned_files: files.count(id => @store.files[id].is_pinned),
+  var released = Released { freed: 0, kept_files: 0 }
+  for id in @tree.subtree(@node(handle)).files {
+    file = @store.files[id]
+    is_last_copy = file.is_outdated and not file.notes.is_empty()
+    if file.is_pinned or (is_last_copy and handle.node is :folder(_)) {
+      released.kept_files += 1
+    } else {
+      released.freed += @store.release(id)
+    }
   }
+
+  released
 }
 
 // Looks for changes in a folder, and in the visited folders below it. A file that has changed

@@ -36,7 +36,13 @@ type Steps = List<Step> where it.size <= 24
 
 type Cell = missing | fetched | note(u8)
 
-data ModelFile { edition: Int, original: List<u8>, cells: List<Cell>, is_pinned: Bool = false }
+data ModelFile {
+  edition: Int,
+  original: List<u8>,
+  cells: List<Cell>,
+  is_pinned: Bool = false,
+  is_outdated: Bool = false,
+}
 
 fn placeholder(edition: Int, size: Size) -> ModelFile {
   ModelFile { edition, original: pattern(size, seed: edition), cells: List.filled(size, :missing) }
@@ -191,7 +197,7 @@ fn take_step(edit volume: Volume, edit model: Model, step: Step) {
     :release(pick) => {
       _ = volume.release(volume.open(folders[pick]))
       for edit file in model.files[pick..] {
-        if file.is_pinned { continue }
+        if file.is_pinned or (file.is_outdated and file.has_notes()) { continue }
         for edit cell in file.cells {
           if cell == :fetched { cell = :missing }
         }
@@ -205,8 +211,12 @@ fn take_step(edit volume: Volume, edit model: Model, step: Step) {
       volume.refresh(volume.open(""))
       for pick, latest in model.published {
         edit file = model.files[pick]
-        if file.edition == latest.edition or file.has_notes() or file.is_ready() { continue }
-        file = ModelFile { ..latest, is_pinned: file.is_pinned }
+        if file.edition == latest.edition { continue }
+        if file.has_notes() or file.is_ready() {
+          file.is_outdated = true
+        } else {
+          file = ModelFile { ..latest, is_pinned: file.is_pinned }
+        }
       }
     }
   }
@@ -225,6 +235,7 @@ fn expect_same(edit volume: Volume, model: Model) {
 
     expect volume.status(handle).size == file.cells.size
     expect volume.status(handle).is_pinned == file.is_pinned
+    expect volume.status(handle).outdated_files == Int(file.is_outdated)
     expect volume.status(volume.open(folders[pick])).is_ready_offline
       == model.files[pick..].all(inside => inside.is_ready())
   }

@@ -9,11 +9,11 @@ test "releasing a finished unit makes room for the next" {
   (first, second) = (volume.open("unit-1"), volume.open("unit-2"))
   volume.pin(first)
   expect volume.pin(second) fails :no_space(4096)
-  expect volume.release(first) == Released { freed: 0, pinned_files: 3 }
+  expect volume.release(first) == Released { freed: 0, kept_files: 3 }
   expect volume.status(first).is_ready_offline
 
   volume.unpin(first)
-  expect volume.release(first) == Released { freed: 7 * 4096, pinned_files: 0 }
+  expect volume.release(first) == Released { freed: 7 * 4096, kept_files: 0 }
   volume.pin(second)
   expect volume.list(first).size == 3 and volume.status(first).present == 0
 }
@@ -40,4 +40,18 @@ test "a lesson that's larger than the volume can be played by releasing what's b
   }
 
   expect heard == audio and Course.bytes_sent == audio.size
+}
+
+test "releasing a unit spares a workbook that can't be fetched again" {
+  var volume = Volume.new(plenty)
+  (unit, workbook) = (volume.open("unit-1"), volume.open("unit-1/workbook.txt"))
+  volume.fetch(workbook, 0, 99)
+  volume.write(workbook, 3, "suis")
+  Course.publish("unit-1/workbook.txt", "Tu __ Anna ?")
+  volume.refresh(unit)
+  expect volume.release(unit).kept_files == 1
+  expect volume.read_offline(workbook, 0, 99) == "Je suis Anna."
+
+  expect volume.release(workbook).kept_files == 0
+  expect pairs(volume.present(workbook)) == [(3, 7)]
 }

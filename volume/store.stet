@@ -160,15 +160,14 @@ pub fn Store.set_pinned(edit self, ids: [FileId], is_pinned: Bool) {
   for id in ids { @files[id].is_pinned = is_pinned }
 }
 
-// Frees all but the notes of each file that isn't pinned.
-pub fn Store.release(edit self, ids: [FileId]) {
-  for id in ids {
-    edit file = @files[id]
-    if file.is_pinned { continue }
-    space_before = file.space()
-    file.release()
-    @free_space += space_before - file.space()
-  }
+// Frees all of a file but its notes, and returns how many bytes that was.
+pub fn Store.release(edit self, id: FileId) -> Int {
+  edit file = @files[id]
+  space_before = file.space()
+  file.release()
+  freed = space_before - file.space()
+  @free_space += freed
+  freed
 }
 
 // Removes a file that the server no longer lists, unless the student relies on it.
