@@ -19,3 +19,29 @@
 5. One file never mixes two of the tutor's editions.
 6. Two gaps share a request only when that's cheaper than two requests.
 7. The course never takes more space than I gave it.
+
+## Other rules
+- Ready offline means pinned and complete. A folder is ready when all of it has been visited and each
+  file in it is ready, so an empty one is ready as soon as it's been visited.
+- Pinning a folder pins the files that it has then. One that's added later needs another pin.
+- A pin that can't fit pins and downloads nothing, and a read that can't fit downloads nothing. A pin
+  that meets a file that's gone saves the others, and then fails.
+- Capacity only counts files' contents, in blocks of 4 KiB. A released file keeps each block that has
+  a note, but only the note counts as present.
+- A request never reaches outside the range that was asked for. Gaps aren't joined across a note, on a
+  tie in cost, or if the request would pass `max_request`.
+- Nothing is retried, and the volume sets no time limit. What arrived before a failure is kept.
+- A read at or past the end of a file returns no bytes. A write can't start past the end.
+- Files can't be created, shortened or deleted locally, and notes aren't sent to the server.
+- Changes on the server only show after a refresh, which covers the visited folders below it too. An
+  edition is its tag and its size.
+- A refresh keeps a changed or removed file if it has notes or is ready offline, and counts it as
+  outdated. Any other is replaced or removed, and its handle goes stale. An unfinished pin moves to
+  the new edition. To update a lesson that's ready offline, unpin it, refresh, and pin it again.
+- A removed folder stays for as long as it holds such a file. If it has lost anything else, neither it
+  nor a folder above it is ready offline, and pinning them ends with `:gone`.
+- Releasing a folder spares an outdated file that has notes, since the text around them may be the
+  last copy. Releasing that file itself does free the text.
+- Names are compared byte for byte, and extra slashes in a path are ignored. A listing is refused if
+  it repeats a name, or has one that's empty, is `.` or `..`, or has a slash.
+- A file can have up to 2^56 bytes. A folder whose total doesn't fit in an Int fails with `:too_large`.
