@@ -41,6 +41,18 @@ test "a download needs space both when it starts and when it arrives" {
   expect volume.next_download(welcome, 0, 4) fails :no_space(4096)
 }
 
+test "downloads are planned by the volume's own link, even after that's changed" {
+  var volume = Volume.new(plenty, Link { request_cost: 10, max_request: 500 })
+  file = volume.open("unit-1/audio.ogg")
+  volume.fetch(file, 100, 9)
+  volume.fetch(file, 200, 10)
+  expect volume.next_download(file, 0, 300)?.request.end == 200
+  expect volume.next_download(file, 210, 9000)?.request.end == 710
+
+  volume.link.request_cost = 11
+  expect volume.next_download(file, 0, 300)?.request.end == 300
+}
+
 // Lets tasks share one file of a volume.
 port Desk {
   next_download(at: Size) -> Download? fails Problem

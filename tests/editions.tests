@@ -142,3 +142,55 @@ test "a dropped folder that holds notes can be set aside too" {
   expect names_in(edit volume, "") == ["welcome.txt", "unit-1", "old"]
   expect volume.read(volume.open("old/words.txt"), 0, 4) == "CHAT"
 }
+
+test "a second workbook can't be set aside under the name of an earlier one" {
+  var volume = Volume.new(plenty)
+  unit = volume.open("unit-1")
+  volume.write(volume.open("unit-1/workbook.txt"), 3, "suis")
+  volume.set_aside(unit, "workbook.txt", "mine.txt")
+  volume.write(volume.open("unit-1/workbook.txt"), 3, "vois")
+
+  // The server doesn't list this name, so only the folder itself knows that it's in use.
+  expect volume.set_aside(unit, "workbook.txt", "mine.txt") fails :name_taken
+  expect text_at(edit volume, "unit-1/mine.txt") == "Je suis Anna."
+  expect text_at(edit volume, "unit-1/workbook.txt") == "Je vois Anna."
+}
+
+test "a course isn't ready offline while a unit anywhere below it is half lost" {
+  var volume = Volume.new(plenty)
+  top = volume.open("")
+  Course.publish("unit-1/extra/poem.txt", "Demain")
+  volume.pin(top)
+  volume.unpin(volume.open("unit-1/extra/poem.txt"))
+  for name in ["song.txt", "poem.txt"] { Course.withdraw("unit-1/extra/{name}") }
+  volume.refresh(top)
+
+  status = volume.status(volume.open(each("", "unit-1", "unit-1/extra")))
+  expect status.is_pinned and status.present == status.size and not status.is_ready_offline
+  expect volume.pin(top) fails :gone("unit-1/extra")
+}
+
+test "a file that was set aside doesn't pass for one that's published under its new name" {
+  var volume = Volume.new(plenty)
+  (top, welcome) = (volume.open(""), volume.open("welcome.txt"))
+  volume.write(welcome, 0, "b")
+  volume.set_aside(top, "welcome.txt", "mine.txt")
+
+  // A tag only tells the editions of one file apart, so another file may have the same one.
+  Course.list.answer_next(:listed([:file("mine.txt", Edition { tag: "1", size: 9 })]))
+  volume.refresh(top)
+  expect volume.open("mine.txt") == welcome and volume.status(welcome).outdated_files == 1
+}
+
+test "a folder that was set aside doesn't pass for one that's published under its new name" {
+  var volume = Volume.new(plenty)
+  (top, words) = (volume.open(""), volume.open("unit-2/words.txt"))
+  volume.write(words, 0, "CHAT")
+  volume.set_aside(top, "unit-2", "old")
+  Course.publish("old/other.txt", "autre")
+  volume.refresh(top)
+  expect volume.open("old/words.txt") == words and volume.status(words).outdated_files == 1
+
+  volume.set_aside(top, "old", "older")
+  expect names_in(edit volume, "old") == ["other.txt"]
+}
