@@ -1,7 +1,7 @@
 // Compares a volume with a plain model that keeps a cell for each byte.
 
-import course { Course }
-import lessons { Handle, Link, Problem, Volume }
+import course { Course, Piece }
+import lessons { Download, Handle, Link, Problem, Released, Volume }
 import memory_course { MemoryCourse }
 import sim
 import ./sample { pairs, pattern }
@@ -23,12 +23,31 @@ const offsets = [0, 1, 5, 9, 60, 4090, 4095, 4096, 4097, 4999, 5000, 5003, 8192,
 type Offset = Int where 0 <= it < offsets.size
 type Pick = Int where 0 <= it < 3
 
+// The folder with a given number holds the files from that number on.
+type Target = file(Pick) | folder(Pick)
+
+fn Target.path(self) -> Str {
+  match self {
+    :file(pick) => paths[pick]
+    :folder(pick) => folders[pick]
+  }
+}
+
+fn Target.picks(self) -> List<Int> {
+  match self {
+    :file(pick) => [pick]
+    :folder(pick) => List.filled_by(3 - pick, i => pick + i)
+  }
+}
+
 type Step =
   | read(Pick, Offset, Offset)
   | write(Pick, Offset, u8)
-  | pin(Pick)
-  | unpin(Pick)
-  | release(Pick)
+  | pin(Target)
+  | unpin(Target)
+  | release(Target)
+  | start_download(Pick, Offset, Offset)
+  | deliver(Pick, Offset)  // This picks a download, and says where its piece is cut short.
   | publish(Pick, Offset)
   | refresh
 
@@ -73,8 +92,17 @@ fn blocks_held(cells: [Cell]) -> Int {
 }
 
 const capacity_blocks = 5
+const link = Link { request_cost: 8, max_request: 3000 }
 
-data Model { files: List<ModelFile>, published: List<ModelFile>, calls_seen: Size = 0 }
+// A download that's under way, and the file and the edition that it's for.
+data Pending { download: Download, pick: Pick, edition: Int }
+
+data Model {
+  files: List<ModelFile>,
+  published: List<ModelFile>,
+  pending: List<Pending> = [],
+  calls_seen: Size = 0,
+}
 
 fn Model.free_blocks(self) -> Int {
   capacity_blocks - @files.sum(file => blocks_held(file.cells))
@@ -92,6 +120,18 @@ fn Model.is_gone(self, pick: Int, start: Int, end: Int) -> Bool {
   @files[pick].edition != @published[pick].edition and @files[pick].cells[start..end].has(:missing)
 }
 
+fn expect_worth_requesting(cells: [Cell]) {
+  expect not cells.any(cell => cell is :note(_))
+  expect cells.first() == :missing and cells.last() == :missing
+  expect cells.size <= link.max_request
+
+  var fetched_again = 0
+  for cell in cells {
+    fetched_again = if cell == :fetched { fetched_again + 1 } else { 0 }
+    expect fetched_again < link.request_cost
+  }
+}
+
 // Goes through the requests since the last step. It marks what arrived, and returns whether any
 // request was lost.
 fn Model.watch_network(edit self) -> Bool {
@@ -100,8 +140,7 @@ fn Model.watch_network(edit self) -> Bool {
     request = call.args.request
     edit file = @files[paths.find(request.path) else panic("it asked for an unknown file")]
     edit cells = file.cells[request.start..request.end]
-    expect not cells.any(cell => cell is :note(_))
-    expect cells.first() == :missing and cells.last() == :missing
+    expect_worth_requesting(cells)
     if call.result is :sent(_) {
       cells.fill(:fetched)
     } else if call.result is not :gone {
@@ -113,7 +152,7 @@ fn Model.watch_network(edit self) -> Bool {
   was_lost
 }
 
-type Outcome = done | no_space | gone | past_end | lost
+type Outcome = done | no_space | gone | past_end | stale | lost
 
 fn outcome(action: fn() fails Problem) -> Outcome {
   action() catch problem {
@@ -121,6 +160,7 @@ fn outcome(action: fn() fails Problem) -> Outcome {
       :no_space(_) => :no_space
       :gone(_) => :gone
       :past_end => :past_end
+      :stale_handle => :stale
       :interrupted | :unreachable | :bad_reply => :lost
       else => panic("{problem}")
     }
@@ -165,10 +205,9 @@ fn check_write(edit volume: Volume, edit model: Model, pick: Pick, start: Size, 
   }
 }
 
-// The folder with a given number holds the files from that number on.
-fn check_pin(edit volume: Volume, edit model: Model, pick: Pick) {
+fn check_pin(edit volume: Volume, edit model: Model, target: Target) {
   var needed = 0, expected = Outcome.done
-  for inside in pick..3 {
+  for inside in target.picks() {
     size = model.files[inside].cells.size
     needed += model.blocks_for(inside, 0, size)
     if model.is_gone(inside, 0, size) { expected = :gone }
@@ -177,32 +216,90 @@ fn check_pin(edit volume: Volume, edit model: Model, pick: Pick) {
   if needed > model.free_blocks() {
     expected = :no_space
   } else {
-    for edit file in model.files[pick..] { file.is_pinned = true }
+    for pick in target.picks() { model.files[pick].is_pinned = true }
   }
 
-  actual = outcome(() => volume.pin(volume.open(folders[pick])))
+  actual = outcome(() => volume.pin(volume.open(target.path())))
   expect actual == if model.watch_network() { :lost } else { expected }
-  if actual == :done { expect model.files[pick..].all(file => file.is_ready()) }
+  if actual == :done {
+    expect target.picks().all(pick => model.files[pick].is_ready())
+  }
+}
+
+fn check_release(edit volume: Volume, edit model: Model, target: Target) {
+  free_before = model.free_blocks()
+  var kept_files = 0
+  for pick in target.picks() {
+    edit file = model.files[pick]
+    if file.is_pinned or (target is :folder(_) and file.is_outdated and file.has_notes()) {
+      kept_files += 1
+      continue
+    }
+
+    for edit cell in file.cells {
+      if cell == :fetched { cell = :missing }
+    }
+  }
+
+  expect volume.release(volume.open(target.path()))
+    == Released { freed: (model.free_blocks() - free_before) * 4096, kept_files }
+}
+
+fn check_next_download(edit volume: Volume, edit model: Model, pick: Pick, a: Size, b: Size) {
+  file = model.files[pick]
+  (start, end) = (min(min(a, b), file.cells.size), min(max(a, b), file.cells.size))
+  first_gap = file.cells[start..end].find(:missing)
+  next = volume.next_download(volume.open(paths[pick]), min(a, b), (a - b).abs()) catch problem {
+    expect problem is :no_space(_) and first_gap is not none
+    expect model.blocks_for(pick, start, end) > model.free_blocks()
+    return
+  }
+
+  expect (next is none) == (first_gap is none)
+  download = next else return
+  request = download.request
+  expect request.path == paths[pick] and first_gap == request.start - start and request.end <= end
+  expect model.blocks_for(pick, request.start, request.end) <= model.free_blocks()
+  expect_worth_requesting(file.cells[request.start..request.end])
+  model.pending.push(Pending { download, pick, edition: file.edition })
+}
+
+// The download stays pending, so that a later step can deliver it again.
+fn check_deliver(edit volume: Volume, edit model: Model, newest: Pick, cut_at: Size) {
+  Pending { download, pick, edition } =
+    copy model.pending.last_items(newest + 1).first() else return
+  start = download.request.start
+  end = if start < cut_at < download.request.end { cut_at } else { download.request.end }
+  piece = Piece { tag: download.request.tag, start, bytes: pattern(end, seed: edition)[start..] }
+  expected: Outcome = if edition != model.files[pick].edition {
+    :stale
+  } else if model.blocks_for(pick, start, end) > model.free_blocks() {
+    :no_space
+  } else {
+    :done
+  }
+
+  expect outcome(() => volume.deliver(download, piece)) == expected
+  if expected != :done { return }
+  for edit cell in model.files[pick].cells[start..end] {
+    if cell == :missing { cell = :fetched }
+  }
 }
 
 fn take_step(edit volume: Volume, edit model: Model, step: Step) {
   match step {
     :read(pick, a, b) => check_read(edit volume, edit model, pick, offsets[a], offsets[b])
     :write(pick, at, byte) => check_write(edit volume, edit model, pick, offsets[at], byte)
-    :pin(pick) => check_pin(edit volume, edit model, pick)
-    :unpin(pick) => {
-      volume.unpin(volume.open(folders[pick]))
-      for edit file in model.files[pick..] { file.is_pinned = false }
+    :pin(target) => check_pin(edit volume, edit model, target)
+    :unpin(target) => {
+      volume.unpin(volume.open(target.path()))
+      for pick in target.picks() { model.files[pick].is_pinned = false }
     }
-    :release(pick) => {
-      _ = volume.release(volume.open(folders[pick]))
-      for edit file in model.files[pick..] {
-        if file.is_pinned or (file.is_outdated and file.has_notes()) { continue }
-        for edit cell in file.cells {
-          if cell == :fetched { cell = :missing }
-        }
-      }
+    :release(target) => check_release(edit volume, edit model, target)
+    :start_download(pick, a, b) => {
+      check_next_download(edit volume, edit model, pick, offsets[a], offsets[b])
     }
+    :deliver(newest, cut_at) => check_deliver(edit volume, edit model, newest, offsets[cut_at])
     :publish(pick, size) => {
       model.published[pick] = placeholder(model.published[pick].edition + 1, offsets[size])
       Course.publish(paths[pick], model.published[pick].original)
@@ -235,6 +332,7 @@ fn expect_same(edit volume: Volume, model: Model) {
 
     expect volume.status(handle).size == file.cells.size
     expect volume.status(handle).is_pinned == file.is_pinned
+    expect volume.status(handle).is_ready_offline == file.is_ready()
     expect volume.status(handle).outdated_files == Int(file.is_outdated)
     expect volume.status(volume.open(folders[pick])).is_ready_offline
       == model.files[pick..].all(inside => inside.is_ready())
@@ -242,7 +340,7 @@ fn expect_same(edit volume: Volume, model: Model) {
 }
 
 fn start() -> (Volume, Model) {
-  var volume = Volume.new(capacity_blocks * 4096, Link { request_cost: 8, max_request: 3000 })
+  var volume = Volume.new(capacity_blocks * 4096, link)
   for path in paths { _ = volume.open(path) }
   files = List.filled(3, placeholder(0, 5000))
   (volume, Model { files, published: files })
@@ -261,13 +359,15 @@ test "a volume agrees with the model when requests and replies are lost" {
   steps: List<Step> = [
     :read(1, 2, 3),
     :write(1, 6, 0),
-    :pin(1),
-    :unpin(2),
+    :start_download(2, 0, 4),
+    :pin(:folder(1)),
+    :unpin(:folder(2)),
     :read(0, 0, 7),
-    :release(0),
+    :release(:folder(0)),
+    :deliver(0, 3),
     :publish(2, 4),
     :read(2, 0, 13),
-    :pin(1),
+    :pin(:folder(1)),
   ]
 
   simulate(
