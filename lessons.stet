@@ -100,6 +100,7 @@ pub fn Volume.list(edit self, folder: Handle) -> List<Item> fails Problem uses C
 pub fn Volume.read(edit self, file: Handle, at: Size, size: Size) -> List<u8> fails Problem
     uses Course {
   claim if succeeds { @holds(file, at, size, result) }
+  claim before Store.fetch(link: used) { used == old @link }
 
   @fetch(file, at, size)
   @read_offline(file, at, size)
@@ -118,6 +119,8 @@ pub fn Volume.read_offline(self, file: Handle, at: Size, size: Size) -> List<u8>
 
 // Fetches what's missing from a range, as a player does to read ahead.
 pub fn Volume.fetch(edit self, file: Handle, at: Size, size: Size) fails Problem uses Course {
+  claim before Store.fetch(link: used) { used == old @link }
+
   id = @file_id(file)
   @store.fetch(id, @store.files[id].clip(at, size), @link)
 }
@@ -128,6 +131,10 @@ pub fn Volume.next_download(self, file: Handle, at: Size, size: Size) -> Downloa
     download.file == file and every offset in download.request.start..download.request.end {
       @note(file, offset) is none
     }
+  }
+
+  claim if succeeds and result is some(download) {
+    file.node is :file(id) and @store.files[id].suits_link(download.request, @link)
   }
 
   id = @file_id(file)
@@ -162,6 +169,8 @@ pub fn Volume.write(edit self, file: Handle, at: Size, bytes: [u8]) fails Proble
 // Saves a file, or everything in a folder, for use offline. If that can't fit, nothing is pinned or
 // downloaded. After any other failure, call it again to go on from where it stopped.
 pub fn Volume.pin(edit self, handle: Handle) fails Problem uses Course {
+  claim before Store.fetch(link: used) { used == old @link }
+
   node = @node(handle)
   @tree.visit_all(edit @store, node)
   Subtree { files, folders } = @tree.subtree(node)

@@ -37,6 +37,16 @@ pub spec fn File.note(self, at: Size) -> u8? {
   if @notes.has(at) { @byte(at) } else { none }
 }
 
+// Whether a request is small enough for a link, and each stretch that it downloads again costs less
+// than the request that it saves.
+pub spec fn File.suits_link(self, request: Request, link: Link) -> Bool {
+  request.end - request.start <= link.max_request and every from in request.start..request.end {
+    every to in from + 1..=request.end {
+      if (every at in from..to { @present.has(at) }) { to - from < link.request_cost }
+    }
+  }
+}
+
 pub fn File.new(take path: Text, take edition: Edition) -> File {
   claim every at: Size { result.byte(at) is none }
 
@@ -82,6 +92,7 @@ pub fn File.next_request(self, wanted: Span, link: Link) -> Request? {
       and request.tag == @edition.tag
       and request.start < request.end <= @edition.size
       and @byte(request.start) is none
+      and @suits_link(request, link)
       and every at in request.start..request.end { not @notes.has(at) }
   }
 

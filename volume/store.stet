@@ -69,6 +69,7 @@ pub fn Store.fetch(edit self, id: FileId, span: Span, link: Link) fails Problem 
   claim before Course.fetch(request) {
     request.path == file.path
       and request.tag == file.edition.tag
+      and file.suits_link(request, link)
       and every at in request.start..request.end { file.note(at) is none }
   }
 
