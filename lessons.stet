@@ -7,7 +7,7 @@ import ./course { Course, Piece, Request }
 import ./volume/plan
 import ./volume/problem
 import ./volume/spans
-import ./volume/store { FileId, Store, keeps_editions, keeps_notes }
+import ./volume/store { FileId, Store, keeps_editions, keeps_notes, space_taken }
 import ./volume/tree { FolderId, Node, Subtree, Tree }
 
 // There's one way to download, so the claims on it cover every request.
@@ -46,6 +46,7 @@ pub data Released { freed: Int, kept_files: Int }
 pub type Download { file: Handle, pub readonly request: Request }
 
 pub type Volume { tree: Tree, store: Store, pub link: Link }
+  claim every pub method { @store.capacity == old @store.capacity }
   claim every pub method { keeps_editions(old @store, @store) }
   claim every pub method except [write] { keeps_notes(old @store, @store) }
 
@@ -73,11 +74,17 @@ spec fn Volume.holds(self, file: Handle, at: Size, size: Size, bytes: [u8]) -> B
 
 // Makes a volume that holds at most this many bytes, without calling the server.
 pub fn Volume.new(capacity: Size, link: Link = Link {}) -> Volume {
+  claim result.store.capacity == capacity
+
   Volume { tree: Tree.new(), store: Store.new(capacity), link }
 }
 
 // Placeholders are free, and a file's contents take space in blocks of 4 KiB.
-pub fn Volume.free_space(self) -> Int { @store.free_space }
+pub fn Volume.free_space(self) -> Int {
+  claim result == @store.capacity - space_taken(@store.files)
+
+  @store.free_space
+}
 
 // Finds a file or a folder by a path such as "unit-1/audio.ogg". The top folder's is "". It lists
 // the folders on the way that haven't been visited, and downloads no part of any file.

@@ -15,13 +15,33 @@ pub spec fn Blocks.byte(self, at: Size) -> u8? {
   block[at % block_size]
 }
 
+// The space that the blocks take, in bytes.
+pub spec fn Blocks.taken(self) -> Int { @by_number.size * block_size }
+
+// The space that the blocks would take if all of a span were stored too.
+pub spec fn Blocks.taken_with(self, span: Span) -> Int {
+  if span.start == span.end { return @taken() }
+  first = span.start / block_size
+  end = span.end.ceil_div(block_size)
+  (@by_number.size - @count_between(first, end) + end - first) * block_size
+}
+
+spec fn Blocks.count_between(self, first: Int, end: Int) -> Int {
+  @by_number.entry_list().count(entry => first <= entry.key < end)
+}
+
 pub fn Blocks.new() -> Blocks { Blocks { by_number: Map() } }
 
-// Returns the space that the blocks take, in bytes.
-pub fn Blocks.space(self) -> Int { @by_number.size * block_size }
+pub fn Blocks.space(self) -> Int {
+  claim result == @taken()
+
+  @by_number.size * block_size
+}
 
 // Returns how much more space it would take to store all of a span.
 pub fn Blocks.space_needed(self, span: Span) -> Int {
+  claim result == @taken_with(span) - @taken()
+
   if span.start == span.end { return 0 }
   first = span.start / block_size
   end = span.end.ceil_div(block_size)
@@ -29,7 +49,12 @@ pub fn Blocks.space_needed(self, span: Span) -> Int {
   // A span may be far larger than the disk, so this goes through whichever is shorter.
   var held = 0
   if end - first <= @by_number.size {
-    for number in first..end { held += Int(@by_number.has(number)) }
+    for number in first..end {
+      invariant held == @count_between(first, number)
+
+      proof count_one_more(self, first, number)
+      held += Int(@by_number.has(number))
+    }
   } else {
     held = @by_number.count((number, _) => first <= number < end)
   }
@@ -44,8 +69,21 @@ pub fn Blocks.put(edit self, span: Span, bytes: [u8]) {
     if not span.has(at) and (old self).byte(at) is not none { @byte(at) == (old self).byte(at) }
   }
 
+  // It only adds blocks that the span touches.
+  claim every outer: Span {
+    if outer.start <= span.start and span.end <= outer.end {
+      @taken_with(outer) == (old self).taken_with(outer)
+    }
+  }
+
   var next = span.start
   while next < span.end {
+    invariant every outer: Span {
+      if outer.start <= span.start and span.end <= outer.end {
+        @taken_with(outer) == (old self).taken_with(outer)
+      }
+    }
+
     offset = next % block_size
     size = min(block_size - offset, span.end - next)
     from = next - span.start
@@ -74,6 +112,7 @@ pub fn Blocks.get(self, span: Span) -> List<u8> {
 
 // Frees each block that holds none of the given offsets.
 pub fn Blocks.keep_only(edit self, kept: SpanSet) {
+  claim @taken() <= (old self).taken()
   claim every at: Size {
     if kept.has(at) { @byte(at) == (old self).byte(at) }
   }
@@ -84,4 +123,28 @@ pub fn Blocks.keep_only(edit self, kept: SpanSet) {
   })
 
   @by_number.shrink_to_fit()
+}
+
+// Storing a span never frees space.
+pub proof fn Blocks.span_only_adds(self, span: Span) {
+  claim @taken() <= @taken_with(span)
+
+  count_fits(self, span.start / block_size, span.end.ceil_div(block_size))
+}
+
+proof fn count_fits(blocks: Blocks, first: Int, end: Int) {
+  require 0 <= first <= end <= 1 << 56
+  claim blocks.count_between(first, end) <= end - first
+  decreases end - first
+
+  if first < end {
+    count_fits(blocks, first, end - 1)
+    count_one_more(blocks, first, end - 1)
+  }
+}
+
+proof fn count_one_more(blocks: Blocks, first: Int, number: Int) {
+  require 0 <= first <= number < 1 << 56
+  claim blocks.count_between(first, number + 1)
+    == blocks.count_between(first, number) + Int(blocks.by_number.has(number))
 }

@@ -37,6 +37,15 @@ pub spec fn File.note(self, at: Size) -> u8? {
   if @notes.has(at) { @byte(at) } else { none }
 }
 
+// The space that the file's blocks take, in bytes.
+pub spec fn File.taken(self) -> Int {
+  opaque
+
+  claim result >= 0
+
+  @blocks.taken()
+}
+
 // Whether a request is small enough for a link, and each stretch that it downloads again costs less
 // than the request that it saves.
 pub spec fn File.suits_link(self, request: Request, link: Link) -> Bool {
@@ -48,7 +57,7 @@ pub spec fn File.suits_link(self, request: Request, link: Link) -> Bool {
 }
 
 pub fn File.new(take path: Text, take edition: Edition) -> File {
-  claim every at: Size { result.byte(at) is none }
+  claim result.taken() == 0 and every at: Size { result.byte(at) is none }
 
   size = edition.size
   File { path, edition, size, present: SpanSet.new(), notes: SpanSet.new(), blocks: Blocks.new() }
@@ -69,7 +78,11 @@ pub fn File.is_ready_offline(self) -> Bool {
   @is_pinned and @present.covers(@whole())
 }
 
-pub fn File.space(self) -> Int { @blocks.space() }
+pub fn File.space(self) -> Int {
+  claim result == @taken()
+
+  @blocks.space()
+}
 
 pub fn File.space_needed(self, span: Span) -> Int { @blocks.space_needed(span) }
 
@@ -105,7 +118,10 @@ pub fn File.next_request(self, wanted: Span, link: Link) -> Request? {
 pub fn File.fill(edit self, piece: Piece, free_space: Int) fails Problem {
   claim if fails { identical(self, old self) }
   claim identical(self, File { ..old self, present: @present, blocks: @blocks })
-  claim if succeeds { piece.tag == @edition.tag }
+  claim if succeeds {
+    piece.tag == @edition.tag and @taken() - (old self).taken() <= free_space
+  }
+
   claim if succeeds {
     every at: Size {
       if (old self).byte(at) is none and piece.start <= at < piece.start + piece.bytes.size {
@@ -123,11 +139,14 @@ pub fn File.fill(edit self, piece: Piece, free_space: Int) fails Problem {
 
   var start = @present.run_end(span.start, span.end)
   while start < span.end {
+    invariant @blocks.taken_with(span) == (old @blocks).taken_with(span)
+
     end = @present.gap_end(start, span.end)
     @blocks.put(Span { start, end }, piece.bytes[start - span.start..end - span.start])
     start = @present.run_end(end, span.end)
   }
 
+  proof @blocks.span_only_adds(span)
   @present.add(span)
 }
 
@@ -135,6 +154,7 @@ pub fn File.fill(edit self, piece: Piece, free_space: Int) fails Problem {
 pub fn File.write(edit self, start: Size, bytes: [u8], free_space: Int) fails Problem {
   claim if fails { identical(self, old self) }
   claim @path == old @path and @edition == old @edition
+  claim if succeeds { @taken() - (old self).taken() <= free_space }
   claim if succeeds {
     @size == max(old @size, start + bytes.size) and every at: Size {
       if start <= at < start + bytes.size {
@@ -152,6 +172,7 @@ pub fn File.write(edit self, start: Size, bytes: [u8], free_space: Int) fails Pr
   check_space(@space_needed(span), free_space)
 
   @blocks.put(span, bytes)
+  proof @blocks.span_only_adds(span)
   @present.add(span)
   @notes.add(span)
   @size = max(@size, end)
@@ -161,6 +182,7 @@ pub fn File.write(edit self, start: Size, bytes: [u8], free_space: Int) fails Pr
 pub fn File.release(edit self) {
   claim identical(self, File { ..old self, present: @present, blocks: @blocks })
   claim every at: Size { @byte(at) == (old self).note(at) }
+  claim @taken() <= (old self).taken()
 
   @present = @notes
   @blocks.keep_only(@notes)

@@ -10,7 +10,15 @@ import ./spans { Span }
 // An id is never used for a second file.
 pub type FileId = distinct Int
 
-pub type Store { pub readonly files: Map<FileId, File>, pub readonly free_space: Int, next_id: Int }
+pub type Store {
+  pub readonly files: Map<FileId, File>,
+  pub readonly capacity: Size,
+  pub readonly free_space: Int,
+  next_id: Int,
+}
+  // The files never take more than the capacity, and the free space is exactly what's left.
+  claim 0 <= @free_space and @free_space == @capacity - space_taken(@files)
+  claim every method { @capacity == old @capacity }
   claim every id, _ in @files { Int(id) < @next_id }
   claim every method { keeps_editions(old self, self) }
   claim every method except [write] { keeps_notes(old self, self) }
@@ -18,6 +26,10 @@ pub type Store { pub readonly files: Map<FileId, File>, pub readonly free_space:
 pub spec fn Store.byte(self, id: FileId, at: Size) -> u8? { (try @files.get(id)).byte(at) }
 
 pub spec fn Store.note(self, id: FileId, at: Size) -> u8? { (try @files.get(id)).note(at) }
+
+pub spec fn space_taken(files: Map<FileId, File>) -> Int {
+  files.entry_list().sum(entry => entry.value.taken())
+}
 
 pub spec fn keeps_notes(before: Store, after: Store) -> Bool {
   every id: FileId {
@@ -46,7 +58,7 @@ pub spec fn supplies(piece: Piece, edition: Edition, at: Size, byte: u8) -> Bool
 }
 
 pub fn Store.new(capacity: Size) -> Store {
-  Store { files: Map(), free_space: capacity, next_id: 0 }
+  Store { files: Map(), capacity, free_space: capacity, next_id: 0 }
 }
 
 pub fn Store.add(edit self, take path: Text, take edition: Edition) -> FileId {
