@@ -72,6 +72,16 @@ spec fn Volume.holds(self, file: Handle, at: Size, size: Size, bytes: [u8]) -> B
     and every i, byte in bytes { @byte(file, at + i) == byte }
 }
 
+// Whether a file has all of its bytes, or a folder has all of its entries.
+spec fn Volume.is_complete(self, node: Node) -> Bool {
+  match node {
+    :file(id) => @store.files.get(id) is some(file)
+      and every at in 0..file.size { file.byte(at) is not none }
+    :folder(id) =>
+      @tree.folders.get(id) is some(folder) and folder.is_visited and not folder.is_remnant
+  }
+}
+
 // Makes a volume that holds at most this many bytes, without calling the server.
 pub fn Volume.new(capacity: Size, link: Link = Link {}) -> Volume {
   claim result.store.capacity == capacity
@@ -230,7 +240,21 @@ pub fn Volume.status(self, handle: Handle) -> Status fails Problem {
     every at in 0..size { @byte(handle, at) is not none }
   }
 
-  Subtree { files, folders } = @tree.subtree(@node(handle))
+  // Whatever path is taken from a folder that's ready offline, nothing is missing there.
+  claim if succeeds and result.is_ready_offline {
+    every names: List<Text> {
+      if @tree.follow(handle.node, names) is some(node) { @is_complete(node) }
+    }
+  }
+
+  found = @tree.subtree(@node(handle))
+  prove every names: List<Text> {
+    if @tree.follow(handle.node, names) is some(node) { found.has(node) }
+  } by {
+    @tree.stays_inside(found, handle.node, names)
+  }
+
+  Subtree { files, folders } = found
   unvisited = folders.count(id => not @tree.folders[id].is_visited)
   var status = Status {
     size: 0,
@@ -244,6 +268,10 @@ pub fn Volume.status(self, handle: Handle) -> Status fails Problem {
   }
 
   for index, id in files {
+    invariant if status.is_ready_offline {
+      every inside in folders { @is_complete(:folder(inside)) }
+    }
+
     invariant if status.is_ready_offline {
       every done in files[..index] {
         @store.files.get(done) is some(seen) and seen.is_ready_offline()

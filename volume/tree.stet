@@ -23,6 +23,13 @@ pub data Folder {
 // The files and folders at or below a node. Each folder comes before the ones inside it.
 pub data Subtree { files: List<FileId> = [], folders: List<FolderId> = [] }
 
+pub spec fn Subtree.has(self, node: Node) -> Bool {
+  match node {
+    :file(id) => @files.has(id)
+    :folder(id) => @folders.has(id)
+  }
+}
+
 fn Subtree.add(edit self, node: Node) {
   match node {
     :file(id) => @files.push(id)
@@ -33,6 +40,34 @@ fn Subtree.add(edit self, node: Node) {
 pub type Tree { pub readonly folders: Map<FolderId, Folder>, next_id: Int }
 
 const top = FolderId(0)
+
+// What has a name in a folder, if anything.
+pub spec fn Tree.entry(self, id: FolderId, name: Str) -> Node? {
+  (try @folders.get(id)).entries.get(name)
+}
+
+// Where a list of names leads from a node, going by the entries that are here now.
+pub spec fn Tree.follow(self, from: Node, names: [Text]) -> Node? {
+  last = names.last() else return from
+  some(:folder(id)) = @follow(from, names[..names.size - 1]) else return none
+  @entry(id, last)
+}
+
+// Whether a subtree has everything that's in its folders.
+pub spec fn Tree.is_closed(self, found: Subtree) -> Bool {
+  every id in found.folders {
+    every name: Text {
+      if @entry(id, name) is some(child) { found.has(child) }
+    }
+  }
+}
+
+pub proof fn Tree.stays_inside(self, found: Subtree, from: Node, names: [Text]) {
+  require @is_closed(found) and found.has(from)
+  claim if @follow(from, names) is some(node) { found.has(node) }
+
+  if not names.is_empty() { @stays_inside(found, from, names[..names.size - 1]) }
+}
 
 pub fn Tree.new() -> Tree {
   Tree { folders: Map.of_pairs([(top, Folder { path: "" })]), next_id: 1 }
@@ -124,11 +159,27 @@ pub fn Tree.visit_all(edit self, edit store: Store, top_node: Node) fails Proble
 // Returns what's known to be at or below a node, without calling the server.
 pub fn Tree.subtree(self, node: Node) -> Subtree {
   claim if node is :file(id) { result.files == [id] }
+  claim result.has(node) and @is_closed(result)
 
   var found = Subtree {}, next = 0
   found.add(node)
   while next < found.folders.size {
-    for _, child in @folders[found.folders[next]].entries { found.add(child) }
+    invariant 0 <= next <= found.folders.size and found.has(node)
+    invariant every id in found.folders[..next] {
+      every name: Text {
+        if @entry(id, name) is some(child) { found.has(child) }
+      }
+    }
+
+    spec earlier = found
+    id = found.folders[next]
+    for _, child in @folders[id].entries {
+      invariant earlier.folders.is_prefix_of(found.folders)
+        and earlier.files.is_prefix_of(found.files)
+
+      found.add(child)
+    }
+
     next += 1
   }
 
