@@ -8,7 +8,7 @@ import ./volume/plan
 import ./volume/problem
 import ./volume/spans
 import ./volume/store { FileId, Store, keeps_editions, keeps_notes, space_taken }
-import ./volume/tree { FolderId, Node, Subtree, Tree }
+import ./volume/tree { FolderId, Node, Subtree, Tree, top }
 
 // There's one way to download, so the claims on it cover every request.
 claim never uses Course.fetch except [Store.fetch]
@@ -46,6 +46,7 @@ pub data Released { freed: Int, kept_files: Int }
 pub type Download { file: Handle, pub readonly request: Request }
 
 pub type Volume { tree: Tree, store: Store, pub link: Link }
+  claim @tree.is_sound(@store)
   claim every pub method { @store.capacity == old @store.capacity }
   claim every pub method { keeps_editions(old @store, @store) }
   claim every pub method except [write] { keeps_notes(old @store, @store) }
@@ -82,6 +83,14 @@ spec fn Volume.is_complete(self, node: Node) -> Bool {
   }
 }
 
+// A note is never left where no path leads.
+pub proof fn Volume.note_has_a_path(self, file: Handle, at: Size) {
+  require @note(file, at) is not none
+  claim @tree.follow(:folder(top), @tree.route(file.node)) == file.node
+
+  @tree.route_arrives(@store, file.node)
+}
+
 // Makes a volume that holds at most this many bytes, without calling the server.
 pub fn Volume.new(capacity: Size, link: Link = Link {}) -> Volume {
   claim result.store.capacity == capacity
@@ -99,11 +108,20 @@ pub fn Volume.free_space(self) -> Int {
 // Finds a file or a folder by a path such as "unit-1/audio.ogg". The top folder's is "". It lists
 // the folders on the way that haven't been visited, and downloads no part of any file.
 pub fn Volume.open(edit self, path: Str) -> Handle fails Problem uses Course {
+  claim if path.is_empty() { succeeds and result.node == :folder(top) }
+
   Handle { node: @tree.find(edit @store, path) }
 }
 
 // Returns what's in a folder, in the server's order. Only the first visit calls the server.
 pub fn Volume.list(edit self, folder: Handle) -> List<Item> fails Problem uses Course {
+  // Every entry that's here can be reached, whatever has become of the server.
+  claim every name: Text {
+    if folder.node is :folder(id) and (old @tree).entry(id, name) is some(node) {
+      succeeds and any item in result { item.name == name and item.handle.node == node }
+    }
+  }
+
   id = @folder_id(folder)
   @tree.visit(edit @store, id)
   @tree.folders[id].entries.map((name, node) => {
@@ -190,14 +208,14 @@ pub fn Volume.pin(edit self, handle: Handle) fails Problem uses Course {
 
   node = @node(handle)
   @tree.visit_all(edit @store, node)
-  Subtree { files, folders } = @tree.subtree(node)
+  Subtree { files, folders } = @tree.subtree(@store, node)
   @store.pin(files, @link)
   if @tree.first_remnant(folders) is some(path) { fail :gone(path) }
 }
 
 // Lets a file, or everything in a folder, be released. It frees nothing itself.
 pub fn Volume.unpin(edit self, handle: Handle) fails Problem {
-  @store.set_pinned(@tree.subtree(@node(handle)).files, false)
+  @store.set_pinned(@tree.subtree(@store, @node(handle)).files, false)
 }
 
 // Turns a file, or everything in a folder, back into placeholders. Notes and pinned files stay.
@@ -205,7 +223,7 @@ pub fn Volume.unpin(edit self, handle: Handle) fails Problem {
 // To release that, pass its own handle.
 pub fn Volume.release(edit self, handle: Handle) -> Released fails Problem {
   var released = Released { freed: 0, kept_files: 0 }
-  for id in @tree.subtree(@node(handle)).files {
+  for id in @tree.subtree(@store, @node(handle)).files {
     file = @store.files[id]
     is_last_copy = file.is_outdated and not file.notes.is_empty()
     if file.is_pinned or (is_last_copy and handle.node is :folder(_)) {
@@ -247,7 +265,7 @@ pub fn Volume.status(self, handle: Handle) -> Status fails Problem {
     }
   }
 
-  found = @tree.subtree(@node(handle))
+  found = @tree.subtree(@store, @node(handle))
   prove every names: List<Text> {
     if @tree.follow(handle.node, names) is some(node) { found.has(node) }
   } by {

@@ -4,6 +4,8 @@ import ../course { Course, Entry, Piece, Request }
 import ./problem { Problem }
 
 pub fn list(path: Str) -> List<Entry> fails Problem {
+  claim if succeeds { has_distinct_names(result) }
+
   entries = match take Course.list(path) {
     :listed(entries) => entries
     :gone => fail :gone(path)
@@ -14,11 +16,20 @@ pub fn list(path: Str) -> List<Entry> fails Problem {
 
   // A name that's used twice, or isn't a name, would make a path lead to the wrong file.
   var names = Set<Str>()
-  for entry in entries {
+  for at, entry in entries {
+    invariant has_distinct_names(entries[..at])
+    invariant every earlier in entries[..at] { names.has(earlier.name()) }
+
     if not is_name(entry.name()) or not names.add(entry.name()) { fail :bad_reply }
   }
 
   entries
+}
+
+pub spec fn has_distinct_names(listing: [Entry]) -> Bool {
+  every j in 0..listing.size {
+    every i in 0..j { listing[i].name() != listing[j].name() }
+  }
 }
 
 pub fn is_name(text: Str) -> Bool { not (text is "" | "." | ".." or text.has('/')) }

@@ -36,10 +36,9 @@ pub fn SpanSet.new() -> SpanSet {
 }
 
 pub fn SpanSet.is_empty(self) -> Bool {
-  claim if result {
-    every at: Int { not @has(at) }
-  }
+  claim result == every at: Size { not @has(at) }
 
+  prove every entry in @start_by_end.entries() { @has(entry.value) }
   @start_by_end.is_empty()
 }
 

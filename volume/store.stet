@@ -20,6 +20,9 @@ pub type Store {
   claim 0 <= @free_space and @free_space == @capacity - space_taken(@files)
   claim every method { @capacity == old @capacity }
   claim every id, _ in @files { Int(id) < @next_id }
+  claim every method except [add, retire] {
+    every id: FileId { @files.has(id) == (old @files).has(id) }
+  }
   claim every method { keeps_editions(old self, self) }
   claim every method except [write] { keeps_notes(old self, self) }
 
@@ -62,6 +65,9 @@ pub fn Store.new(capacity: Size) -> Store {
 }
 
 pub fn Store.add(edit self, take path: Text, take edition: Edition) -> FileId {
+  claim not (old @files).has(result)
+  claim every id: FileId { @files.has(id) == (id == result or (old @files).has(id)) }
+
   id = FileId(@next_id)
   @next_id += 1
   @files[id] = File.new(path, edition)
@@ -170,6 +176,8 @@ pub fn Store.pin(edit self, ids: [FileId], link: Link) fails Problem {
 }
 
 pub fn Store.set_pinned(edit self, ids: [FileId], is_pinned: Bool) {
+  claim @next_id == old @next_id
+
   for id in ids { @files[id].is_pinned = is_pinned }
 }
 
@@ -185,6 +193,9 @@ pub fn Store.release(edit self, id: FileId) -> Int {
 
 // Removes a file that the server no longer lists, unless the student relies on it.
 pub fn Store.retire(edit self, id: FileId) {
+  claim every other: FileId { other == id or @files.has(other) == (old @files).has(other) }
+  claim if @files.has(id) { (old @files).has(id) }
+
   edit file = @files[id]
   if not file.notes.is_empty() or file.is_ready_offline() {
     file.is_outdated = true

@@ -1,5 +1,7 @@
 // The folders of a volume. Each is a placeholder until it's first visited.
 
+part tree_shape
+
 import ../course { Entry }
 import ./problem { Problem }
 import ./remote
@@ -37,9 +39,24 @@ fn Subtree.add(edit self, node: Node) {
   }
 }
 
-pub type Tree { pub readonly folders: Map<FolderId, Folder>, next_id: Int }
+pub type Tree {
+  pub readonly folders: Map<FolderId, Folder>,
+  next_id: Int,
+  homes: ProofOnly<SpecMap<Node, Home>>,
+}
+  claim @folders.has(top)
+  claim every id, folder in @folders {
+    0 <= Int(id) < @next_id and (folder.is_visited or folder.entries.is_empty())
+  }
 
-const top = FolderId(0)
+  // A folder is newer than the one that holds it, so no folder is inside itself.
+  claim every node: Node {
+    if @homes.get(node) is some(home) {
+      0 <= Int(home.folder) and if node is :folder(id) { Int(home.folder) < Int(id) }
+    }
+  }
+
+pub const top = FolderId(0)
 
 // What has a name in a folder, if anything.
 pub spec fn Tree.entry(self, id: FolderId, name: Str) -> Node? {
@@ -70,7 +87,8 @@ pub proof fn Tree.stays_inside(self, found: Subtree, from: Node, names: [Text]) 
 }
 
 pub fn Tree.new() -> Tree {
-  Tree { folders: Map.of_pairs([(top, Folder { path: "" })]), next_id: 1 }
+  folders = Map.of_pairs([(top, Folder { path: "" })])
+  Tree { folders, next_id: 1, homes: proof_only(SpecMap<Node, Home>()) }
 }
 
 pub fn Tree.has(self, store: Store, node: Node) -> Bool {
@@ -82,10 +100,15 @@ pub fn Tree.has(self, store: Store, node: Node) -> Bool {
 
 // Follows a path, and visits each folder that it passes through.
 pub fn Tree.find(edit self, edit store: Store, path: Str) -> Node fails Problem {
+  proved require @is_sound(store)
   claim keeps_notes_and_editions(old store, store)
+  claim @is_sound(store)
+  claim if path.is_empty() { succeeds and result == :folder(top) }
 
   var node = Node.folder(top)
   for name in path.split('/') {
+    invariant keeps_notes_and_editions(old store, store) and @is_sound(store) and @has(store, node)
+
     if name.is_empty() { continue }
     :folder(id) = node else fail :not_a_folder
     @visit(edit store, id)
@@ -97,20 +120,44 @@ pub fn Tree.find(edit self, edit store: Store, path: Str) -> Node fails Problem 
 
 // Fills a folder with placeholders, unless that's been done.
 pub fn Tree.visit(edit self, edit store: Store, id: FolderId) fails Problem {
+  proved require @is_sound(store) and @folders.has(id)
   claim keeps_notes_and_editions(old store, store)
+  claim @is_sound(store)
+  claim @spares_all(store, old self, old store)
+  claim if (old @folders)[id].is_visited { succeeds and identical(self, old self) }
 
   if not @folders[id].is_visited { @merge(edit store, id, remote.list(@folders[id].path)) }
 }
 
 // Lists a folder again, and each visited folder below it that the server still has.
 pub fn Tree.refresh(edit self, edit store: Store, first: FolderId) fails Problem {
+  proved require @is_sound(store) and @folders.has(first)
   claim keeps_notes_and_editions(old store, store)
+  claim @is_sound(store)
 
   var waiting: List<FolderId> = [first]
   while waiting.pop() is some(id) {
+    invariant keeps_notes_and_editions(old store, store) and @is_sound(store)
+    invariant every other in waiting { @folders.has(other) }
+    invariant every j in 0..waiting.size {
+      every i in 0..j {
+        Int(@parent(:folder(waiting[i]))) <= Int(@parent(:folder(waiting[j])))
+      }
+    }
+
     listing = remote.list(@folders[id].path)
     @merge(edit store, id, listing)
     for entry in listing {
+      invariant every other in waiting {
+        @folders.has(other) and Int(@parent(:folder(other))) <= Int(id)
+      }
+
+      invariant every j in 0..waiting.size {
+        every i in 0..j {
+          Int(@parent(:folder(waiting[i]))) <= Int(@parent(:folder(waiting[j])))
+        }
+      }
+
       node = @folders[id].entries[entry.name()]
       if node is :folder(child)
           and @folders[child].is_visited
@@ -124,32 +171,38 @@ pub fn Tree.refresh(edit self, edit store: Store, first: FolderId) fails Problem
 // Renames an entry that has notes, and gives its name to whatever the server lists under it now.
 pub fn Tree.set_aside(edit self, edit store: Store, id: FolderId, name: Str, new_name: Str)
     fails Problem {
+  proved require @is_sound(store) and @folders.has(id)
   claim keeps_notes_and_editions(old store, store)
+  claim @is_sound(store)
 
   node = @folders[id].entries.get(name) else fail :not_found
-  if @subtree(node).files.all(file => store.files[file].notes.is_empty()) { fail :no_notes }
+  below = @subtree(store, node)
+  workbook =
+    below.files.first_where(file => not store.files[file].notes.is_empty()) else fail :no_notes
   if not remote.is_name(new_name) { fail :bad_name }
   if @folders[id].entries.has(new_name) { fail :name_taken }
   listing = remote.list(@folders[id].path)
   if listing.any(entry => entry.name() == new_name) { fail :name_taken }
 
   @retire(edit store, node)
-  if listing.first_where(entry => entry.name() == name) is some(entry) {
-    placeholder = @add(edit store, id, entry)
-    @folders[id].entries[name] = placeholder
-  } else {
-    @folders[id].entries.retain((other, _) => other != name)
-  }
-
-  @folders[id].entries[new_name] = node
+  proof @keeps_way_to(store, old self, old store, below, node, :file(workbook))
+  prove @is_sound(store) and @entry(id, name) == node and @entry(id, new_name) is none
+  @vacate(edit store, id, name, listing)
+  @enter(store, id, new_name, node)
 }
 
 // Visits every folder at or below a node.
 pub fn Tree.visit_all(edit self, edit store: Store, top_node: Node) fails Problem {
+  proved require @is_sound(store) and @has(store, top_node)
   claim keeps_notes_and_editions(old store, store)
+  claim @is_sound(store)
+  claim @has(store, top_node)
 
   var waiting: List<Node> = [top_node]
   while waiting.pop() is some(node) {
+    invariant keeps_notes_and_editions(old store, store) and @is_sound(store)
+    invariant @has(store, top_node) and every other in waiting { @has(store, other) }
+
     :folder(id) = node else continue
     @visit(edit store, id)
     for _, child in @folders[id].entries { waiting.push(child) }
@@ -157,7 +210,9 @@ pub fn Tree.visit_all(edit self, edit store: Store, top_node: Node) fails Proble
 }
 
 // Returns what's known to be at or below a node, without calling the server.
-pub fn Tree.subtree(self, node: Node) -> Subtree {
+pub fn Tree.subtree(self, store: Store, node: Node) -> Subtree {
+  proved require @has_good_entries(store) and @has(store, node)
+  claim @is_laid_out(store, result, node)
   claim if node is :file(id) { result.files == [id] }
   claim result.has(node) and @is_closed(result)
 
@@ -171,11 +226,22 @@ pub fn Tree.subtree(self, node: Node) -> Subtree {
       }
     }
 
+    invariant @is_laid_out(store, found, node)
+    invariant every other: Node {
+      if found.has(other) { other == node or found.folders[..next].has(@parent(other)) }
+    }
+
     spec earlier = found
     id = found.folders[next]
-    for _, child in @folders[id].entries {
+    entries = @folders[id].entries
+    for _, child in entries {
       invariant earlier.folders.is_prefix_of(found.folders)
         and earlier.files.is_prefix_of(found.files)
+      invariant @is_laid_out(store, found, node)
+      invariant every name, other in entries { _rest.has(name) != found.has(other) }
+      invariant every other: Node {
+        if found.has(other) { earlier.has(other) or @parent(other) == id }
+      }
 
       found.add(child)
     }
@@ -192,11 +258,25 @@ pub fn Tree.first_remnant(self, ids: [FolderId]) -> Str? {
 
 // Brings a folder's entries into line with the server's listing.
 fn Tree.merge(edit self, edit store: Store, id: FolderId, listing: [Entry]) {
+  proved require @is_sound(store) and @folders.has(id) and remote.has_distinct_names(listing)
   claim keeps_notes_and_editions(old store, store)
+  claim @is_sound(store)
+  claim @spares_older(store, old self, old store, id)
+  claim every entry in listing { @entry(id, entry.name()) is not none }
+  claim (old @folders)[id].is_visited or @spares_all(store, old self, old store)
 
   before = replace(edit @folders[id].entries, Map())
   var entries = Map<Text, Node>()
-  for entry in listing {
+  for at, entry in listing {
+    invariant keeps_notes_and_editions(old store, store)
+    invariant @is_sound_around(store, id) and @spares_older(store, old self, old store, id)
+    invariant every name: Text {
+      entries.has(name) == any done in listing[..at] { done.name() == name }
+    }
+
+    invariant @is_held_by(store, id, entries, SpecMap.of(before))
+    invariant if before.is_empty() { @spares_all(store, old self, old store) }
+
     entries[entry.name()] = if before.get(entry.name()) is some(node) {
       @update(edit store, id, node, entry)
     } else {
@@ -205,19 +285,73 @@ fn Tree.merge(edit self, edit store: Store, id: FolderId, listing: [Entry]) {
   }
 
   for name, node in before {
+    invariant keeps_notes_and_editions(old store, store)
+    invariant @is_sound_around(store, id) and @spares_older(store, old self, old store, id)
+    invariant every entry in listing { entries.has(entry.name()) }
+    invariant @is_held_by(store, id, entries, _rest)
+    invariant if before.is_empty() { @spares_all(store, old self, old store) }
+
     if entries.has(name) { continue }
     @retire(edit store, node)
     if @has(store, node) { entries[name] = node }
   }
 
-  @folders[id].entries = entries
   @folders[id].is_visited = true
+  @folders[id].entries = entries
   @folders[id].is_remnant = false
+}
+
+// Gives a name to whatever the server lists under it, which leaves the name's old node without one.
+fn Tree.vacate(edit self, edit store: Store, id: FolderId, name: Str, listing: [Entry]) {
+  proved require @is_sound(store) and @entry(id, name) is not none
+  claim keeps_notes_and_editions(old store, store)
+  claim (old self).entry(id, name) is some(node) and @is_sound_but_for(store, node, id)
+  claim every other: Text {
+    other == name or @entry(id, other) == (old self).entry(id, other)
+  }
+
+  if listing.first_where(entry => entry.name() == name) is some(entry) {
+    placeholder = @add(edit store, id, entry)
+    @folders[id].entries[name] = placeholder
+  } else {
+    @folders[id].entries.retain((other, _) => other != name)
+  }
+
+  prove every other_id: FolderId {
+    every other: Text {
+      (other_id == id and other == name)
+        or @entry(other_id, other) == (old self).entry(other_id, other)
+    }
+  }
+}
+
+// Gives a free name to the node that has none.
+fn Tree.enter(edit self, store: Store, id: FolderId, name: Str, node: Node) {
+  proved require @is_sound_but_for(store, node, id) and @entry(id, name) is none
+  claim @is_sound(store)
+
+  @folders[id].entries[name] = node
+  @homes = proof_only(@homes.with_entry(node, Home { folder: id, name }))
 }
 
 // Returns what should have a node's name, now that the server lists this entry under it.
 fn Tree.update(edit self, edit store: Store, parent: FolderId, node: Node, entry: Entry) -> Node {
+  proved require @is_sound_around(store, parent) and @is_at(store, node, parent, entry.name())
   claim keeps_notes_and_editions(old store, store)
+  claim @is_sound_around(store, parent) and @is_at(store, result, parent, entry.name())
+  claim @spares_older(store, old self, old store, parent)
+  claim result == node or not @has(store, node)
+  claim every other: Node {
+    if other != node and (old self).parent(other) == parent and (old self).has(old store, other) {
+      @has(store, other) and @home(other) == (old self).home(other)
+    }
+  }
+
+  claim every other: Node {
+    if other != result and @has(store, other) {
+      (old self).has(old store, other) and @home(other) == (old self).home(other)
+    }
+  }
 
   if @is_same(store, parent, node, entry) {
     if node is :file(id) { store.mark_current(id) }
@@ -248,11 +382,36 @@ fn Tree.is_same(self, store: Store, parent: FolderId, node: Node, entry: Entry) 
 // Removes what's at or below a node, apart from the files that the student relies on and the
 // folders that lead to them.
 fn Tree.retire(edit self, edit store: Store, node: Node) {
+  proved require @has_good_entries(store) and @has(store, node) and Int(@parent(node)) >= 0
   claim keeps_notes_and_editions(old store, store)
+  claim @is_pruned(store, old self, old store, node)
+  claim if (old self).is_sound_around(old store, @parent(node)) {
+    @is_sound_around(store, @parent(node))
+  }
 
-  Subtree { files, folders } = @subtree(node)
-  for id in files { store.retire(id) }
-  for id in reverse folders {
+  Subtree { files, folders } = @subtree(store, node)
+  for at, id in files {
+    invariant keeps_notes_and_editions(old store, store)
+    invariant every other: FileId {
+      if store.files.has(other) { (old store).files.has(other) }
+    }
+
+    invariant every other: FileId {
+      if (old store).files.has(other) { store.files.has(other) or files[..at].has(other) }
+    }
+
+    store.retire(id)
+  }
+
+  for at, id in reverse folders {
+    invariant identical(@homes, old @homes)
+    invariant every other: FolderId {
+      folders[at..].has(other) or identical(@folders.get(other), (old @folders).get(other))
+    }
+
+    invariant every done in at..folders.size { @is_tidied(store, old self, folders[done], node) }
+
+    prove every done in at + 1..folders.size { @parent(:folder(id)) != folders[done] }
     kept = @folders[id].entries.filter((_, child) => @has(store, child))
     if kept.is_empty() {
       @folders.swap_remove(id)
@@ -265,13 +424,33 @@ fn Tree.retire(edit self, edit store: Store, node: Node) {
 
 // Makes a placeholder for an entry in a folder's listing.
 fn Tree.add(edit self, edit store: Store, parent: FolderId, entry: Entry) -> Node {
-  path = join(@folders[parent].path, entry.name())
-  if entry is :file(_, edition) { return :file(store.add(path, edition)) }
+  proved require @folders.has(parent)
+  claim keeps_notes_and_editions(old store, store)
+  claim not (old self).has(old store, result) and @is_at(store, result, parent, entry.name())
+  claim every other: Node {
+    other == result
+      or (@has(store, other) == (old self).has(old store, other)
+        and @home(other) == (old self).home(other))
+  }
 
-  id = FolderId(@next_id)
-  @next_id += 1
-  @folders[id] = Folder { path }
-  :folder(id)
+  claim every id: FolderId {
+    every name: Text { @entry(id, name) == (old self).entry(id, name) }
+  }
+
+  claim identical(@folders.get(parent), (old @folders).get(parent))
+
+  path = join(@folders[parent].path, entry.name())
+  node: Node = if entry is :file(_, edition) {
+    :file(store.add(path, edition))
+  } else {
+    id = FolderId(@next_id)
+    @next_id += 1
+    @folders[id] = Folder { path }
+    :folder(id)
+  }
+
+  @homes = proof_only(@homes.with_entry(node, Home { folder: parent, name: entry.name() }))
+  node
 }
 
 fn join(folder: Str, name: Str) -> Text {
