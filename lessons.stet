@@ -3,6 +3,9 @@
 
 pub module
 
+// A panic would lose every note, whatever a server or a caller had done to cause it.
+must only panic explicitly
+
 import ./course { Course, Piece, Request }
 import ./volume/plan
 import ./volume/problem
@@ -223,7 +226,12 @@ pub fn Volume.unpin(edit self, handle: Handle) fails Problem {
 // To release that, pass its own handle.
 pub fn Volume.release(edit self, handle: Handle) -> Released fails Problem {
   var released = Released { freed: 0, kept_files: 0 }
-  for id in @tree.subtree(@store, @node(handle)).files {
+  files = @tree.subtree(@store, @node(handle)).files
+  for index, id in files {
+    invariant every other in files { @store.files.has(other) }
+    invariant released.freed == @store.free_space - old @store.free_space
+    invariant 0 <= released.kept_files <= index
+
     file = @store.files[id]
     is_last_copy = file.is_outdated and not file.notes.is_empty()
     if file.is_pinned or (is_last_copy and handle.node is :folder(_)) {
@@ -296,6 +304,11 @@ pub fn Volume.status(self, handle: Handle) -> Status fails Problem {
       }
     }
 
+    invariant 0 <= status.present <= status.size and 0 <= status.notes <= status.size
+    invariant 0 <= status.outdated_files <= index
+    invariant status.space == @store.taken_by(files[..index])
+
+    proof @store.some_files_fit(files[..index + 1])
     file = @store.files[id]
     status.size = status.size.checked_add(file.size) else fail :too_large
     status.present += file.present.count()

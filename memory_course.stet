@@ -2,6 +2,8 @@
 
 pub module
 
+must only panic explicitly
+
 import ./course { Course, Edition, Entry, Piece, Request }
 
 type Published { tag: Text, bytes: List<u8> }
@@ -46,8 +48,10 @@ pub MemoryCourse is Course {
 
     file = @files.get(request.path) else return :gone
     if file.tag != request.tag { return :gone }
-    @bytes_sent += request.end - request.start
-    bytes = file.bytes[request.start..request.end]
+
+    // A caller can make up a request, and no edition has bytes that are outside it.
+    bytes = file.bytes.slice(request.start, request.end) else return :gone
+    @bytes_sent = @bytes_sent.checked_add(bytes.size) else panic("it never sends 2^63 bytes")
     :sent(Piece { tag: file.tag, start: request.start, bytes })
   }
 }

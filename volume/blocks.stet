@@ -8,6 +8,7 @@ pub const block_size = 4096
 type Block = Box<[u8; block_size]>
 
 pub type Blocks { by_number: Map<Int, Block> }
+  claim every number, _ in @by_number { 0 <= number * block_size < 1 << 56 }
 
 // The byte that's stored at an offset, or none if there's no block there.
 pub spec fn Blocks.byte(self, at: Size) -> u8? {

@@ -115,7 +115,7 @@ pub fn File.next_request(self, wanted: Span, link: Link) -> Request? {
 
 // Stores the bytes of a piece that are still missing. The others are left alone, since the student
 // may have written there while the piece was on its way.
-pub fn File.fill(edit self, piece: Piece, free_space: Int) fails Problem {
+pub fn File.fill(edit self, piece: Piece, free_space: Size) fails Problem {
   claim if fails { identical(self, old self) }
   claim identical(self, File { ..old self, present: @present, blocks: @blocks })
   claim if succeeds {
@@ -151,7 +151,7 @@ pub fn File.fill(edit self, piece: Piece, free_space: Int) fails Problem {
 }
 
 // Writes a note. Nothing has to be fetched first, since presence is tracked for each byte.
-pub fn File.write(edit self, start: Size, bytes: [u8], free_space: Int) fails Problem {
+pub fn File.write(edit self, start: Size, bytes: [u8], free_space: Size) fails Problem {
   claim if fails { identical(self, old self) }
   claim @path == old @path and @edition == old @edition
   claim if succeeds { @taken() - (old self).taken() <= free_space }
@@ -188,6 +188,6 @@ pub fn File.release(edit self) {
   @blocks.keep_only(@notes)
 }
 
-pub fn check_space(needed: Int, free_space: Int) fails Problem {
+pub fn check_space(needed: Int, free_space: Size) fails Problem {
   if needed > free_space { fail :no_space(needed - free_space) }
 }

@@ -49,8 +49,23 @@ pub fn SpanSet.list(self) -> List<Span> {
 
 // Returns how many offsets the set has.
 pub fn SpanSet.count(self) -> Int {
+  claim result >= 0 and (result == 0 or any at in result - 1..max_size { @has(at) })
+
   var count = 0
-  for (end, start) in @start_by_end.pairs() { count += end - start }
+  for entry in @start_by_end.iter() {
+    invariant count >= 0 and (count == 0 or any at in count - 1..max_size { @has(at) })
+    invariant every later in _rest.entries() {
+      count <= later.value and @start_by_end.entries().has(later)
+    }
+
+    invariant every j in 0.._rest.entries().size {
+      every i in 0..j { _rest.entries()[i].key < _rest.entries()[j].key }
+    }
+
+    prove @has(entry.key - 1)
+    count += entry.key - entry.value
+  }
+
   count
 }
 

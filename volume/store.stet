@@ -13,7 +13,7 @@ pub type FileId = distinct Int
 pub type Store {
   pub readonly files: Map<FileId, File>,
   pub readonly capacity: Size,
-  pub readonly free_space: Int,
+  pub readonly free_space: Size,
   next_id: Int,
 }
   // The files never take more than the capacity, and the free space is exactly what's left.
@@ -32,6 +32,10 @@ pub spec fn Store.note(self, id: FileId, at: Size) -> u8? { (try @files.get(id))
 
 pub spec fn space_taken(files: Map<FileId, File>) -> Int {
   files.entry_list().sum(entry => entry.value.taken())
+}
+
+pub spec fn Store.taken_by(self, ids: [FileId]) -> Int {
+  ids.sum(id => if @files.get(id) is some(file) { file.taken() } else { 0 })
 }
 
 pub spec fn keeps_notes(before: Store, after: Store) -> Bool {
@@ -76,7 +80,7 @@ pub fn Store.add(edit self, take path: Text, take edition: Edition) -> FileId {
 
 // Downloads what's missing from a span. If it fails, the pieces that have arrived are kept.
 pub fn Store.fetch(edit self, id: FileId, span: Span, link: Link) fails Problem {
-  require @files.has(id)
+  proved require @files.get(id) is some(stored) and span.end <= stored.size
   spec file = old @files[id]
 
   claim @files.has(id) and @files[id].size == file.size
@@ -109,13 +113,15 @@ pub fn Store.fetch(edit self, id: FileId, span: Span, link: Link) fails Problem 
 
 // Fails unless there's space for all of a span, so that nothing is downloaded in vain.
 pub fn Store.check_fits(self, id: FileId, span: Span) fails Problem {
+  proved require @files.has(id)
+
   file = @files[id]
   if not file.present.covers(span) { check_space(file.space_needed(span), @free_space) }
 }
 
 // Stores the answer to a request.
 pub fn Store.fill(edit self, id: FileId, request: Request, piece: Piece) fails Problem {
-  require @files.has(id)
+  proved require @files.has(id)
   spec before = old @files[id]
 
   claim @files.has(id) and @files[id].size == before.size
@@ -136,6 +142,7 @@ pub fn Store.fill(edit self, id: FileId, request: Request, piece: Piece) fails P
 }
 
 pub fn Store.write(edit self, id: FileId, at: Size, bytes: [u8]) fails Problem {
+  proved require @files.has(id)
   claim every other: FileId {
     every offset: Size {
       if succeeds and other == id and at <= offset < at + bytes.size {
@@ -155,6 +162,8 @@ pub fn Store.write(edit self, id: FileId, at: Size, bytes: [u8]) fails Problem {
 
 // Pins files and downloads the rest of them. If they can't all fit, it changes nothing.
 pub fn Store.pin(edit self, ids: [FileId], link: Link) fails Problem {
+  proved require every id in ids { @files.has(id) }
+
   var needed = 0
   for id in ids {
     file = @files[id]
@@ -176,6 +185,7 @@ pub fn Store.pin(edit self, ids: [FileId], link: Link) fails Problem {
 }
 
 pub fn Store.set_pinned(edit self, ids: [FileId], is_pinned: Bool) {
+  proved require every id in ids { @files.has(id) }
   claim @next_id == old @next_id
 
   for id in ids { @files[id].is_pinned = is_pinned }
@@ -183,6 +193,9 @@ pub fn Store.set_pinned(edit self, ids: [FileId], is_pinned: Bool) {
 
 // Frees all of a file but its notes, and returns how many bytes that was.
 pub fn Store.release(edit self, id: FileId) -> Int {
+  proved require @files.has(id)
+  claim result == @free_space - old @free_space
+
   edit file = @files[id]
   space_before = file.space()
   file.release()
@@ -193,8 +206,8 @@ pub fn Store.release(edit self, id: FileId) -> Int {
 
 // Removes a file that the server no longer lists, unless the student relies on it.
 pub fn Store.retire(edit self, id: FileId) {
+  proved require @files.has(id)
   claim every other: FileId { other == id or @files.has(other) == (old @files).has(other) }
-  claim if @files.has(id) { (old @files).has(id) }
 
   edit file = @files[id]
   if not file.notes.is_empty() or file.is_ready_offline() {
@@ -205,9 +218,35 @@ pub fn Store.retire(edit self, id: FileId) {
   }
 }
 
-pub fn Store.mark_current(edit self, id: FileId) { @files[id].is_outdated = false }
+pub fn Store.mark_current(edit self, id: FileId) {
+  proved require @files.has(id)
+
+  @files[id].is_outdated = false
+}
 
 // A piece may stop short. But it has to have the first byte, or we could be asking forever.
 fn answers(piece: Piece, request: Request) -> Bool {
   piece.start == request.start and 1 <= piece.bytes.size <= request.end - request.start
+}
+
+// Files that are each counted once take no more than the capacity.
+pub proof fn Store.some_files_fit(self, ids: [FileId]) {
+  require every j in 0..ids.size {
+    every i in 0..j { ids[i] != ids[j] }
+  }
+
+  claim 0 <= @taken_by(ids) <= @capacity
+
+  @sums_agree(ids)
+}
+
+proof fn Store.sums_agree(self, ids: [FileId]) {
+  require every j in 0..ids.size {
+    every i in 0..j { ids[i] != ids[j] }
+  }
+
+  claim @taken_by(ids)
+    == @files.entry_list().sum(entry => if ids.has(entry.key) { entry.value.taken() } else { 0 })
+
+  if not ids.is_empty() { @sums_agree(ids[..ids.size - 1]) }
 }

@@ -215,6 +215,8 @@ pub fn Tree.subtree(self, store: Store, node: Node) -> Subtree {
   claim @is_laid_out(store, result, node)
   claim if node is :file(id) { result.files == [id] }
   claim result.has(node) and @is_closed(result)
+  claim every id in result.files { store.files.has(id) }
+  claim every id in result.folders { @folders.has(id) }
 
   var found = Subtree {}, next = 0
   found.add(node)
@@ -249,10 +251,14 @@ pub fn Tree.subtree(self, store: Store, node: Node) -> Subtree {
     next += 1
   }
 
+  prove every id in found.files { found.has(:file(id)) and store.files.has(id) }
+  prove every id in found.folders { found.has(:folder(id)) and @folders.has(id) }
   found
 }
 
 pub fn Tree.first_remnant(self, ids: [FolderId]) -> Str? {
+  proved require every id in ids { @folders.has(id) }
+
   @folders[try ids.first_where(id => @folders[id].is_remnant)].path
 }
 
@@ -369,6 +375,8 @@ fn Tree.update(edit self, edit store: Store, parent: FolderId, node: Node, entry
 
 // Whether a node is the very folder or edition that an entry describes.
 fn Tree.is_same(self, store: Store, parent: FolderId, node: Node, entry: Entry) -> Bool {
+  proved require @folders.has(parent) and @has(store, node)
+
   path = join(@folders[parent].path, entry.name())
   match node {
     :folder(id) => entry is :folder(_) and @folders[id].path == path
