@@ -5,6 +5,7 @@ pub module
 
 // A panic would lose every note, whatever a server or a caller had done to cause it.
 must only panic explicitly
+must terminate
 
 import ./course { Course, Piece, Request }
 import ./volume/plan

@@ -54,6 +54,8 @@ pub fn next_request(present: SpanSet, notes: SpanSet, wanted: Span, link: Link) 
   limit = notes.gap_end(start, min(wanted.end, start + link.max_request))
   var end = present.gap_end(start, limit)
   while end < limit {
+    decreases limit - end
+
     next_start = present.run_end(end, limit)
     if next_start == limit or next_start - end >= link.request_cost { break }
 

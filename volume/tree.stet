@@ -233,6 +233,9 @@ pub fn Tree.subtree(self, store: Store, node: Node) -> Subtree {
       if found.has(other) { other == node or found.folders[..next].has(@parent(other)) }
     }
 
+    decreases max(@next_id - next, 0)
+
+    proof pigeonhole_in_range(found.folders, id => Int(id), 0, @next_id)
     spec earlier = found
     id = found.folders[next]
     entries = @folders[id].entries
