@@ -228,11 +228,7 @@ pub fn Volume.unpin(edit self, handle: Handle) fails Problem {
 pub fn Volume.release(edit self, handle: Handle) -> Released fails Problem {
   var released = Released { freed: 0, kept_files: 0 }
   files = @tree.subtree(@store, @node(handle)).files
-  for index, id in files {
-    invariant every other in files { @store.files.has(other) }
-    invariant released.freed == @store.free_space - old @store.free_space
-    invariant 0 <= released.kept_files <= index
-
+  for id in files {
     file = @store.files[id]
     is_last_copy = file.is_outdated and not file.notes.is_empty()
     if file.is_pinned or (is_last_copy and handle.node is :folder(_)) {

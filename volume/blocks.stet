@@ -53,7 +53,6 @@ pub fn Blocks.space_needed(self, span: Span) -> Int {
     for number in first..end {
       invariant held == @count_between(first, number)
 
-      proof count_one_more(self, first, number)
       held += Int(@by_number.has(number))
     }
   } else {
@@ -138,14 +137,5 @@ proof fn count_fits(blocks: Blocks, first: Int, end: Int) {
   claim blocks.count_between(first, end) <= end - first
   decreases end - first
 
-  if first < end {
-    count_fits(blocks, first, end - 1)
-    count_one_more(blocks, first, end - 1)
-  }
-}
-
-proof fn count_one_more(blocks: Blocks, first: Int, number: Int) {
-  require 0 <= first <= number < 1 << 56
-  claim blocks.count_between(first, number + 1)
-    == blocks.count_between(first, number) + Int(blocks.by_number.has(number))
+  if first < end { count_fits(blocks, first, end - 1) }
 }

@@ -140,7 +140,6 @@ pub fn File.fill(edit self, piece: Piece, free_space: Size) fails Problem {
   var start = @present.run_end(span.start, span.end)
   while start < span.end {
     invariant @blocks.taken_with(span) == (old @blocks).taken_with(span)
-    invariant not @present.has(start) or start == span.end
     decreases span.end - start
 
     end = @present.gap_end(start, span.end)

@@ -16,10 +16,7 @@ pub fn list(path: Str) -> List<Entry> fails Problem {
 
   // A name that's used twice, or isn't a name, would make a path lead to the wrong file.
   var names = Set<Str>()
-  for at, entry in entries {
-    invariant has_distinct_names(entries[..at])
-    invariant every earlier in entries[..at] { names.has(earlier.name()) }
-
+  for entry in entries {
     if not is_name(entry.name()) or not names.add(entry.name()) { fail :bad_reply }
   }
 

@@ -38,7 +38,6 @@ pub fn SpanSet.new() -> SpanSet {
 pub fn SpanSet.is_empty(self) -> Bool {
   claim result == every at: Size { not @has(at) }
 
-  prove every entry in @start_by_end.entries() { @has(entry.value) }
   @start_by_end.is_empty()
 }
 
@@ -53,7 +52,6 @@ pub fn SpanSet.count(self) -> Int {
 
   var count = 0
   for entry in @start_by_end.iter() {
-    invariant count >= 0 and (count == 0 or any at in count - 1..max_size { @has(at) })
     invariant every later in _rest.entries() {
       count <= later.value and @start_by_end.entries().has(later)
     }

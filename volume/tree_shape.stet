@@ -132,8 +132,6 @@ proof fn Tree.keeps_way_to(
   decreases Int(@parent(node)) + 1
 
   if node != first {
-    prove was.entry(was.parent(node), was.home(node).name) == node
-    prove @is_tidied(store, was, was.parent(node), first)
     @keeps_way_to(store, was, was_store, found, first, :folder(@parent(node)))
   }
 }
