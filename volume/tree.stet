@@ -42,7 +42,7 @@ fn Subtree.add(edit self, node: Node) {
 pub type Tree {
   pub readonly folders: Map<FolderId, Folder>,
   next_id: Int,
-  homes: ProofOnly<SpecMap<Node, Home>>,
+  homes: ProofOnly<SpecMap<Node, Home>>,  // tree_shape.stet ties these to the entries.
 }
   claim @folders.has(top)
   claim every id, folder in @folders {
@@ -139,11 +139,7 @@ pub fn Tree.refresh(edit self, edit store: Store, first: FolderId) fails Problem
   while waiting.pop() is some(id) {
     invariant keeps_notes_and_editions(old store, store) and @is_sound(store)
     invariant every other in waiting { @folders.has(other) }
-    invariant every j in 0..waiting.size {
-      every i in 0..j {
-        Int(@parent(:folder(waiting[i]))) <= Int(@parent(:folder(waiting[j])))
-      }
-    }
+    invariant @is_in_parent_order(waiting)
 
     listing = remote.list(@folders[id].path)
     @merge(edit store, id, listing)
@@ -152,11 +148,7 @@ pub fn Tree.refresh(edit self, edit store: Store, first: FolderId) fails Problem
         @folders.has(other) and Int(@parent(:folder(other))) <= Int(id)
       }
 
-      invariant every j in 0..waiting.size {
-        every i in 0..j {
-          Int(@parent(:folder(waiting[i]))) <= Int(@parent(:folder(waiting[j])))
-        }
-      }
+      invariant @is_in_parent_order(waiting)
 
       node = @folders[id].entries[entry.name()]
       if node is :folder(child)
@@ -185,6 +177,8 @@ pub fn Tree.set_aside(edit self, edit store: Store, id: FolderId, name: Str, new
   if listing.any(entry => entry.name() == new_name) { fail :name_taken }
 
   @retire(edit store, node)
+
+  // The workbook's notes keep it, and so the node that leads to it is still there to be renamed.
   proof @keeps_way_to(store, old self, old store, below, node, :file(workbook))
   prove @is_sound(store) and @entry(id, name) == node and @entry(id, new_name) is none
   @vacate(edit store, id, name, listing)
@@ -205,6 +199,12 @@ pub fn Tree.visit_all(edit self, edit store: Store, top_node: Node) fails Proble
 
     :folder(id) = node else continue
     @visit(edit store, id)
+
+    // Without this step, the proof only passes after a long search.
+    prove every name, child in @folders[id].entries {
+      @entry(id, name) == child and @has(store, child)
+    }
+
     for _, child in @folders[id].entries { waiting.push(child) }
   }
 }
@@ -395,6 +395,7 @@ fn Tree.is_same(self, store: Store, parent: FolderId, node: Node, entry: Entry) 
 fn Tree.retire(edit self, edit store: Store, node: Node) {
   proved require @has_good_entries(store) and @has(store, node) and Int(@parent(node)) >= 0
   claim keeps_notes_and_editions(old store, store)
+  claim every id, file in old store.files { file.notes.is_empty() or store.files.has(id) }
   claim @is_pruned(store, old self, old store, node)
   claim if (old self).is_sound_around(old store, @parent(node)) {
     @is_sound_around(store, @parent(node))

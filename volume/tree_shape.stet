@@ -1,4 +1,5 @@
-// What keeps a Tree in shape, for proofs. None of this is built.
+// What keeps a Tree in shape, for proofs. None of this is built. A folder is older than another if
+// its id is lower, so everything below a folder is held by it or by newer ones.
 
 part of tree
 
@@ -58,8 +59,7 @@ spec fn Tree.is_sound_but_for(self, store: Store, nameless: Node, id: FolderId) 
     }
 }
 
-// Whether each node that was there, and isn't inside a folder at least as new as this one, still
-// is.
+// Whether each node that was in an older folder than this one is still there, under the same name.
 spec fn Tree.spares_older(self, store: Store, was: Tree, was_store: Store, id: FolderId) -> Bool {
   every node: Node {
     if was.has(was_store, node) and Int(was.parent(node)) < Int(id) {
@@ -71,6 +71,15 @@ spec fn Tree.spares_older(self, store: Store, was: Tree, was_store: Store, id: F
 spec fn Tree.spares_all(self, store: Store, was: Tree, was_store: Store) -> Bool {
   every node: Node {
     if was.has(was_store, node) { @has(store, node) }
+  }
+}
+
+// Merging the last of such a list of folders can't remove the others, by spares_older.
+spec fn Tree.is_in_parent_order(self, ids: [FolderId]) -> Bool {
+  every j in 0..ids.size {
+    every i in 0..j {
+      Int(@parent(:folder(ids[i]))) <= Int(@parent(:folder(ids[j])))
+    }
   }
 }
 
