@@ -41,6 +41,12 @@ test "a download needs space both when it starts and when it arrives" {
   expect volume.next_download(welcome, 0, 4) fails :no_space(4096)
 }
 
+test "a download only needs space for its own request, and not for the whole range" {
+  var volume = Volume.new(4096, Link { max_request: 4096 })
+  file = volume.open("unit-1/audio.ogg")
+  expect volume.next_download(file, 0, audio.size)?.request.end == 4096
+}
+
 test "downloads are planned by the volume's own link, even after that's changed" {
   var volume = Volume.new(plenty, Link { request_cost: 10, max_request: 500 })
   file = volume.open("unit-1/audio.ogg")

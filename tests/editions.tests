@@ -143,6 +143,18 @@ test "a dropped folder that holds notes can be set aside too" {
   expect volume.read(volume.open("old/words.txt"), 0, 4) == "CHAT"
 }
 
+test "the new edition takes the place of a workbook that's set aside, which goes last" {
+  var volume = Volume.new(plenty)
+  volume.write(volume.open("unit-1/workbook.txt"), 3, "suis")
+  volume.set_aside(volume.open("unit-1"), "workbook.txt", "mine.txt")
+  expect names_in(edit volume, "unit-1") == ["audio.ogg", "workbook.txt", "extra", "mine.txt"]
+}
+
+test "a lesson in an unvisited folder is refused for having no notes, and not for being missing" {
+  var volume = Volume.new(plenty)
+  expect volume.set_aside(volume.open("unit-2"), "words.txt", "mine.txt") fails :no_notes
+}
+
 test "a second workbook can't be set aside under the name of an earlier one" {
   var volume = Volume.new(plenty)
   unit = volume.open("unit-1")

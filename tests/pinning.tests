@@ -72,6 +72,13 @@ test "a file that the server has dropped doesn't stop the rest from being saved"
   expect not volume.status(volume.open("unit-1")).is_ready_offline
 }
 
+test "a pin that meets several files that are gone names the first" {
+  var volume = Volume.new(plenty)
+  _ = volume.open("unit-1/audio.ogg")
+  for name in ["audio.ogg", "workbook.txt"] { Course.withdraw("unit-1/{name}") }
+  expect volume.pin(volume.open("unit-1")) fails :gone("unit-1/audio.ogg")
+}
+
 test "sizes that add up to more than an Int are refused" {
   var volume = Volume.new(plenty)
   huge = Edition { tag: "1", size: 1 << 56 }
