@@ -9,23 +9,30 @@
   then can't take away a lesson that was saved for a journey.
 - **Should a full volume evict something by itself?** Here it doesn't, since on a slow connection
   only the student knows what's worth fetching twice. The call fails and says how much it needs.
+- **Should there be a limit on what a server may list?** Here there's none, since the spec gives none
+  and placeholders take no capacity. A server whose folders nest forever, as with a link to a parent,
+  would keep a pin listing until memory ran out, and the notes would go with the program.
 
 ## Rules that must always hold
 1. What I read is the lesson's bytes or my own notes. A part that's missing is fetched or reported,
    and never comes back as zeros.
-2. My notes stay as I wrote them. No fetch, release or new edition changes or removes them.
+2. My notes stay as I wrote them, and a path always leads to them. No fetch, release or new edition
+   changes or removes them.
 3. I never download bytes that I've already replaced.
-4. A lesson that's marked ready offline has all of its bytes here.
+4. A lesson that's marked ready offline has all of its bytes here, and so has every file below a
+   folder that's marked ready.
 5. One file never mixes two of the tutor's editions.
 6. Two gaps share a request only when that's cheaper than two requests.
 7. The course never takes more space than I gave it.
+8. No size, listing or piece from the server makes the volume panic.
 
 ## Other rules
 - Ready offline means pinned and complete. A folder is ready when all of it has been visited and each
   file in it is ready, so an empty one is ready as soon as it's been visited.
 - Pinning a folder pins the files that it has then. One that's added later needs another pin.
 - A pin that can't fit pins and downloads nothing, and a read that can't fit downloads nothing. A pin
-  that meets a file that's gone saves the others, and then fails.
+  that meets a file that's gone saves the others, and then fails. One that meets an unvisited folder
+  that's gone fails before it pins anything.
 - Capacity only counts files' contents, in blocks of 4 KiB. A released file keeps each block that has
   a note, but only the note counts as present.
 - A request never reaches outside the range that was asked for. Gaps aren't joined across a note, on a
@@ -40,8 +47,12 @@
   the new edition. To update a lesson that's ready offline, unpin it, refresh, and pin it again.
 - A removed folder stays for as long as it holds such a file. If it has lost anything else, neither it
   nor a folder above it is ready offline, and pinning them ends with `:gone`.
+- What's set aside counts as outdated, and keeps its new name even if the server later lists that
+  name. The placeholder that takes its old name isn't pinned. A folder that's set aside loses what a
+  removed one would, and refreshing it by its own handle lists the path that it came from.
 - Releasing a folder spares an outdated file that has notes, since the text around them may be the
   last copy. Releasing that file itself does free the text.
 - Names are compared byte for byte, and extra slashes in a path are ignored. A listing is refused if
   it repeats a name, or has one that's empty, is `.` or `..`, or has a slash.
 - A file can have up to 2^56 bytes. A folder whose total doesn't fit in an Int fails with `:too_large`.
+- A `MemoryCourse` answers `:gone` to a request for bytes outside the file.

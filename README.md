@@ -57,22 +57,38 @@ A call fails with a `Problem`, which volume/problem.stet lists. NOTES.md has the
   is one that's present, and a fetch only makes a byte present by storing what the server sent for
   that offset. So missing data never comes back as zeros.
 - A write stores exactly its bytes as notes, and no other call changes or removes a note.
+- A file with a note can always be reached by listing folders from the top, even with no server.
+  Opening it by its path is only tested.
 - No request includes a byte that the student had replaced when the request was made.
-- A file that's marked ready offline has all of its bytes. Finding a folder's files is only tested.
+- If a file or a folder is marked ready offline, every file at or below it has all of its bytes, and
+  no folder there is unvisited or recorded as half lost. That a refresh or setting aside records each
+  such loss is only tested, and so is that a finished pin is marked ready.
 - A handle never comes to mean another edition, and a piece is only stored if it has that edition's
   tag. That the tags are truthful is up to the server.
-- The planner only joins two gaps if the stretch between them is shorter than the cost of a request.
+- `read`, `fetch`, `pin` and `next_download` plan by the volume's own `Link`. No request is larger
+  than it allows, or joins two gaps unless the stretch between them is shorter than a request's cost.
+- The files' blocks never take more than the capacity, and `free_space` is exactly what's left. That
+  leaves out placeholders, the record of which bytes are present, and pieces on their way.
+- Every index, lookup and sum is safe, whatever a server or a caller sends, and each loop that doesn't
+  wait for the server ends.
+
+That last proof stops at running out of memory, at the code of your own provider and of Stet's
+libraries, and at counters, which are checked at run time. Those are the 5 guards and the 2 calls of
+`panic` that `stet add` reports, and it would take 2^48 separate spans, or 2^63 placeholders, editions,
+requests or bytes sent, to reach one. It also reports 4 loops, which are among those proved to end.
+Nothing limits how much a server may list, so one whose folders nest forever keeps a pin going until
+memory runs out.
 
 ## What's only tested
-- That a read or a pin succeeds when there's space and the server answers.
-- That the volume plans by its `Link`, and that no other plan is cheaper where `max_request` doesn't
-  cut a request short. The planner is compared with a search of every plan.
-- Space, pins, what a release frees and which files a refresh replaces. They're compared with a model
-  that has a cell for each byte, and some of them also while requests and replies are lost.
-- Paths, listings, setting aside, and downloads that overlap with writes and releases.
-
-Indexes and sums that aren't proved are checked at run time, so the package isn't proved never to
-panic.
+- That a read, a write or a pin succeeds when there's space and the server answers.
+- That no other plan is cheaper where `max_request` doesn't cut a request short. The planner is
+  compared with a search of every plan.
+- Pins, what a release frees, and delivering downloads late, twice or cut short. They're compared with
+  a model that has a cell for each byte, and some of them also while requests and replies are lost.
+- What a refresh or setting aside keeps, replaces and counts as outdated, and the totals in a status.
+  They're compared with a table of paths, while files and folders are published and withdrawn.
+- That bad names and pieces that don't fit their request are refused.
+- Downloads in other tasks that overlap with writes and releases.
 
 ## Speed
 To time it with a server that answers at once, build with `stet build bench/main.stet -o tmp/bench`.
