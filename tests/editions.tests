@@ -1,4 +1,4 @@
-import course { Course, Edition }
+import course { Course, Edition, Piece, Request }
 import lessons { Volume }
 import ./sample { names_in, plenty, sample_course, text_at }
 
@@ -205,4 +205,30 @@ test "a folder that was set aside doesn't pass for one that's published under it
 
   volume.set_aside(top, "old", "older")
   expect names_in(edit volume, "old") == ["other.txt"]
+}
+
+// Has one file, whose tag is the day on which it was saved. It sends whatever it has now.
+shared type DatedServer { text: Text }
+
+DatedServer is Course {
+  fn list(self, _path: Str) -> Course.list {
+    :listed([:file("welcome.txt", Edition { tag: "monday", size: @text.size })])
+  }
+
+  fn fetch(self, request: Request) -> Course.fetch {
+    bytes = @text.bytes[request.start..min(request.end, @text.size)]
+    :sent(Piece { tag: "monday", start: request.start, bytes })
+  }
+}
+
+test "two editions that share a tag aren't mixed" with Course = DatedServer { text: "Bienvenue" } {
+  var volume = Volume.new(plenty)
+  welcome = volume.open("welcome.txt")
+  volume.fetch(welcome, 0, 4)
+  volume.write(welcome, 0, "b")
+  Course.text = each("Salut a tous", "Salut")
+  if each(false, true) { volume.refresh(volume.open("")) }
+
+  expect text_at(edit volume, "welcome.txt") fails :gone("welcome.txt")
+  expect volume.status(welcome).present == 4
 }
