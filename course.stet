@@ -23,8 +23,8 @@ pub fn Entry.name(self) -> Str {
 pub data Edition { tag: Text, size: Size }
 
 // Asks for the bytes of one edition from start up to, but not including, end.
-pub data Request { path: Text, tag: Text, start: Size, end: Size }
+pub data Request { path: Text, edition: Edition, start: Size, end: Size }
 
-// What came back for a request. Its tag and start are the ones that the server reported, and it may
-// have fewer bytes than were asked for.
-pub data Piece { tag: Text, start: Size, bytes: List<u8> }
+// What came back for a request. Its edition and start are the ones that the server reported, as by
+// ETag and Content-Range. It may have fewer bytes than were asked for.
+pub data Piece { edition: Edition, start: Size, bytes: List<u8> }

@@ -6,7 +6,7 @@ must only panic explicitly
 
 import ./course { Course, Edition, Entry, Piece, Request }
 
-type Published { tag: Text, bytes: List<u8> }
+type Published { edition: Edition, bytes: List<u8> }
 
 pub shared type MemoryCourse {
   files: Map<Text, Published> = Map(),
@@ -21,7 +21,7 @@ pub fn MemoryCourse.new() -> MemoryCourse { MemoryCourse {} }
 // Adds a file, or a new edition of one. A folder exists for as long as it has a file.
 pub fn MemoryCourse.publish(edit self, path: Str, bytes: [u8]) {
   @editions += 1
-  @files[path] = Published { tag: "{@editions}", bytes }
+  @files[path] = Published { edition: Edition { tag: "{@editions}", size: bytes.size }, bytes }
 }
 
 pub fn MemoryCourse.withdraw(edit self, path: Str) { @files.swap_remove(path) }
@@ -35,8 +35,7 @@ pub MemoryCourse is Course {
     var entries = Map<Text, Entry>()
     for file_path, file in @files {
       (name, rest) = (file_path.strip_prefix(prefix) else continue).cut('/')
-      edition = Edition { tag: file.tag, size: file.bytes.size }
-      entries[name] = if rest is none { :file(name, edition) } else { :folder(name) }
+      entries[name] = if rest is none { :file(name, file.edition) } else { :folder(name) }
     }
 
     if entries.is_empty() and not path.is_empty() { :gone } else { :listed(entries.values()) }
@@ -47,11 +46,11 @@ pub MemoryCourse is Course {
     @requests += 1
 
     file = @files.get(request.path) else return :gone
-    if file.tag != request.tag { return :gone }
+    if file.edition.tag != request.edition.tag { return :gone }
 
     // A caller can make up a request, and no edition has bytes that are outside it.
     bytes = file.bytes.slice(request.start, request.end) else return :gone
     @bytes_sent = @bytes_sent.checked_add(bytes.size) else panic("it never sends 2^63 bytes")
-    :sent(Piece { tag: file.tag, start: request.start, bytes })
+    :sent(Piece { edition: file.edition, start: request.start, bytes })
   }
 }

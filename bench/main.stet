@@ -22,7 +22,7 @@ LargeCourse is Course {
 
   fn fetch(self, request: Request) -> Course.fetch {
     bytes = List.filled(request.end - request.start, u8(1))
-    :sent(Piece { tag: request.tag, start: request.start, bytes })
+    :sent(Piece { edition: request.edition, start: request.start, bytes })
   }
 }
 

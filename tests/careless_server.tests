@@ -9,7 +9,8 @@ with Course = sample_course()
 
 test "a request for bytes outside a file is answered, and doesn't panic" {
   (start, end) = each((0, 10), (10, 11), (5, 4), (0, 1 << 56))
-  expect Course.fetch(Request { path: "welcome.txt", tag: "1", start, end }) is :gone
+  edition = Edition { tag: "1", size: 9 }
+  expect Course.fetch(Request { path: "welcome.txt", edition, start, end }) is :gone
   expect Course.bytes_sent == 0
 }
 
@@ -22,7 +23,7 @@ fn any_size() -> Size { [0, 1, 5, 4096, 4097, (1 << 56) - 1, 1 << 56][Sim.below(
 
 fn any_name() -> Text { "{Sim.below(4)}" }
 
-fn any_tag() -> Text { "{Sim.below(2)}" }
+fn any_edition() -> Edition { Edition { tag: "{Sim.below(2)}", size: any_size() } }
 
 CarelessServer is Course {
   fn list(self, path: Str) -> Course.list {
@@ -30,14 +31,14 @@ CarelessServer is Course {
     :listed(List.filled_by(Sim.below(4), _ => if path.size < 4 and Sim.below(3) == 0 {
       Entry.folder(any_name())
     } else {
-      :file(any_name(), Edition { tag: any_tag(), size: any_size() })
+      :file(any_name(), any_edition())
     }))
   }
 
   fn fetch(self, request: Request) -> Course.fetch {
     wanted = request.end - request.start
     :sent(Piece {
-      tag: if Sim.below(8) == 0 { any_tag() } else { request.tag },
+      edition: if Sim.below(8) == 0 { any_edition() } else { request.edition },
       start: if Sim.below(8) == 0 { any_size() } else { request.start },
       bytes: List.filled([0, 1, wanted, wanted, wanted, wanted + 1][Sim.below(6)], u8('x')),
     })

@@ -58,8 +58,8 @@ pub ChangingServer is Course {
 
   fn fetch(self, request: Request) -> Course.fetch {
     some(:file(version)) = @kinds.get(request.path) else return :gone
-    if request.tag != "{version}" { return :gone }
+    if request.edition.tag != "{version}" { return :gone }
     bytes = contents(request.path, version)[request.start..request.end]
-    :sent(Piece { tag: request.tag, start: request.start, bytes })
+    :sent(Piece { edition: request.edition, start: request.start, bytes })
   }
 }

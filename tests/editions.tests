@@ -210,14 +210,14 @@ test "a folder that was set aside doesn't pass for one that's published under it
 // Has one file, whose tag is the day on which it was saved. It sends whatever it has now.
 shared type DatedServer { text: Text }
 
+fn DatedServer.edition(self) -> Edition { Edition { tag: "monday", size: @text.size } }
+
 DatedServer is Course {
-  fn list(self, _path: Str) -> Course.list {
-    :listed([:file("welcome.txt", Edition { tag: "monday", size: @text.size })])
-  }
+  fn list(self, _path: Str) -> Course.list { :listed([:file("welcome.txt", @edition())]) }
 
   fn fetch(self, request: Request) -> Course.fetch {
     bytes = @text.bytes[request.start..min(request.end, @text.size)]
-    :sent(Piece { tag: "monday", start: request.start, bytes })
+    :sent(Piece { edition: @edition(), start: request.start, bytes })
   }
 }
 

@@ -270,7 +270,8 @@ fn check_deliver(edit volume: Volume, edit model: Model, newest: Pick, cut_at: S
     copy model.pending.last_items(newest + 1).first() else return
   start = download.request.start
   end = if start < cut_at < download.request.end { cut_at } else { download.request.end }
-  piece = Piece { tag: download.request.tag, start, bytes: pattern(end, seed: edition)[start..] }
+  bytes = copy pattern(end, seed: edition)[start..]
+  piece = Piece { edition: download.request.edition, start, bytes }
   expected: Outcome = if edition != model.files[pick].edition {
     :stale
   } else if model.blocks_for(pick, start, end) > model.free_blocks() {

@@ -102,7 +102,7 @@ pub fn File.next_request(self, wanted: Span, link: Link) -> Request? {
   claim (result is none) == every at in wanted.start..wanted.end { @byte(at) is not none }
   claim if result is some(request) {
     request.path == @path
-      and request.tag == @edition.tag
+      and request.edition == @edition
       and request.start < request.end <= @edition.size
       and @byte(request.start) is none
       and @suits_link(request, link)
@@ -110,7 +110,7 @@ pub fn File.next_request(self, wanted: Span, link: Link) -> Request? {
   }
 
   Span { start, end } = try plan.next_request(@present, @notes, wanted, link)
-  Request { path: @path, tag: @edition.tag, start, end }
+  Request { path: @path, edition: @edition, start, end }
 }
 
 // Stores the bytes of a piece that are still missing. The others are left alone, since the student
@@ -119,7 +119,7 @@ pub fn File.fill(edit self, piece: Piece, free_space: Size) fails Problem {
   claim if fails { identical(self, old self) }
   claim identical(self, File { ..old self, present: @present, blocks: @blocks })
   claim if succeeds {
-    piece.tag == @edition.tag and @taken() - (old self).taken() <= free_space
+    piece.edition == @edition and @taken() - (old self).taken() <= free_space
   }
 
   claim if succeeds {
@@ -132,7 +132,7 @@ pub fn File.fill(edit self, piece: Piece, free_space: Size) fails Problem {
     }
   }
 
-  if piece.tag != @edition.tag { fail :gone(@path) }
+  if piece.edition.tag != @edition.tag { fail :gone(@path) }
   if piece.bytes.size > @edition.size - piece.start { fail :bad_reply }
   span = Span { start: piece.start, end: piece.start + piece.bytes.size }
   check_space(@space_needed(span), free_space)

@@ -61,7 +61,7 @@ pub spec fn keeps_notes_and_editions(before: Store, after: Store) -> Bool {
 
 // Whether a piece is of this edition, and has this byte at this offset.
 pub spec fn supplies(piece: Piece, edition: Edition, at: Size, byte: u8) -> Bool {
-  piece.tag == edition.tag and piece.bytes.get(at - piece.start) == byte
+  piece.edition == edition and piece.bytes.get(at - piece.start) == byte
 }
 
 pub fn Store.new(capacity: Size) -> Store {
@@ -90,7 +90,7 @@ pub fn Store.fetch(edit self, id: FileId, span: Span, link: Link) fails Problem 
 
   claim before Course.fetch(request) {
     request.path == file.path
-      and request.tag == file.edition.tag
+      and request.edition == file.edition
       and file.suits_link(request, link)
       and every at in request.start..request.end { file.note(at) is none }
   }
@@ -133,7 +133,7 @@ pub fn Store.fill(edit self, id: FileId, request: Request, piece: Piece) fails P
   }
 
   // A piece of another edition says that ours is gone, whatever its size.
-  if piece.tag == request.tag and not answers(piece, request) { fail :bad_reply }
+  if piece.edition.tag == request.edition.tag and not answers(piece, request) { fail :bad_reply }
 
   edit file = @files[id]
   space_before = file.space()
