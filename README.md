@@ -34,7 +34,8 @@ fn main() {
 
 `stet run demo/main.stet` follows a student through a week. For a real server, provide the two
 operations of the port in course.stet, as memory_course.stet does. Each edition of a file needs a tag
-of its own, such as an ETag, and each piece has to carry the tag that the server sent with it.
+of its own, such as an ETag, and each piece has to carry the tag and the file's size that the server
+sent with it.
 
 | Call | What it does | May call the server |
 |-|-|-|
@@ -64,7 +65,7 @@ A call fails with a `Problem`, which volume/problem.stet lists. NOTES.md has the
   no folder there is unvisited or recorded as half lost. That a refresh or setting aside records each
   such loss is only tested, and so is that a finished pin is marked ready.
 - A handle never comes to mean another edition, and a piece is only stored if it has that edition's
-  tag. That the tags are truthful is up to the server.
+  tag and size. Two editions that a server gives the same tag and size can't be told apart.
 - `read`, `fetch`, `pin` and `next_download` plan by the volume's own `Link`. No request is larger
   than it allows, or joins two gaps unless the stretch between them is shorter than a request's cost.
 - The files' blocks never take more than the capacity, and `free_space` is exactly what's left. That

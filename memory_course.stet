@@ -46,7 +46,7 @@ pub MemoryCourse is Course {
     @requests += 1
 
     file = @files.get(request.path) else return :gone
-    if file.edition.tag != request.edition.tag { return :gone }
+    if file.edition != request.edition { return :gone }
 
     // A caller can make up a request, and no edition has bytes that are outside it.
     bytes = file.bytes.slice(request.start, request.end) else return :gone

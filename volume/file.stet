@@ -132,7 +132,7 @@ pub fn File.fill(edit self, piece: Piece, free_space: Size) fails Problem {
     }
   }
 
-  if piece.edition.tag != @edition.tag { fail :gone(@path) }
+  if piece.edition != @edition { fail :gone(@path) }
   if piece.bytes.size > @edition.size - piece.start { fail :bad_reply }
   span = Span { start: piece.start, end: piece.start + piece.bytes.size }
   check_space(@space_needed(span), free_space)

@@ -132,8 +132,8 @@ pub fn Store.fill(edit self, id: FileId, request: Request, piece: Piece) fails P
         and supplies(piece, before.edition, at, byte))
   }
 
-  // A piece of another edition says that ours is gone, whatever its size.
-  if piece.edition.tag == request.edition.tag and not answers(piece, request) { fail :bad_reply }
+  // A piece of another edition says that ours is gone, whatever bytes it has.
+  if piece.edition == request.edition and not answers(piece, request) { fail :bad_reply }
 
   edit file = @files[id]
   space_before = file.space()
