@@ -34,6 +34,14 @@ test "nearby gaps share a request, and distant ones don't" {
   expect requested()[2..] == [(0, 500), (600, 1000)]
 }
 
+test "a gap is joined to a long one, if that saves a request" {
+  var volume = Volume.new(plenty, Link { request_cost: 1000, max_request: 15_000 })
+  file = volume.open("unit-1/audio.ogg")
+  volume.fetch(file, 100, 10)
+  expect volume.read(file, 0, audio.size) == audio
+  expect requested()[1..] == [(0, 15_000), (15_000, 20_000)]
+}
+
 test "offline, what's here can be read, and what's missing is an error" {
   var volume = Volume.new(plenty)
   file = volume.open("welcome.txt")
