@@ -39,14 +39,14 @@ test planned {
 }
 
 // Tries every way to cover the missing bytes with requests that leave the notes out.
-fn lowest_cost(file: [Byte], request_cost: Size) -> Int {
+fn lowest_cost(file: [Byte], link: Link) -> Int {
   var cost_from = List.filled(file.size + 1, 0)
   for start in reverse 0..file.size {
     var choices = List<Int>()
     if file[start] != :missing { choices.push(cost_from[start + 1]) }
-    for end in start + 1..=file.size {
+    for end in start + 1..=min(file.size, start + link.max_request) {
       if file[end - 1] == :noted { break }
-      choices.push(request_cost + end - start + cost_from[end])
+      choices.push(link.request_cost + end - start + cost_from[end])
     }
 
     cost_from[start] = choices.min() else panic("a byte is either skipped or fetched")
@@ -55,10 +55,35 @@ fn lowest_cost(file: [Byte], request_cost: Size) -> Int {
   cost_from[0]
 }
 
+fn planned_cost(file: [Byte], link: Link) -> Int {
+  requests_for(file, link).sum(request => link.request_cost + request.size())
+}
+
 type SmallCost = Int where 0 <= it <= 5
+type SmallLimit = Int where 1 <= it <= 6
 
 test "no plan is cheaper, if requests can be any size" (file: List<Byte>, request_cost: SmallCost) {
-  requests = requests_for(file, Link { request_cost, max_request: file.size + 1 })
-  cost = requests.sum(request => request_cost + request.size())
-  expect cost == lowest_cost(file, request_cost)
+  link = Link { request_cost, max_request: file.size + 1 }
+  expect planned_cost(file, link) == lowest_cost(file, link)
+}
+
+test "no plan for two gaps is cheaper, however small requests have to be" {
+  file = drawn(".".repeat(each(1..8)) + "f".repeat(each(1..5)) + ".".repeat(each(1..13)))
+  link = Link { request_cost: each(1, 3, 9), max_request: each(1..7) }
+  expect planned_cost(file, link) == lowest_cost(file, link)
+}
+
+test "a plan that joins gaps is cheaper than one that doesn't" (
+  file: List<Byte>,
+  request_cost: SmallCost,
+  max_request: SmallLimit,
+) {
+  link = Link { request_cost, max_request }
+  gaps = file.split_where(byte => byte != :missing).map(gap => gap.size)
+  cost_apart = gaps.sum(gap => gap + gap.ceil_div(max_request) * request_cost)
+  if requests_for(file, link).sum(request => request.size()) > gaps.sum() {
+    expect planned_cost(file, link) < cost_apart
+  } else {
+    expect planned_cost(file, link) == cost_apart
+  }
 }
