@@ -35,8 +35,9 @@
   that's gone fails before it pins anything.
 - Capacity only counts files' contents, in blocks of 4 KiB. A released file keeps each block that has
   a note, but only the note counts as present.
-- A request never reaches outside the range that was asked for. Gaps aren't joined across a note, on a
-  tie in cost, or if the request would pass `max_request`.
+- A request never reaches outside the range that was asked for. Gaps aren't joined across a note, or on
+  a tie in cost. A request that `max_request` cuts short only takes in a part of a later gap if that
+  saves a request.
 - Nothing is retried, and the volume sets no time limit. What arrived before a failure is kept.
 - A read at or past the end of a file returns no bytes. A write can't start past the end.
 - Files can't be created, shortened or deleted locally, and notes aren't sent to the server.

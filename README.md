@@ -82,8 +82,9 @@ memory runs out.
 
 ## What's only tested
 - That a read, a write or a pin succeeds when there's space and the server answers.
-- That no other plan is cheaper where `max_request` doesn't cut a request short. The planner is
-  compared with a search of every plan.
+- That no other plan is cheaper for two gaps, or for any number where `max_request` doesn't cut a
+  request short. The planner is compared with a search of every plan. It only looks one gap ahead, so
+  elsewhere it can miss the cheapest plan, but joining never costs more than not joining.
 - Pins, what a release frees, and delivering downloads late, twice or cut short. They're compared with
   a model that has a cell for each byte, and some of them also while requests and replies are lost.
 - What a refresh or setting aside keeps, replaces and counts as outdated, and the totals in a status.

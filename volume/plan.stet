@@ -14,6 +14,8 @@ pub data Link {
   max_request: RequestSize = 1 << 20,
 }
 
+fn Link.requests_for(self, size: Size) -> Int { size.ceil_div(@max_request) }
+
 // Returns the next request for the bytes in wanted, or none if they're all present. It starts at
 // the first gap, and takes in later gaps for as long as that's cheaper than asking again.
 pub fn next_request(present: SpanSet, notes: SpanSet, wanted: Span, link: Link) -> Span? {
@@ -59,10 +61,14 @@ pub fn next_request(present: SpanSet, notes: SpanSet, wanted: Span, link: Link) 
     next_start = present.run_end(end, limit)
     if next_start == limit or next_start - end >= link.request_cost { break }
 
-    // Taking only a part of the next gap wouldn't save a request.
+    // If only a part of the next gap fits, the rest has to take fewer requests than the whole.
     next_end = present.gap_end(next_start, wanted.end)
-    if next_end > limit { break }
-    end = next_end
+    joined_end = min(next_end, limit)
+    if link.requests_for(next_end - joined_end) == link.requests_for(next_end - next_start) {
+      break
+    }
+
+    end = joined_end
   }
 
   Span { start, end }
