@@ -68,6 +68,7 @@ A call fails with a `Problem`, which volume/problem.stet lists. NOTES.md has the
   tag and size. Two editions that a server gives the same tag and size can't be told apart.
 - `read`, `fetch`, `pin` and `next_download` plan by the volume's own `Link`. No request is larger
   than it allows, or joins two gaps unless the stretch between them is shorter than a request's cost.
+  The planner always joins such a gap if all of it fits and there's no note in between.
 - The files' blocks never take more than the capacity, and `free_space` is exactly what's left. That
   leaves out placeholders, the record of which bytes are present, and pieces on their way.
 - Every index, lookup and sum is safe, whatever a server or a caller sends, and each loop that doesn't

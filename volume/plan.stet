@@ -50,6 +50,17 @@ pub fn next_request(present: SpanSet, notes: SpanSet, wanted: Span, link: Link) 
     }
   }
 
+  // It never leaves out a gap that would fit, if that's cheaper than asking again.
+  claim if result is some(request) {
+    every from in request.end..request.end + link.request_cost {
+      every to in from + 1..=min(wanted.end, request.start + link.max_request) {
+        not ((every at in request.end..from { present.has(at) and not notes.has(at) })
+          and (every at in from..to { not present.has(at) })
+          and (to == wanted.end or present.has(to)))
+      }
+    }
+  }
+
   start = present.run_end(wanted.start, wanted.end)
   if start == wanted.end { return none }
 
