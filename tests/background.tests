@@ -1,4 +1,4 @@
-import course { Course, Piece }
+import course { Course, Edition, Piece }
 import lessons { Download, Handle, Link, Problem, Volume }
 import sim
 import tasks
@@ -30,6 +30,17 @@ test "a piece that arrives after its edition was replaced is refused" {
   volume.refresh(volume.open(""))
   expect volume.deliver(download, piece) fails :stale_handle
   expect volume.status(volume.open("")).present == 0
+}
+
+test "a download from an earlier volume isn't stored in some other lesson" {
+  edition = Edition { tag: "1", size: 9 }
+  var earlier = Volume.new(plenty), volume = Volume.new(plenty)
+  download = earlier.next_download(earlier.open("welcome.txt"), 0, 9) else panic("it's missing")
+
+  Course.list.answer_next(:listed([:file("answers.txt", edition)]))
+  answers = volume.open("answers.txt")
+  expect volume.deliver(download, piece_for(download)) fails :stale_handle
+  expect volume.present(answers).is_empty()
 }
 
 test "a download needs space both when it starts and when it arrives" {
