@@ -11,7 +11,7 @@ import ./course { Course, Piece, Request }
 import ./volume/plan
 import ./volume/problem
 import ./volume/spans
-import ./volume/store { FileId, Store, keeps_editions, keeps_notes, space_taken }
+import ./volume/store { FileId, Store, keeps_editions, keeps_notes, space_taken, supplies }
 import ./volume/tree { FolderId, Node, Subtree, Tree, top }
 
 // There's one way to download, so the claims on it cover every request.
@@ -188,6 +188,18 @@ pub fn Volume.next_download(self, file: Handle, at: Size, size: Size) -> Downloa
 
 // Stores what a download brought. A note that was written in the meantime stays as it is.
 pub fn Volume.deliver(edit self, download: Download, piece: Piece) fails Problem {
+  // A byte only changes if it was missing from the file that was asked for, and the piece has it.
+  claim every id, file in old @store.files {
+    every at: Size {
+      @store.byte(id, at) == file.byte(at)
+        or (file.byte(at) is none
+          and file.path == download.request.path
+          and file.edition == download.request.edition
+          and @store.byte(id, at) is some(byte)
+          and supplies(piece, file.edition, at, byte))
+    }
+  }
+
   @store.fill(@file_id(download.file), download.request, piece)
 }
 
