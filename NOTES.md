@@ -39,6 +39,7 @@
   a tie in cost. A request that `max_request` cuts short only takes in a part of a later gap if that
   saves a request.
 - Nothing is retried, and the volume sets no time limit. What arrived before a failure is kept.
+- Delivering another volume's download fails, unless its handle means the same file and edition here.
 - A read at or past the end of a file returns no bytes. A write can't start past the end.
 - Files can't be created, shortened or deleted locally, and notes aren't sent to the server.
 - Changes on the server only show after a refresh, which covers the visited folders below it too. An

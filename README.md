@@ -57,6 +57,7 @@ A call fails with a `Problem`, which volume/problem.stet lists. NOTES.md has the
 - A read returns the whole range, as far as the file goes, or else it fails. Each byte that it returns
   is one that's present, and a fetch only makes a byte present by storing what the server sent for
   that offset. So missing data never comes back as zeros.
+- `deliver` only fills in missing bytes, from its piece, in the file and edition that were requested.
 - A write stores exactly its bytes as notes, and no other call changes or removes a note.
 - A file with a note can always be reached by listing folders from the top, even with no server.
   Opening it by its path is only tested.

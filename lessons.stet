@@ -200,7 +200,13 @@ pub fn Volume.deliver(edit self, download: Download, piece: Piece) fails Problem
     }
   }
 
-  @store.fill(@file_id(download.file), download.request, piece)
+  Download { file, request } = download
+  id = @file_id(file)
+  stored = @store.files[id]
+
+  // If the download came from another volume, its handle may mean some other file here.
+  if stored.path != request.path or stored.edition != request.edition { fail :stale_handle }
+  @store.fill(id, request, piece)
 }
 
 // Writes a note over a file's bytes, or at its end, without calling the server. It's all written or
