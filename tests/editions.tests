@@ -91,6 +91,17 @@ test "a folder that's dropped goes stale" {
   expect volume.open("unit-2") fails :not_found
 }
 
+test "a folder that goes during a refresh doesn't stop the others from being refreshed" {
+  var volume = Volume.new(plenty)
+  workbook = volume.open("unit-1/workbook.txt")
+  _ = volume.open("unit-2/words.txt")
+  Course.publish("unit-1/workbook.txt", "Tu __ Anna ?")
+  Course.withdraw("unit-2/words.txt")
+  Course.list.answer_next(:listed([:folder("unit-1"), :folder("unit-2")]))
+  expect volume.refresh(volume.open("")) fails :gone("unit-2")
+  expect volume.status(workbook) fails :stale_handle
+}
+
 test "a dropped unit is ready offline only if all of it had been saved" {
   var volume = Volume.new(plenty)
   (top, first, second) = (volume.open(""), volume.open("unit-1"), volume.open("unit-2"))

@@ -72,6 +72,14 @@ test "a file that the server has dropped doesn't stop the rest from being saved"
   expect not volume.status(volume.open("unit-1")).is_ready_offline
 }
 
+test "a folder that the server has dropped doesn't stop the rest from being saved" {
+  var volume = Volume.new(plenty)
+  (top, unit) = (volume.open(""), volume.open("unit-1"))
+  Course.withdraw("unit-2/words.txt")
+  expect volume.pin(top) fails :gone("unit-2")
+  expect volume.status(unit).is_ready_offline and not volume.status(top).is_ready_offline
+}
+
 test "a pin that meets several files that are gone names the first" {
   var volume = Volume.new(plenty)
   _ = volume.open("unit-1/audio.ogg")
