@@ -116,17 +116,15 @@ fn Model.refresh(edit self, path: Str) fails Problem {
   for inside in @relist(path) { @refresh(inside) }
 }
 
+// Saves everything that the server still has, and fails if that isn't enough.
 fn Model.pin(edit self, top: Str) fails Problem {
   while @within(top).first_where(path => @can_visit(path)) is some(path) { @visit(path) }
-  if @has_unvisited(top) { fail :gone(top) }
-
-  var is_whole = @within(top).all(path => not @locals[path].is_half_lost)
   for path in @files_within(top) {
     @locals[path].is_pinned = true
-    if not @locals[path].fetch(plenty) { is_whole = false }
+    _ = @locals[path].fetch(plenty)
   }
 
-  if not is_whole { fail :gone(top) }
+  if not @status(top).is_ready_offline { fail :gone(top) }
 }
 
 fn Model.is_unvisited(self, path: Str) -> Bool {
@@ -134,8 +132,6 @@ fn Model.is_unvisited(self, path: Str) -> Bool {
 }
 
 fn Model.can_visit(self, path: Str) -> Bool { @is_unvisited(path) and @locals[path].is_on_server() }
-
-fn Model.has_unvisited(self, top: Str) -> Bool { @within(top).any(path => @is_unvisited(path)) }
 
 fn Model.release(edit self, top: Str) {
   for path in @files_within(top) {
@@ -284,14 +280,6 @@ fn compare(steps: [Step]) {
         path = model.within("")[pick % model.locals.size]
         expect ending(() => call_volume(edit volume, path, call))
           == ending(() => call_model(edit model, path, call))
-
-        // A pin stops at a folder that's gone, and no rule says which others it lists first.
-        if call == :pin and model.has_unvisited(path) {
-          for inside in model.within(path) {
-            if model.locals[inside].is_visited { _ = volume.list(volume.open(inside)) }
-          }
-        }
-
         expect_same(edit volume, edit model)
       }
     }
