@@ -31,8 +31,9 @@
   file in it is ready, so an empty one is ready as soon as it's been visited.
 - Pinning a folder pins the files that it has then. One that's added later needs another pin.
 - A pin that can't fit pins and downloads nothing, and a read that can't fit downloads nothing. A pin
-  that meets a file that's gone saves the others, and then fails. One that meets an unvisited folder
-  that's gone fails before it pins anything.
+  that meets a file or a folder that's gone saves the others, and then fails.
+- A refresh that meets a folder that's gone refreshes the others, and then fails. It leaves that folder
+  as it is, since only its parent's listing can remove it.
 - Capacity only counts files' contents, in blocks of 4 KiB. A released file keeps each block that has
   a note, but only the note counts as present.
 - A request never reaches outside the range that was asked for. Gaps aren't joined across a note, or on

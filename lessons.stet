@@ -232,7 +232,7 @@ pub fn Volume.pin(edit self, handle: Handle) fails Problem uses Course {
   @tree.visit_all(edit @store, node)
   Subtree { files, folders } = @tree.subtree(@store, node)
   @store.pin(files, @link)
-  if @tree.first_remnant(folders) is some(path) { fail :gone(path) }
+  if @tree.first_incomplete(folders) is some(path) { fail :gone(path) }
 }
 
 // Lets a file, or everything in a folder, be released. It frees nothing itself.
@@ -305,7 +305,7 @@ pub fn Volume.status(self, handle: Handle) -> Status fails Problem {
     unvisited_folders: unvisited,
     outdated_files: 0,
     is_pinned: unvisited == 0,
-    is_ready_offline: unvisited == 0 and @tree.first_remnant(folders) is none,
+    is_ready_offline: @tree.first_incomplete(folders) is none,
   }
 
   for index, id in files {

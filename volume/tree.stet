@@ -135,13 +135,18 @@ pub fn Tree.refresh(edit self, edit store: Store, first: FolderId) fails Problem
   claim keeps_notes_and_editions(old store, store)
   claim @is_sound(store)
 
-  var waiting: List<FolderId> = [first]
+  var waiting: List<FolderId> = [first], first_gone: Text? = none
   while waiting.pop() is some(id) {
     invariant keeps_notes_and_editions(old store, store) and @is_sound(store)
     invariant every other in waiting { @folders.has(other) }
     invariant @is_in_parent_order(waiting)
 
-    listing = remote.list(@folders[id].path)
+    // A folder that the server has dropped mustn't hold up the others.
+    listing = remote.list(@folders[id].path) catch :gone(path) {
+      if first_gone is none { first_gone = path }
+      continue
+    }
+
     @merge(edit store, id, listing)
     for entry in listing {
       invariant every other in waiting {
@@ -158,6 +163,8 @@ pub fn Tree.refresh(edit self, edit store: Store, first: FolderId) fails Problem
       }
     }
   }
+
+  if first_gone is some(path) { fail :gone(path) }
 }
 
 // Renames an entry that has notes, and gives its name to whatever the server lists under it now.
@@ -185,7 +192,7 @@ pub fn Tree.set_aside(edit self, edit store: Store, id: FolderId, name: Str, new
   @enter(store, id, new_name, node)
 }
 
-// Visits every folder at or below a node.
+// Visits every folder at or below a node, apart from those that the server has dropped.
 pub fn Tree.visit_all(edit self, edit store: Store, top_node: Node) fails Problem {
   proved require @is_sound(store) and @has(store, top_node)
   claim keeps_notes_and_editions(old store, store)
@@ -198,7 +205,7 @@ pub fn Tree.visit_all(edit self, edit store: Store, top_node: Node) fails Proble
     invariant @has(store, top_node) and every other in waiting { @has(store, other) }
 
     :folder(id) = node else continue
-    @visit(edit store, id)
+    @visit(edit store, id) catch :gone(_) { continue }
 
     // Without this step, the proof only passes after a long search.
     prove every name, child in @folders[id].entries {
@@ -259,10 +266,11 @@ pub fn Tree.subtree(self, store: Store, node: Node) -> Subtree {
   found
 }
 
-pub fn Tree.first_remnant(self, ids: [FolderId]) -> Str? {
+// Returns the path of the first of these folders that lacks some of its entries.
+pub fn Tree.first_incomplete(self, ids: [FolderId]) -> Str? {
   proved require every id in ids { @folders.has(id) }
 
-  @folders[try ids.first_where(id => @folders[id].is_remnant)].path
+  @folders[try ids.first_where(id => not @folders[id].is_visited or @folders[id].is_remnant)].path
 }
 
 // Brings a folder's entries into line with the server's listing.
