@@ -5,6 +5,9 @@ pub module
 must only panic explicitly
 
 import ./course { Course, Edition, Entry, Piece, Request }
+import ./volume/problem
+
+pub type Problem = problem.Problem
 
 type Published { edition: Edition, bytes: List<u8> }
 
@@ -19,7 +22,7 @@ pub shared type MemoryCourse {
 pub fn MemoryCourse.new() -> MemoryCourse { MemoryCourse {} }
 
 // Adds a file, or a new edition of one. A folder exists for as long as it has a file.
-pub fn MemoryCourse.publish(edit self, path: Str, bytes: [u8]) {
+pub fn MemoryCourse.publish(edit self, path: Str, bytes: [u8]) fails Problem {
   @editions += 1
   @files[path] = Published { edition: Edition { tag: "{@editions}", size: bytes.size }, bytes }
 }
