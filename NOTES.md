@@ -58,4 +58,5 @@
 - Names are compared byte for byte, and extra slashes in a path are ignored. A listing is refused if
   it repeats a name, or has one that's empty, is `.` or `..`, or has a slash.
 - A file can have up to 2^56 bytes. A folder whose total doesn't fit in an Int fails with `:too_large`.
-- A `MemoryCourse` answers `:gone` to a request for bytes outside the file.
+- A `MemoryCourse` answers `:gone` to a request for bytes outside the file. It refuses to publish a
+  path that's empty or has `.` or `..` as a name. If a file and a folder share a name, it lists the folder.

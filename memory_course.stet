@@ -6,6 +6,7 @@ must only panic explicitly
 
 import ./course { Course, Edition, Entry, Piece, Request }
 import ./volume/problem
+import ./volume/remote
 
 pub type Problem = problem.Problem
 
@@ -21,13 +22,24 @@ pub shared type MemoryCourse {
 
 pub fn MemoryCourse.new() -> MemoryCourse { MemoryCourse {} }
 
-// Adds a file, or a new edition of one. A folder exists for as long as it has a file.
+// Adds a file, or a new edition of one. A folder exists for as long as it has a file, and hides
+// any file of the same name.
 pub fn MemoryCourse.publish(edit self, path: Str, bytes: [u8]) fails Problem {
+  tidy_path = without_extra_slashes(path)
+  if not tidy_path.split('/').all(name => remote.is_name(name)) { fail :bad_name }
+
   @editions += 1
-  @files[path] = Published { edition: Edition { tag: "{@editions}", size: bytes.size }, bytes }
+  edition = Edition { tag: "{@editions}", size: bytes.size }
+  @files[tidy_path] = Published { edition, bytes }
 }
 
-pub fn MemoryCourse.withdraw(edit self, path: Str) { @files.swap_remove(path) }
+pub fn MemoryCourse.withdraw(edit self, path: Str) {
+  @files.swap_remove(without_extra_slashes(path))
+}
+
+fn without_extra_slashes(path: Str) -> Text {
+  path.split('/').filter(name => not name.is_empty()).join("/")
+}
 
 pub MemoryCourse is Course {
   fn list(edit self, path: Str) -> Course.list {
@@ -38,7 +50,11 @@ pub MemoryCourse is Course {
     var entries = Map<Text, Entry>()
     for file_path, file in @files {
       (name, rest) = (file_path.strip_prefix(prefix) else continue).cut('/')
-      entries[name] = if rest is none { :file(name, file.edition) } else { :folder(name) }
+      if rest is not none {
+        entries[name] = :folder(name)
+      } else if not entries.has(name) {
+        entries[name] = :file(name, file.edition)
+      }
     }
 
     if entries.is_empty() and not path.is_empty() { :gone } else { :listed(entries.values()) }
