@@ -8,6 +8,7 @@ must only panic explicitly
 must terminate
 
 import ./course { Course, Piece, Request }
+import ./volume/file { File }
 import ./volume/plan
 import ./volume/problem
 import ./volume/spans
@@ -16,6 +17,9 @@ import ./volume/tree { FolderId, Node, Subtree, Tree, top }
 
 // There's one way to download, so the claims on it cover every request.
 claim never uses Course.fetch except [Store.fetch]
+
+// Each piece that's stored comes from the server or the caller, so none is made up to fill a gap.
+claim never uses File.fill except [Store.fetch, Volume.deliver]
 
 pub type Link = plan.Link
 pub type Problem = problem.Problem
