@@ -11,7 +11,21 @@
   only the student knows what's worth fetching twice. The call fails and says how much it needs.
 - **Should there be a limit on what a server may list?** Here there's none, since the spec gives none
   and placeholders take no capacity. A server whose folders nest forever, as with a link to a parent,
-  would keep a pin listing until memory ran out, and the notes would go with the program.
+  would keep a pin listing until memory ran out, and the notes would go with the program. Memory grows
+  with the square of the depth: 0.5 GB at 10,000 levels, and 2 GB at 20,000. The alternative is a
+  budget for placeholders that the caller sets.
+- **Should a release ever free the text around notes?** Here it does, unless a refresh has counted the
+  workbook as outdated. So if the tutor has withdrawn a unit, and the student releases it before
+  refreshing the folder above it, the answers stay and the questions are lost. The alternative is to
+  spare every workbook with notes, which frees less.
+- **Should leftovers count against a course?** Here they do. A half-lost unit, or an incomplete
+  workbook whose edition is gone, keeps each folder above it from being ready offline, and for good if
+  it has notes. A pin also asks for space for such a workbook's missing bytes. A saved unit that's
+  withdrawn is half lost even if all that it lost is an empty folder. The alternative is to leave
+  what's outdated out of a folder's pin and its readiness.
+- **Should a volume refuse another volume's handles?** Here it can't tell, so a write through one may
+  land in some other file. The alternative is to give each volume an identity, from the caller or from
+  a grant of `Random`.
 
 ## Rules that must always hold
 1. What I read is the lesson's bytes or my own notes. A part that's missing is fetched or reported,
@@ -22,7 +36,7 @@
 4. A lesson that's marked ready offline has all of its bytes here, and so has every file below a
    folder that's marked ready.
 5. One file never mixes two of the tutor's editions.
-6. Two gaps share a request only when that's cheaper than two requests.
+6. Two gaps share a request only when that's cheaper than asking for them separately.
 7. The course never takes more space than I gave it.
 8. No size, listing or piece from the server makes the volume panic.
 
@@ -48,6 +62,7 @@
 - A refresh keeps a changed or removed file if it has notes or is ready offline, and counts it as
   outdated. Any other is replaced or removed, and its handle goes stale. An unfinished pin moves to
   the new edition. To update a lesson that's ready offline, unpin it, refresh, and pin it again.
+- What a refresh keeps also keeps its name, and hides whatever the server now lists under it.
 - A removed folder stays for as long as it holds such a file. If it has lost anything else, neither it
   nor a folder above it is ready offline, and pinning them ends with `:gone`.
 - What's set aside counts as outdated, and keeps its new name even if the server later lists that
@@ -59,4 +74,5 @@
   it repeats a name, or has one that's empty, is `.` or `..`, or has a slash.
 - A file can have up to 2^56 bytes. A folder whose total doesn't fit in an Int fails with `:too_large`.
 - A `MemoryCourse` answers `:gone` to a request for bytes outside the file. It refuses to publish a
-  path that's empty or has `.` or `..` as a name. If a file and a folder share a name, it lists the folder.
+  path that's empty or has `.` or `..` as a name. If a file and a folder share a name, it lists the
+  folder.

@@ -47,11 +47,13 @@ sent with it.
 | `pin(handle)` | Saves a file or a whole folder for offline use. If it's cut off, call it again to go on. | yes |
 | `unpin(handle)`, `release(handle)` | Turn lessons back into placeholders. Notes and pinned files stay. | |
 | `status(handle)`, `present(file)`, `notes(file)`, `free_space()` | Say what's here. | |
-| `refresh(folder)` | Picks up the tutor's changes. Call it after a `:gone`, and then open the file again. | yes |
+| `refresh(folder)` | Picks up the tutor's changes. After a `:gone`, call it on a folder above that path that's still there, such as the top, and then open the file again. | yes |
 | `set_aside(folder, name, new_name)` | Renames a workbook with notes, so that its new edition can have the name. | yes |
 | `next_download(file, at, size)`, `deliver(download, piece)` | Let you make the requests yourself, so that the student can read and write while they're under way. | |
 
 A call fails with a `Problem`, which volume/problem.stet lists. NOTES.md has the finer rules.
+Use a handle only with the volume that it came from, since in another it may mean some other file.
+Offsets and sizes are `Size`s, so check a number from outside with `Size.of`, or the call may panic.
 
 ## What's proved
 - A read returns the whole range, as far as the file goes, or else it fails. Each byte that it returns
@@ -61,7 +63,8 @@ A call fails with a `Problem`, which volume/problem.stet lists. NOTES.md has the
 - A write stores exactly its bytes as notes, and no other call changes or removes a note.
 - A file with a note can always be reached by listing folders from the top, even with no server.
   Opening it by its path is only tested.
-- No request includes a byte that the student had replaced when the request was made.
+- No request includes a byte that the student had replaced when the request was planned. So send
+  a request from `next_download` at once, since one that waits in a queue can't leave out later notes.
 - If a file or a folder is marked ready offline, every file at or below it has all of its bytes, and
   no folder there is unvisited or recorded as half lost. That a refresh or setting aside records each
   such loss is only tested, and so is that a finished pin is marked ready.
@@ -69,7 +72,7 @@ A call fails with a `Problem`, which volume/problem.stet lists. NOTES.md has the
   tag and size. Two editions that a server gives the same tag and size can't be told apart.
 - `read`, `fetch`, `pin` and `next_download` plan by the volume's own `Link`. No request is larger
   than it allows, or joins two gaps unless the stretch between them is shorter than a request's cost.
-  The planner always joins such a gap if all of it fits and there's no note in between.
+  If it is shorter and has no note, and both gaps fit in one request, the planner always joins them.
 - The files' blocks never take more than the capacity, and `free_space` is exactly what's left. That
   leaves out placeholders, the record of which bytes are present, and pieces on their way.
 - Every index, lookup and sum is safe, whatever a server or a caller sends, and each loop that doesn't

@@ -50,7 +50,8 @@ pub data Status {
 // How many bytes a release freed, and how many files it left alone.
 pub data Released { freed: Int, kept_files: Int }
 
-// A request that the caller makes itself, so that the volume can be used while it waits.
+// A request that the caller makes itself, so that the volume can be used while it waits. Send it at
+// once, since it only leaves out the notes that had been written when it was planned.
 pub type Download { file: Handle, pub readonly request: Request }
 
 pub type Volume { tree: Tree, store: Store, pub link: Link }
