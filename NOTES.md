@@ -1,14 +1,6 @@
 # Notes
 
 ## Open questions about the spec
-- **What happens to a workbook with notes when the tutor publishes a new edition?** Notes are bytes
-  at offsets, and would be in the wrong place in another edition. So the workbook stays at its
-  edition until the student sets it aside. If the server drops that edition, the parts that were
-  never fetched can't be read any more, though the notes can.
-- **Does releasing a unit override a pin?** Here it doesn't: the student unpins first. Making room
-  then can't take away a lesson that was saved for a journey.
-- **Should a full volume evict something by itself?** Here it doesn't, since on a slow connection
-  only the student knows what's worth fetching twice. The call fails and says how much it needs.
 - **Should there be a limit on what a server may list?** Here there's none, since the spec gives none
   and placeholders take no capacity. A server whose folders nest forever, as with a link to a parent,
   would keep a pin listing until memory ran out, and the notes would go with the program. Memory grows
@@ -23,9 +15,6 @@
   it has notes. A pin also asks for space for such a workbook's missing bytes. A saved unit that's
   withdrawn is half lost even if all that it lost is an empty folder. The alternative is to leave
   what's outdated out of a folder's pin and its readiness.
-- **Should a volume refuse another volume's handles?** Here it can't tell, so a write through one may
-  land in some other file. The alternative is to give each volume an identity, from the caller or from
-  a grant of `Random`.
 
 ## Rules that must always hold
 1. What I read is the lesson's bytes or my own notes. A part that's missing is fetched or reported,
@@ -41,6 +30,12 @@
 8. No size, listing or piece from the server makes the volume panic.
 
 ## Other rules
+- A workbook with notes stays at its edition, even when it's set aside, since its notes would be in
+  the wrong place in another. If the server drops that edition, the parts that were never fetched
+  can't be read any more, though the notes can.
+- A release doesn't override a pin, so the student unpins first.
+- Nothing is evicted. A call that can't fit fails, and says how much more space it needs.
+- A handle is only for its own volume. Another volume can't tell, and may take it for some other file.
 - Ready offline means pinned and complete. A folder is ready when all of it has been visited and each
   file in it is ready, so an empty one is ready as soon as it's been visited.
 - Pinning a folder pins the files that it has then. One that's added later needs another pin.
