@@ -1,4 +1,4 @@
-// The course that most of the tests use.
+// The courses that most of the tests use.
 
 import course { Course }
 import lessons { Span, Volume }
@@ -22,12 +22,33 @@ pub fn sample_course() -> MemoryCourse {
   course
 }
 
+pub const book_size = 20_000
+
+pub fn book_course() -> MemoryCourse {
+  var course = MemoryCourse.new()
+  course.publish("u/book", pattern(book_size))
+  course.publish("u/audio", pattern(8192))
+  course.publish("v/audio", pattern(4096))
+  course
+}
+
+// Returns a volume on which the student has read the start of u/book, and written an answer there.
+pub fn with_answer(capacity: Size) -> Volume {
+  var volume = Volume.new(capacity)
+  book = volume.open("u/book")
+  _ = volume.read(book, 0, 5000)
+  volume.write(book, 100, "suis")
+  volume
+}
+
 pub fn pairs(spans: [Span]) -> List<(Size, Size)> { spans.map(span => (span.start, span.end)) }
 
 // Returns the start and end of each range that the test has asked the server for.
 pub fn requested() -> List<(Size, Size)> {
   Course.fetch.calls.map(call => (call.args.request.start, call.args.request.end))
 }
+
+pub fn fetched_paths() -> List<Text> { Course.fetch.calls.map(call => call.args.request.path) }
 
 pub fn text_at(edit volume: Volume, path: Str) -> Text {
   volume.read(volume.open(path), 0, plenty).into_text_lossy()
