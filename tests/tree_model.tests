@@ -20,6 +20,7 @@ data Local {
   is_half_lost: Bool = false,
   is_pinned: Bool = false,
   is_outdated: Bool = false,
+  is_leftover: Bool = false,
 }
 
 fn placeholder(source: Str, kind: Kind) -> Local {
@@ -60,6 +61,12 @@ fn Model.files_within(self, top: Str) -> List<Text> {
   @within(top).filter(path => @locals[path].kind is :file(_))
 }
 
+// Returns what a pin of a path has to save, which leaves out the leftovers below it.
+fn Model.wanted(self, top: Str) -> List<Text> {
+  leftovers = @within(top).filter(path => path != top and @locals[path].is_leftover)
+  @within(top).filter(path => not leftovers.any(leftover => is_within(path, leftover)))
+}
+
 fn Model.children(self, folder: Str) -> List<Text> {
   @within(folder).filter(path => is_child(path, folder))
 }
@@ -85,7 +92,9 @@ fn Model.relist(edit self, folder: Str) -> List<Text> fails Problem {
   var current = List<Text>(), were_pinned = Set<Text>()
   for path in @children(folder) {
     edit local = @locals[path]
-    if local.source == joined(source, parts_of(path).1) and local.is_on_server() {
+    listed = joined(source, parts_of(path).1)
+    local.is_leftover = not Course.kinds.has(listed)
+    if local.source == listed and local.is_on_server() {
       local.is_outdated = false
       if local.is_visited { current.push(path) }
     } else {
@@ -118,8 +127,9 @@ fn Model.refresh(edit self, path: Str) fails Problem {
 
 // Saves everything that the server still has, and fails if that isn't enough.
 fn Model.pin(edit self, top: Str) fails Problem {
-  while @within(top).first_where(path => @can_visit(path)) is some(path) { @visit(path) }
-  for path in @files_within(top) {
+  while @wanted(top).first_where(path => @can_visit(path)) is some(path) { @visit(path) }
+  for path in @wanted(top) {
+    if @locals[path].kind == :folder { continue }
     @locals[path].is_pinned = true
     _ = @locals[path].fetch(plenty)
   }
@@ -152,6 +162,7 @@ fn Model.set_aside(edit self, path: Str, new_name: Str) fails Problem {
   if Course.kinds.has(joined(source, new_name)) { fail :name_taken }
 
   @drop(path)
+  @locals[path].is_leftover = true
   for inside in @within(path) {
     moved = @locals.swap_remove(inside) else panic("it was just listed")
     @locals["{new_path}{inside[path.size..]}"] = moved
@@ -164,16 +175,20 @@ fn Model.set_aside(edit self, path: Str, new_name: Str) fails Problem {
 
 fn Model.status(self, top: Str) -> Status {
   locals = @within(top).map(path => @locals[path])
-  unvisited = @within(top).count(path => @is_unvisited(path))
+  wanted = @wanted(top).map(path => @locals[path])
   Status {
     size: locals.sum(local => local.cells.size),
     present: locals.sum(local => local.cells.count(cell => cell != :missing)),
     notes: locals.sum(local => local.cells.count(cell => cell is :note(_))),
     space: 4096 * locals.count(local => local.cells.any(cell => cell != :missing)),
-    unvisited_folders: unvisited,
+    unvisited_folders: @within(top).count(path => @is_unvisited(path)),
     outdated_files: locals.count(local => local.is_outdated),
-    is_pinned: unvisited == 0 and locals.all(local => local.kind == :folder or local.is_pinned),
-    is_ready_offline: locals.all(local => local.is_ready()),
+    is_pinned: wanted.all(local => if local.kind == :folder {
+      local.is_visited
+    } else {
+      local.is_pinned
+    }),
+    is_ready_offline: wanted.all(local => local.is_ready()),
   }
 }
 
