@@ -10,11 +10,6 @@
   workbook as outdated. So if the tutor has withdrawn a unit, and the student releases it before
   refreshing the folder above it, the answers stay and the questions are lost. The alternative is to
   spare every workbook with notes, which frees less.
-- **Should leftovers count against a course?** Here they do. A half-lost unit, or an incomplete
-  workbook whose edition is gone, keeps each folder above it from being ready offline, and for good if
-  it has notes. A pin also asks for space for such a workbook's missing bytes. A saved unit that's
-  withdrawn is half lost even if all that it lost is an empty folder. The alternative is to leave
-  what's outdated out of a folder's pin and its readiness.
 
 ## Rules that must always hold
 1. What I read is the lesson's bytes or my own notes. A part that's missing is fetched or reported,
@@ -23,7 +18,7 @@
    changes or removes them.
 3. I never download bytes that I've already replaced.
 4. A lesson that's marked ready offline has all of its bytes here, and so has every file below a
-   folder that's marked ready.
+   folder that's marked ready, apart from the leftovers below it and what's inside them.
 5. One file never mixes two of the tutor's editions.
 6. Two gaps share a request only when that's cheaper than asking for them separately.
 7. The course never takes more space than I gave it.
@@ -38,6 +33,12 @@
 - A handle is only for its own volume. Another volume can't tell, and may take it for some other file.
 - Ready offline means pinned and complete. A folder is ready when all of it has been visited and each
   file in it is ready, so an empty one is ready as soon as it's been visited.
+- An entry is a *leftover* if it was set aside, or if a refresh of its folder kept it though the server
+  no longer lists its name. It's one until a refresh of that folder finds its name listed. So an
+  outdated workbook whose name is still listed is no leftover.
+- A folder's pin, `is_pinned` and `is_ready_offline` leave out each leftover below it, and all that's
+  inside one. Its totals, listing, unpinning and release take them in. By its own handle, a leftover is
+  pinned and judged like anything else.
 - Pinning a folder pins the files that it has then. One that's added later needs another pin.
 - A pin that can't fit pins and downloads nothing, and a read that can't fit downloads nothing. A pin
   that meets a file or a folder that's gone saves the others, and then fails.
@@ -58,8 +59,9 @@
   outdated. Any other is replaced or removed, and its handle goes stale. An unfinished pin moves to
   the new edition. To update a lesson that's ready offline, unpin it, refresh, and pin it again.
 - What a refresh keeps also keeps its name, and hides whatever the server now lists under it.
-- A removed folder stays for as long as it holds such a file. If it has lost anything else, neither it
-  nor a folder above it is ready offline, and pinning them ends with `:gone`.
+- A removed folder stays for as long as it holds such a file. If it has lost anything else, even an
+  empty folder or a leftover, it's half lost. It then isn't ready offline, and pinning it ends with
+  `:gone`. The same goes for each folder above it, unless that leaves it out as a leftover or part of one.
 - What's set aside counts as outdated, and keeps its new name even if the server later lists that
   name. The placeholder that takes its old name isn't pinned. A folder that's set aside loses what a
   removed one would, and refreshing it by its own handle lists the path that it came from.

@@ -51,6 +51,10 @@ sent with it.
 | `set_aside(folder, name, new_name)` | Renames a workbook with notes, so that its new edition can have the name. | yes |
 | `next_download(file, at, size)`, `deliver(download, piece)` | Let you make the requests yourself, so that the student can read and write while they're under way. | |
 
+A *leftover* is an entry that was set aside, or that a refresh kept though the server no longer lists
+its name. A folder's pin and its readiness leave out the leftovers below it, so to save one, pin it by
+its own handle.
+
 A call fails with a `Problem`, which volume/problem.stet lists. NOTES.md has the finer rules.
 Use a handle only with the volume that it came from, since in another it may mean some other file.
 Offsets and sizes are `Size`s, so check a number from outside with `Size.of`, or the call may panic.
@@ -66,8 +70,9 @@ Offsets and sizes are `Size`s, so check a number from outside with `Size.of`, or
 - No request includes a byte that the student had replaced when the request was planned. So send
   a request from `next_download` at once, since one that waits in a queue can't leave out later notes.
 - If a file or a folder is marked ready offline, every file at or below it has all of its bytes, and
-  no folder there is unvisited or recorded as half lost. That a refresh or setting aside records each
-  such loss is only tested, and so is that a finished pin is marked ready.
+  no folder there is unvisited or recorded as half lost, apart from the leftovers below it and what's
+  inside them. That a refresh or setting aside records each such loss is only tested, and so are which
+  entries are leftovers, that a pin passes over them, and that a finished pin is marked ready.
 - A handle never comes to mean another edition, and a piece is only stored if it has that edition's
   tag and size. Two editions that a server gives the same tag and size can't be told apart.
 - `read`, `fetch`, `pin` and `next_download` plan by the volume's own `Link`. No request is larger

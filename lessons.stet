@@ -35,7 +35,7 @@ Handle is Equal
 pub data Item { name: Text, handle: Handle, size: Size? }
 
 // The state of a file, or the totals for a folder. Those only count the folders that have been
-// visited.
+// visited. A folder's is_pinned and is_ready_offline leave out the leftovers below it.
 pub data Status {
   size: Int,
   present: Int,  // This counts the notes too.
@@ -229,14 +229,18 @@ pub fn Volume.write(edit self, file: Handle, at: Size, bytes: [u8]) fails Proble
 }
 
 // Saves a file, or everything in a folder, for use offline. If that can't fit, nothing is pinned or
-// downloaded. After any other failure, call it again to go on from where it stopped.
+// downloaded. After any other failure, call it again to go on from where it stopped. It passes over
+// the leftovers below a folder, which are what's been set aside, and what a refresh has kept though
+// the server no longer lists its name.
 pub fn Volume.pin(edit self, handle: Handle) fails Problem uses Course {
   claim before Store.fetch(link: used) { used == old @link }
 
   node = @node(handle)
   @tree.visit_all(edit @store, node)
-  Subtree { files, folders } = @tree.subtree(@store, node)
-  @store.pin(files, @link)
+  found = @tree.subtree(@store, node)
+  passed_over = @tree.passed_over(@store, found)
+  @store.pin(found.files.filter(id => not passed_over.has(:file(id))), @link)
+  folders = found.folders.filter(id => not passed_over.has(:folder(id)))
   if @tree.first_incomplete(folders) is some(path) { fail :gone(path) }
 }
 
@@ -286,41 +290,51 @@ pub fn Volume.status(self, handle: Handle) -> Status fails Problem {
     every at in 0..size { @byte(handle, at) is not none }
   }
 
-  // Whatever path is taken from a folder that's ready offline, nothing is missing there.
+  // Whatever path is taken from a folder that's ready offline, nothing is missing there, unless it
+  // meets a leftover.
   claim if succeeds and result.is_ready_offline {
     every names: List<Text> {
-      if @tree.follow(handle.node, names) is some(node) { @is_complete(node) }
+      if @tree.follow(handle.node, names) is some(node) {
+        @is_complete(node) or @tree.meets_leftover(handle.node, names)
+      }
     }
   }
 
   found = @tree.subtree(@store, @node(handle))
+  passed_over = @tree.passed_over(@store, found)
   prove every names: List<Text> {
-    if @tree.follow(handle.node, names) is some(node) { found.has(node) }
+    if @tree.follow(handle.node, names) is some(node) {
+      found.has(node) and (not passed_over.has(node) or @tree.meets_leftover(handle.node, names))
+    }
   } by {
     @tree.stays_inside(found, handle.node, names)
+    @tree.way_meets_leftover(@store, found, passed_over, handle.node, names)
   }
 
   Subtree { files, folders } = found
-  unvisited = folders.count(id => not @tree.folders[id].is_visited)
+  wanted_folders = folders.filter(id => not passed_over.has(:folder(id)))
   var status = Status {
     size: 0,
     present: 0,
     notes: 0,
     space: 0,
-    unvisited_folders: unvisited,
+    unvisited_folders: folders.count(id => not @tree.folders[id].is_visited),
     outdated_files: 0,
-    is_pinned: unvisited == 0,
-    is_ready_offline: @tree.first_incomplete(folders) is none,
+    is_pinned: wanted_folders.all(id => @tree.folders[id].is_visited),
+    is_ready_offline: @tree.first_incomplete(wanted_folders) is none,
   }
 
   for index, id in files {
     invariant if status.is_ready_offline {
-      every inside in folders { @is_complete(:folder(inside)) }
+      every inside in folders {
+        passed_over.has(:folder(inside)) or @is_complete(:folder(inside))
+      }
     }
 
     invariant if status.is_ready_offline {
       every done in files[..index] {
-        @store.files.get(done) is some(seen) and seen.is_ready_offline()
+        passed_over.has(:file(done))
+          or (@store.files.get(done) is some(seen) and seen.is_ready_offline())
       }
     }
 
@@ -335,6 +349,7 @@ pub fn Volume.status(self, handle: Handle) -> Status fails Problem {
     status.notes += file.notes.count()
     status.space += file.space()
     if file.is_outdated { status.outdated_files += 1 }
+    if passed_over.has(:file(id)) { continue }
     if not file.is_pinned { status.is_pinned = false }
     if not file.is_ready_offline() { status.is_ready_offline = false }
   }

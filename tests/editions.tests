@@ -186,6 +186,7 @@ test "a course isn't ready offline while a unit anywhere below it is half lost" 
   volume.pin(top)
   volume.unpin(volume.open("unit-1/extra/poem.txt"))
   for name in ["song.txt", "poem.txt"] { Course.withdraw("unit-1/extra/{name}") }
+  Course.publish("unit-1/extra", "a file")  // Its name is still listed, so it's no leftover.
   volume.refresh(top)
 
   status = volume.status(volume.open(each("", "unit-1", "unit-1/extra")))

@@ -20,6 +20,10 @@ pub data Folder {
   // The server has dropped this folder, and only some of its entries were kept. What's left mustn't
   // pass for a whole lesson.
   is_remnant: Bool = false,
+
+  // The names of the entries that were set aside, or that the last refresh of this folder kept
+  // though the server didn't list them.
+  leftovers: Set<Text> = Set(),
 }
 
 // The files and folders at or below a node. Each folder comes before the ones inside it.
@@ -68,6 +72,18 @@ pub spec fn Tree.follow(self, from: Node, names: [Text]) -> Node? {
   last = names.last() else return from
   some(:folder(id)) = @follow(from, names[..names.size - 1]) else return none
   @entry(id, last)
+}
+
+pub spec fn Tree.is_leftover(self, id: FolderId, name: Str) -> Bool {
+  @folders.get(id) is some(folder) and folder.leftovers.has(name)
+}
+
+// Whether a list of names leads from a node to a leftover below it, or through one.
+pub spec fn Tree.meets_leftover(self, from: Node, names: [Text]) -> Bool {
+  last = names.last() else return false
+  earlier = names[..names.size - 1]
+  @meets_leftover(from, earlier)
+    or (@follow(from, earlier) is some(:folder(id)) and @is_leftover(id, last))
 }
 
 // Whether a subtree has everything that's in its folders.
@@ -190,9 +206,12 @@ pub fn Tree.set_aside(edit self, edit store: Store, id: FolderId, name: Str, new
   prove @is_sound(store) and @entry(id, name) == node and @entry(id, new_name) is none
   @vacate(edit store, id, name, listing)
   @enter(store, id, new_name, node)
+  @folders[id].leftovers.swap_remove(name)
+  @folders[id].leftovers.add(new_name)
 }
 
-// Visits every folder at or below a node, apart from those that the server has dropped.
+// Visits every folder at or below a node, apart from the leftovers below it and the folders that
+// the server has dropped.
 pub fn Tree.visit_all(edit self, edit store: Store, top_node: Node) fails Problem {
   proved require @is_sound(store) and @has(store, top_node)
   claim keeps_notes_and_editions(old store, store)
@@ -212,7 +231,10 @@ pub fn Tree.visit_all(edit self, edit store: Store, top_node: Node) fails Proble
       @entry(id, name) == child and @has(store, child)
     }
 
-    for _, child in @folders[id].entries { waiting.push(child) }
+    folder = @folders[id]
+    for name, child in folder.entries {
+      if not folder.leftovers.has(name) { waiting.push(child) }
+    }
   }
 }
 
@@ -266,6 +288,29 @@ pub fn Tree.subtree(self, store: Store, node: Node) -> Subtree {
   found
 }
 
+// Returns the leftovers in a subtree's folders, and all that's inside them.
+pub fn Tree.passed_over(self, store: Store, found: Subtree) -> Set<Node> {
+  proved require @has_good_entries(store) and every id in found.folders { @folders.has(id) }
+  claim @are_left_over(found, result)
+
+  var nodes = Set<Node>()
+  for id in found.folders {
+    invariant @are_left_over(found, nodes)
+
+    folder = @folders[id]
+    is_inside = nodes.has(:folder(id))
+    if not is_inside and folder.leftovers.is_empty() { continue }
+    for name, child in folder.entries {
+      invariant @are_left_over(found, nodes) and (not is_inside or nodes.has(:folder(id)))
+
+      prove @entry(id, name) == child
+      if is_inside or folder.leftovers.has(name) { nodes.add(child) }
+    }
+  }
+
+  nodes
+}
+
 // Returns the path of the first of these folders that lacks some of its entries.
 pub fn Tree.first_incomplete(self, ids: [FolderId]) -> Str? {
   proved require every id in ids { @folders.has(id) }
@@ -301,6 +346,7 @@ fn Tree.merge(edit self, edit store: Store, id: FolderId, listing: [Entry]) {
     }
   }
 
+  var leftovers = Set<Text>()
   for name, node in before {
     invariant keeps_notes_and_editions(old store, store)
     invariant @is_sound_around(store, id) and @spares_older(store, old self, old store, id)
@@ -310,12 +356,16 @@ fn Tree.merge(edit self, edit store: Store, id: FolderId, listing: [Entry]) {
 
     if entries.has(name) { continue }
     @retire(edit store, node)
-    if @has(store, node) { entries[name] = node }
+    if @has(store, node) {
+      entries[name] = node
+      leftovers.add(name)
+    }
   }
 
   @folders[id].is_visited = true
   @folders[id].entries = entries
   @folders[id].is_remnant = false
+  @folders[id].leftovers = leftovers
 }
 
 // Gives a name to whatever the server lists under it, which leaves the name's old node without one.
