@@ -71,8 +71,11 @@ Offsets and sizes are `Size`s, so check a number from outside with `Size.of`, or
   a request from `next_download` at once, since one that waits in a queue can't leave out later notes.
 - If a file or a folder is marked ready offline, every file at or below it has all of its bytes, and
   no folder there is unvisited or recorded as half lost, apart from the leftovers below it and what's
-  inside them. That a refresh or setting aside records each such loss is only tested, and so are which
-  entries are leftovers, that a pin passes over them, and that a finished pin is marked ready.
+  inside them. That a refresh or setting aside records each such loss is only tested, and so is that a
+  finished pin is marked ready.
+- Only a refresh or setting aside makes a leftover. Once a folder's listing has been taken in, its
+  leftovers are just the entries that it still has and the listing doesn't. Setting aside makes just
+  the renamed entry one. That a pin passes over them is only tested.
 - A handle never comes to mean another edition, and a piece is only stored if it has that edition's
   tag and size. Two editions that a server gives the same tag and size can't be told apart.
 - `read`, `fetch`, `pin` and `next_download` plan by the volume's own `Link`. No request is larger

@@ -59,6 +59,7 @@ pub type Volume { tree: Tree, store: Store, pub link: Link }
   claim every pub method { @store.capacity == old @store.capacity }
   claim every pub method { keeps_editions(old @store, @store) }
   claim every pub method except [write] { keeps_notes(old @store, @store) }
+  claim every pub method except [refresh, set_aside] { @tree.adds_no_leftovers(old @tree) }
 
 // The byte that's stored at an offset, or none if it's missing.
 pub spec fn Volume.byte(self, file: Handle, at: Size) -> u8? {

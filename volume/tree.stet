@@ -78,6 +78,14 @@ pub spec fn Tree.is_leftover(self, id: FolderId, name: Str) -> Bool {
   @folders.get(id) is some(folder) and folder.leftovers.has(name)
 }
 
+pub spec fn Tree.adds_no_leftovers(self, was: Tree) -> Bool {
+  every id: FolderId {
+    every name: Text {
+      if @is_leftover(id, name) { was.is_leftover(id, name) }
+    }
+  }
+}
+
 // Whether a list of names leads from a node to a leftover below it, or through one.
 pub spec fn Tree.meets_leftover(self, from: Node, names: [Text]) -> Bool {
   last = names.last() else return false
@@ -119,11 +127,13 @@ pub fn Tree.find(edit self, edit store: Store, path: Str) -> Node fails Problem 
   proved require @is_sound(store)
   claim keeps_notes_and_editions(old store, store)
   claim @is_sound(store)
+  claim @adds_no_leftovers(old self)
   claim if path.is_empty() { succeeds and result == :folder(top) }
 
   var node = Node.folder(top)
   for name in path.split('/') {
     invariant keeps_notes_and_editions(old store, store) and @is_sound(store) and @has(store, node)
+    invariant @adds_no_leftovers(old self)
 
     if name.is_empty() { continue }
     :folder(id) = node else fail :not_a_folder
@@ -139,6 +149,7 @@ pub fn Tree.visit(edit self, edit store: Store, id: FolderId) fails Problem {
   proved require @is_sound(store) and @folders.has(id)
   claim keeps_notes_and_editions(old store, store)
   claim @is_sound(store)
+  claim @adds_no_leftovers(old self)
   claim @spares_all(store, old self, old store)
   claim if (old @folders)[id].is_visited { succeeds and identical(self, old self) }
 
@@ -189,6 +200,14 @@ pub fn Tree.set_aside(edit self, edit store: Store, id: FolderId, name: Str, new
   proved require @is_sound(store) and @folders.has(id)
   claim keeps_notes_and_editions(old store, store)
   claim @is_sound(store)
+  claim if succeeds { @is_leftover(id, new_name) and not @is_leftover(id, name) }
+  claim every other_id: FolderId {
+    every other: Text {
+      if @is_leftover(other_id, other) and not (old self).is_leftover(other_id, other) {
+        succeeds and other_id == id and other == new_name
+      }
+    }
+  }
 
   node = @folders[id].entries.get(name) else fail :not_found
   below = @subtree(store, node)
@@ -216,11 +235,13 @@ pub fn Tree.visit_all(edit self, edit store: Store, top_node: Node) fails Proble
   proved require @is_sound(store) and @has(store, top_node)
   claim keeps_notes_and_editions(old store, store)
   claim @is_sound(store)
+  claim @adds_no_leftovers(old self)
   claim @has(store, top_node)
 
   var waiting: List<Node> = [top_node]
   while waiting.pop() is some(node) {
     invariant keeps_notes_and_editions(old store, store) and @is_sound(store)
+    invariant @adds_no_leftovers(old self)
     invariant @has(store, top_node) and every other in waiting { @has(store, other) }
 
     :folder(id) = node else continue
@@ -327,6 +348,20 @@ fn Tree.merge(edit self, edit store: Store, id: FolderId, listing: [Entry]) {
   claim every entry in listing { @entry(id, entry.name()) is not none }
   claim (old @folders)[id].is_visited or @spares_all(store, old self, old store)
 
+  // The folder's leftovers are just the entries that it still has and the server doesn't list.
+  claim every name: Text {
+    @is_leftover(id, name)
+      == (@entry(id, name) is not none and every entry in listing { entry.name() != name })
+  }
+
+  claim every other_id: FolderId {
+    every name: Text {
+      if @is_leftover(other_id, name) and not (old self).is_leftover(other_id, name) {
+        other_id == id and (old self).entry(id, name) is not none
+      }
+    }
+  }
+
   before = replace(edit @folders[id].entries, Map())
   var entries = Map<Text, Node>()
   for at, entry in listing {
@@ -337,6 +372,7 @@ fn Tree.merge(edit self, edit store: Store, id: FolderId, listing: [Entry]) {
     }
 
     invariant @is_held_by(store, id, entries, SpecMap.of(before))
+    invariant @adds_no_leftovers(old self)
     invariant if before.is_empty() { @spares_all(store, old self, old store) }
 
     entries[entry.name()] = if before.get(entry.name()) is some(node) {
@@ -351,7 +387,14 @@ fn Tree.merge(edit self, edit store: Store, id: FolderId, listing: [Entry]) {
     invariant keeps_notes_and_editions(old store, store)
     invariant @is_sound_around(store, id) and @spares_older(store, old self, old store, id)
     invariant every entry in listing { entries.has(entry.name()) }
+    invariant every other: Text {
+      leftovers.has(other)
+          == (entries.has(other) and every entry in listing { entry.name() != other })
+        and if leftovers.has(other) { before.has(other) }
+    }
+
     invariant @is_held_by(store, id, entries, _rest)
+    invariant @adds_no_leftovers(old self)
     invariant if before.is_empty() { @spares_all(store, old self, old store) }
 
     if entries.has(name) { continue }
@@ -372,6 +415,7 @@ fn Tree.merge(edit self, edit store: Store, id: FolderId, listing: [Entry]) {
 fn Tree.vacate(edit self, edit store: Store, id: FolderId, name: Str, listing: [Entry]) {
   proved require @is_sound(store) and @entry(id, name) is not none
   claim keeps_notes_and_editions(old store, store)
+  claim @adds_no_leftovers(old self)
   claim (old self).entry(id, name) is some(node) and @is_sound_but_for(store, node, id)
   claim every other: Text {
     other == name or @entry(id, other) == (old self).entry(id, other)
@@ -407,6 +451,7 @@ fn Tree.update(edit self, edit store: Store, parent: FolderId, node: Node, entry
   claim keeps_notes_and_editions(old store, store)
   claim @is_sound_around(store, parent) and @is_at(store, result, parent, entry.name())
   claim @spares_older(store, old self, old store, parent)
+  claim @adds_no_leftovers(old self)
   claim result == node or not @has(store, node)
   claim every other: Node {
     if other != node and (old self).parent(other) == parent and (old self).has(old store, other) {
@@ -454,6 +499,7 @@ fn Tree.retire(edit self, edit store: Store, node: Node) {
   proved require @has_good_entries(store) and @has(store, node) and Int(@parent(node)) >= 0
   claim keeps_notes_and_editions(old store, store)
   claim every id, file in old store.files { file.notes.is_empty() or store.files.has(id) }
+  claim @adds_no_leftovers(old self)
   claim @is_pruned(store, old self, old store, node)
   claim if (old self).is_sound_around(old store, @parent(node)) {
     @is_sound_around(store, @parent(node))
@@ -474,7 +520,7 @@ fn Tree.retire(edit self, edit store: Store, node: Node) {
   }
 
   for at, id in reverse folders {
-    invariant identical(@homes, old @homes)
+    invariant identical(@homes, old @homes) and @adds_no_leftovers(old self)
     invariant every other: FolderId {
       folders[at..].has(other) or identical(@folders.get(other), (old @folders).get(other))
     }
@@ -496,6 +542,7 @@ fn Tree.retire(edit self, edit store: Store, node: Node) {
 fn Tree.add(edit self, edit store: Store, parent: FolderId, entry: Entry) -> Node {
   proved require @folders.has(parent)
   claim keeps_notes_and_editions(old store, store)
+  claim @adds_no_leftovers(old self)
   claim not (old self).has(old store, result) and @is_at(store, result, parent, entry.name())
   claim every other: Node {
     other == result
