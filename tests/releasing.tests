@@ -1,6 +1,8 @@
 import course { Course }
 import lessons { Released, Volume }
-import ./sample { audio, pairs, plenty, requested, sample_course }
+import ./sample {
+  audio, book_course, book_size, pairs, pattern, plenty, requested, sample_course, with_answer,
+}
 
 with Course = sample_course()
 
@@ -54,4 +56,29 @@ test "releasing a unit spares a workbook that can't be fetched again" {
 
   expect volume.release(workbook).kept_files == 0
   expect pairs(volume.present(workbook)) == [(3, 7)]
+}
+
+test "releasing a unit spares a workbook before it's known to be the last copy"
+    with Course = book_course() {
+  var volume = with_answer(1 << 20)
+  (unit, book) = (volume.open("u"), volume.open("u/book"))
+  volume.pin(unit)
+  volume.unpin(unit)
+  for path in ["u/book", "u/audio"] { Course.withdraw(path) }
+  expect volume.release(unit) == Released { freed: 8192, kept_files: 1 }
+
+  volume.refresh(volume.open(""))
+  text = pattern(book_size)
+  expect volume.read_offline(book, 0, book_size) == concat([text[..100], "suis", text[104..]])
+  expect volume.release(book) == Released { freed: 16_384, kept_files: 0 }
+  expect pairs(volume.present(book)) == [(100, 104)]
+}
+
+test "a workbook that's pinned is counted once, and even its own release spares it"
+    with Course = book_course() {
+  var volume = with_answer(1 << 20)
+  book = volume.open("u/book")
+  volume.pin(book)
+  expect volume.release(volume.open(each("", "u", "u/book")))
+    == Released { freed: 0, kept_files: 1 }
 }
