@@ -254,6 +254,13 @@ pub fn Volume.unpin(edit self, handle: Handle) fails Problem {
 // So does an outdated workbook in a folder, since the text around its notes may be the last copy.
 // To release that, pass its own handle.
 pub fn Volume.release(edit self, handle: Handle) -> Released fails Problem {
+  // A pinned file keeps every byte, and so does one with notes, unless this is its own handle.
+  claim every id, file in old @store.files {
+    if file.is_pinned or (not file.notes.is_empty() and handle.node != :file(id)) {
+      every at: Size { @store.byte(id, at) == file.byte(at) }
+    }
+  }
+
   var released = Released { freed: 0, kept_files: 0 }
   files = @tree.subtree(@store, @node(handle)).files
   for id in files {

@@ -231,7 +231,7 @@ fn check_release(edit volume: Volume, edit model: Model, target: Target) {
   var kept_files = 0
   for pick in target.picks() {
     edit file = model.files[pick]
-    if file.is_pinned or (target is :folder(_) and file.is_outdated and file.has_notes()) {
+    if file.is_pinned or (target is :folder(_) and file.has_notes()) {
       kept_files += 1
       continue
     }

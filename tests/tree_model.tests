@@ -146,7 +146,7 @@ fn Model.can_visit(self, path: Str) -> Bool { @is_unvisited(path) and @locals[pa
 fn Model.release(edit self, top: Str) {
   for path in @files_within(top) {
     edit file = @locals[path]
-    if file.is_pinned or (path != top and file.is_outdated and file.has_notes()) { continue }
+    if file.is_pinned or (path != top and file.has_notes()) { continue }
     for edit cell in file.cells {
       if cell == :fetched { cell = :missing }
     }
