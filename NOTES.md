@@ -6,10 +6,6 @@
   would keep a pin listing until memory ran out, and the notes would go with the program. Memory grows
   with the square of the depth: 0.5 GB at 10,000 levels, and 2 GB at 20,000. The alternative is a
   budget for placeholders that the caller sets.
-- **Should a release ever free the text around notes?** Here it does, unless a refresh has counted the
-  workbook as outdated. So if the tutor has withdrawn a unit, and the student releases it before
-  refreshing the folder above it, the answers stay and the questions are lost. The alternative is to
-  spare every workbook with notes, which frees less.
 
 ## Rules that must always hold
 1. What I read is the lesson's bytes or my own notes. A part that's missing is fetched or reported,
@@ -23,6 +19,8 @@
 6. Two gaps share a request only when that's cheaper than asking for them separately.
 7. The course never takes more space than I gave it.
 8. No size, listing or piece from the server makes the volume panic.
+9. Releasing a folder never takes a byte from a workbook that I've written in, since mine may be the
+   last copy.
 
 ## Other rules
 - A workbook with notes stays at its edition, even when it's set aside, since its notes would be in
@@ -65,8 +63,8 @@
 - What's set aside counts as outdated, and keeps its new name even if the server later lists that
   name. The placeholder that takes its old name isn't pinned. A folder that's set aside loses what a
   removed one would, and refreshing it by its own handle lists the path that it came from.
-- Releasing a folder spares an outdated file that has notes, since the text around them may be the
-  last copy. Releasing that file itself does free the text.
+- A folder's release counts each file that's pinned or has notes once in `kept_files`. Releasing a
+  workbook by its own handle frees the text around its notes, unless it's pinned.
 - Names are compared byte for byte, and extra slashes in a path are ignored. A listing is refused if
   it repeats a name, or has one that's empty, is `.` or `..`, or has a slash.
 - A file can have up to 2^56 bytes. A folder whose total doesn't fit in an Int fails with `:too_large`.

@@ -27,7 +27,7 @@ fn main() {
     Console.print("ready offline: {volume.status(unit).is_ready_offline}")
 
     volume.unpin(unit)
-    _ = volume.release(unit)  // The note stays.
+    _ = volume.release(unit)  // The workbook stays, since it has a note.
   }
 }
 ```
@@ -45,7 +45,7 @@ sent with it.
 | `read_offline(file, at, size)` | Returns bytes if they're all present. | |
 | `write(file, at, bytes)` | Writes a note over a file's bytes, or at its end. | |
 | `pin(handle)` | Saves a file or a whole folder for offline use. If it's cut off, call it again to go on. | yes |
-| `unpin(handle)`, `release(handle)` | Turn lessons back into placeholders. Notes and pinned files stay. | |
+| `unpin(handle)`, `release(handle)` | Turn lessons back into placeholders. Notes and pinned files stay, and a folder's release spares all of each file that has notes. | |
 | `status(handle)`, `present(file)`, `notes(file)`, `free_space()` | Say what's here. | |
 | `refresh(folder)` | Picks up the tutor's changes. After a `:gone`, call it on a folder above that path that's still there, such as the top, and then open the file again. | yes |
 | `set_aside(folder, name, new_name)` | Renames a workbook with notes, so that its new edition can have the name. | yes |
@@ -65,6 +65,8 @@ Offsets and sizes are `Size`s, so check a number from outside with `Size.of`, or
   that offset. So missing data never comes back as zeros.
 - `deliver` only fills in missing bytes, from its piece, in the file and edition that were requested.
 - A write stores exactly its bytes as notes, and no other call changes or removes a note.
+- No release takes a byte from a pinned file. Nor does one take a byte from a file with notes, unless
+  it's given that file's own handle.
 - A file with a note can always be reached by listing folders from the top, even with no server.
   Opening it by its path is only tested.
 - No request includes a byte that the student had replaced when the request was planned. So send

@@ -251,8 +251,8 @@ pub fn Volume.unpin(edit self, handle: Handle) fails Problem {
 }
 
 // Turns a file, or everything in a folder, back into placeholders. Notes and pinned files stay.
-// So does an outdated workbook in a folder, since the text around its notes may be the last copy.
-// To release that, pass its own handle.
+// So does all of each workbook with notes in a folder, since its text may be the last copy. To free
+// the text around its notes, pass the workbook's own handle.
 pub fn Volume.release(edit self, handle: Handle) -> Released fails Problem {
   // A pinned file keeps every byte, and so does one with notes, unless this is its own handle.
   claim every id, file in old @store.files {
@@ -264,9 +264,14 @@ pub fn Volume.release(edit self, handle: Handle) -> Released fails Problem {
   var released = Released { freed: 0, kept_files: 0 }
   files = @tree.subtree(@store, @node(handle)).files
   for id in files {
+    invariant every other, file in old @store.files {
+      if file.is_pinned or (not file.notes.is_empty() and handle.node != :file(other)) {
+        identical(@store.files.get(other), some(file))
+      }
+    }
+
     file = @store.files[id]
-    is_last_copy = file.is_outdated and not file.notes.is_empty()
-    if file.is_pinned or (is_last_copy and handle.node is :folder(_)) {
+    if file.is_pinned or (not file.notes.is_empty() and handle.node is :folder(_)) {
       released.kept_files += 1
     } else {
       released.freed += @store.release(id)

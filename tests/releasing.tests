@@ -25,7 +25,7 @@ test "a release keeps the notes, and the rest is fetched again around them" {
   file = volume.open("unit-1/audio.ogg")
   volume.fetch(file, 0, audio.size)
   volume.write(file, 5000, "note")
-  expect volume.release(volume.open("")).freed == 4 * 4096
+  expect volume.release(file).freed == 4 * 4096
   expect pairs(volume.present(file)) == [(5000, 5004)]
   expect volume.read_offline(file, 4999, 2) fails :not_present
 
