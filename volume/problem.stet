@@ -11,8 +11,9 @@ pub type Problem =
   | bad_name
   | name_taken
   | too_large
-  | no_space(Int)  // This many more bytes would have to be free.
-  | gone(Text)     // The server no longer has this path, or not at the edition that's here.
+  | too_deep(Text)  // This folder's path has more than 64 names, so it's never listed.
+  | no_space(Int)   // This many more bytes would have to be free.
+  | gone(Text)      // The server no longer has this path, or not at the edition that's here.
   | bad_reply
   | unreachable
   | interrupted  // The wait for the server timed out or was canceled.
@@ -30,6 +31,7 @@ Problem is Shown {
       :bad_name => "a name can't be empty, . or .., or have a /"
       :name_taken => "that name is in use"
       :too_large => "that's more bytes than can be counted"
+      :too_deep(path) => "/{path} is nested too deeply to be listed"
       :no_space(short) => "the volume needs {short} more bytes of free space"
       :gone(path) => "the server has changed or removed /{path}"
       :bad_reply => "the server's reply doesn't fit what was asked"

@@ -1,0 +1,70 @@
+// Tries folders that nest deeply, or forever.
+
+import course { Course, Edition, Entry, Piece, Request }
+import lessons { Volume }
+import memory_course { MemoryCourse }
+import ./sample { names_in, plenty, text_at }
+
+// Each folder has a file named f, and links to folders, which may be above it. A folder is named by
+// its letter, wherever it's seen, and the top is a.
+shared type LinkedServer { links: Map<Text, List<Text>>, listings: Int = 0 }
+
+LinkedServer is Course {
+  fn list(edit self, path: Str) -> Course.list {
+    // This makes a pin that would never end fail its test, and not use up the memory.
+    @listings += 1
+    if @listings > 1000 { return :unreachable }
+
+    letter = if path.is_empty() { "a" } else { path.last_bytes(1) }
+    file = Entry.file("f", Edition { tag: "1", size: 5 })
+    :listed([file] + @links[letter].map(name => Entry.folder(name)))
+  }
+
+  fn fetch(self, request: Request) -> Course.fetch {
+    bytes = "salut".bytes[request.start..request.end]
+    :sent(Piece { edition: request.edition, start: request.start, bytes })
+  }
+}
+
+with Course = LinkedServer { links: Map() }
+
+fn nested(name: Str, depth: Size) -> Text { List.filled(depth, name).join("/") }
+
+test "a pin ends at a folder that links to its parent, and the rest of the volume still works" {
+  Course.links["a"] = ["a"]
+  var volume = Volume.new(1 << 20)
+  (top, file) = (volume.open(""), volume.open("f"))
+  for _ in 0..2 {
+    expect volume.pin(top) fails :too_deep(path) and path == nested("a", 65)
+    expect Course.list.calls.size == 65 and Course.fetch never called
+    expect not volume.status(file).is_pinned
+  }
+
+  expect text_at(edit volume, "f") == "salut"
+}
+
+test "a pin stops at the first folder that's too deep, though there are 2^65 of them" {
+  for letter in ["a", "b"] { Course.links[letter] = ["a", "b"] }
+  var volume = Volume.new(1 << 20)
+  expect volume.pin(volume.open("")) fails :too_deep(_)
+  expect Course.list.calls.size <= 200 and Course.fetch never called
+}
+
+test "a path of 64 names is listed, and one of 65 is only shown" with Course = MemoryCourse.new() {
+  for folder in [nested("d", 64), nested("e", 65)] { Course.publish("{folder}/f", "salut") }
+  var volume = Volume.new(1 << 20)
+  volume.pin(volume.open("d"))
+  expect volume.status(volume.open("d")).is_ready_offline
+  expect names_in(edit volume, nested("e", 64)) == ["e"]
+
+  deepest = nested("e", 65)
+  folder = volume.open(deepest)
+  requests = Course.requests
+  expect volume.list(folder) fails :too_deep(path) and path == deepest
+  expect volume.refresh(folder) fails :too_deep(path) and path == deepest
+  expect volume.open("{deepest}/f") fails :too_deep(path) and path == deepest
+  expect volume.set_aside(folder, "f", "mine") fails :too_deep(path) and path == deepest
+  expect volume.pin(folder) fails :too_deep(path) and path == deepest
+  expect Course.requests == requests
+  expect volume.refresh(volume.open("")) succeeds
+}
