@@ -11,12 +11,14 @@ import ./course { Course, Piece, Request }
 import ./volume/file { File }
 import ./volume/plan
 import ./volume/problem
+import ./volume/remote
 import ./volume/spans
 import ./volume/store { FileId, Store, keeps_editions, keeps_notes, space_taken, supplies }
 import ./volume/tree { FolderId, Node, Subtree, Tree, top }
 
-// There's one way to download, so the claims on it cover every request.
+// There's one way to download and one to list, so the claims on them cover every request.
 claim never uses Course.fetch except [Store.fetch]
+claim never uses Course.list except [remote.list]
 
 // Each piece that's stored comes from the server or the caller, so none is made up to fill a gap.
 claim never uses File.fill except [Store.fetch, Volume.deliver]

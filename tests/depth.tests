@@ -68,3 +68,34 @@ test "a path of 64 names is listed, and one of 65 is only shown" with Course = M
   expect Course.requests == requests
   expect volume.refresh(volume.open("")) succeeds
 }
+
+type Letter = a | b | c | d
+
+// Whether a folder has others nested this far inside it.
+fn nests(letter: Str, depth: Size) -> Bool {
+  depth == 0 or Course.links[letter].any(inside => nests(inside, depth - 1))
+}
+
+test "however the server's folders link to each other, a pin ends and the notes stay" (
+  links: List<(Letter, Letter)>,
+) {
+  for letter in Letter.all { Course.links[letter.name] = [] }
+  for (from, to) in links { Course.links[from.name].push_unique(to.name) }
+  var volume = Volume.new(1 << 20)
+  (top, file) = (volume.open(""), volume.open("f"))
+  volume.write(file, 0, "S")
+
+  // With only four letters, a way that long has to go through a loop.
+  if nests("a", 4) {
+    expect volume.pin(top) fails :too_deep(path) and path.split('/').count() == 65
+    expect Course.fetch never called and not volume.status(file).is_pinned
+    expect not volume.status(top).is_ready_offline
+  } else {
+    volume.pin(top)
+    expect volume.status(top).is_ready_offline
+  }
+
+  volume.refresh(top)
+  expect Course.list.calls.all(call => call.args.path.split('/').count() <= 64)
+  expect text_at(edit volume, "f") == "Salut"
+}

@@ -6,6 +6,10 @@ import ./problem { Problem }
 pub fn list(path: Str) -> List<Entry> fails Problem {
   claim if succeeds { has_distinct_names(result) }
 
+  // A path with 64 slashes has 65 names. Such a one is refused unasked, and no other is.
+  claim before Course.list(asked) { asked == path and asked.count("/") < 64 }
+  claim (fails :too_deep(_)) == (path.count("/") >= 64)
+
   entries = match take Course.list(path) {
     :listed(entries) => entries
     :gone => fail :gone(path)
