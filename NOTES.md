@@ -1,11 +1,7 @@
 # Notes
 
 ## Open questions about the spec
-- **Should there be a limit on what a server may list?** Here there's none, since the spec gives none
-  and placeholders take no capacity. A server whose folders nest forever, as with a link to a parent,
-  would keep a pin listing until memory ran out, and the notes would go with the program. Memory grows
-  with the square of the depth: 0.5 GB at 10,000 levels, and 2 GB at 20,000. The alternative is a
-  budget for placeholders that the caller sets.
+None.
 
 ## Rules that must always hold
 1. What I read is the lesson's bytes or my own notes. A part that's missing is fetched or reported,
@@ -21,6 +17,7 @@
 8. No size, listing or piece from the server makes the volume panic.
 9. Releasing a folder never takes a byte from a workbook that I've written in, since mine may be the
    last copy.
+10. However deeply the server's folders nest, a pin ends, and my notes stay.
 
 ## Other rules
 - A workbook with notes stays at its edition, even when it's set aside, since its notes would be in
@@ -40,6 +37,7 @@
 - Pinning a folder pins the files that it has then. One that's added later needs another pin.
 - A pin that can't fit pins and downloads nothing, and a read that can't fit downloads nothing. A pin
   that meets a file or a folder that's gone saves the others, and then fails.
+- A pin stops at the first folder that's too deep to list, and pins and downloads nothing.
 - A refresh that meets a folder that's gone refreshes the others, and then fails. It leaves that folder
   as it is, since only its parent's listing can remove it.
 - Capacity only counts files' contents, in blocks of 4 KiB. A released file keeps each block that has

@@ -59,6 +59,10 @@ A call fails with a `Problem`, which volume/problem.stet lists. NOTES.md has the
 Use a handle only with the volume that it came from, since in another it may mean some other file.
 Offsets and sizes are `Size`s, so check a number from outside with `Size.of`, or the call may panic.
 
+A folder whose path has more than 64 names shows in its parent, but is never listed. A call that would
+list it fails with `:too_deep`, so a link to a parent can't keep a pin going. The number of entries has
+no limit. Placeholders take memory but no capacity, so a server that lists enough can use up the memory.
+
 ## What's proved
 - A read returns the whole range, as far as the file goes, or else it fails. Each byte that it returns
   is one that's present, and a fetch only makes a byte present by storing what the server sent for
@@ -83,6 +87,8 @@ Offsets and sizes are `Size`s, so check a number from outside with `Size.of`, or
 - `read`, `fetch`, `pin` and `next_download` plan by the volume's own `Link`. No request is larger
   than it allows, or joins two gaps unless the stretch between them is shorter than a request's cost.
   If it is shorter and has no note, and both gaps fit in one request, the planner always joins them.
+- The server is never asked to list a path of more than 64 names, and no shorter one is refused as
+  too deep.
 - The files' blocks never take more than the capacity, and `free_space` is exactly what's left. That
   leaves out placeholders, the record of which bytes are present, and pieces on their way.
 - Every index, lookup and sum is safe, whatever a server or a caller sends, and each loop that doesn't
@@ -92,8 +98,6 @@ That last proof stops at running out of memory, at the code of your own provider
 libraries, and at counters, which are checked at run time. Those are the 5 guards and the 2 calls of
 `panic` that `stet add` reports, and it would take 2^48 separate spans, or 2^63 placeholders, editions,
 requests or bytes sent, to reach one. It also reports 4 loops, which are among those proved to end.
-Nothing limits how much a server may list, so one whose folders nest forever keeps a pin going until
-memory runs out.
 
 ## What's only tested
 - That a read, a write or a pin succeeds when there's space and the server answers.
@@ -104,6 +108,7 @@ memory runs out.
   a model that has a cell for each byte, and some of them also while requests and replies are lost.
 - What a refresh or setting aside keeps, replaces and counts as outdated, and the totals in a status.
   They're compared with a table of paths, while files and folders are published and withdrawn.
+- That a pin ends when the server's folders link to each other.
 - That bad names and pieces that don't fit their request are refused.
 - Downloads in other tasks that overlap with writes and releases.
 

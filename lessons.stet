@@ -231,10 +231,10 @@ pub fn Volume.write(edit self, file: Handle, at: Size, bytes: [u8]) fails Proble
   @store.write(@file_id(file), at, bytes)
 }
 
-// Saves a file, or everything in a folder, for use offline. If that can't fit, nothing is pinned or
-// downloaded. After any other failure, call it again to go on from where it stopped. It passes over
-// the leftovers below a folder, which are what's been set aside, and what a refresh has kept though
-// the server no longer lists its name.
+// Saves a file, or everything in a folder, for use offline. If that can't fit or is too deep,
+// nothing is pinned or downloaded. After any other failure, call it again to go on from where it
+// stopped. It passes over the leftovers below a folder, which are what's been set aside, and what a
+// refresh has kept though the server no longer lists its name.
 pub fn Volume.pin(edit self, handle: Handle) fails Problem uses Course {
   claim before Store.fetch(link: used) { used == old @link }
 

@@ -3,6 +3,9 @@
 import ../course { Course, Entry, Piece, Request }
 import ./problem { Problem }
 
+// A folder on the server may link to its parent, and only its depth gives that away.
+const max_names = 64
+
 pub fn list(path: Str) -> List<Entry> fails Problem {
   claim if succeeds { has_distinct_names(result) }
 
@@ -10,6 +13,7 @@ pub fn list(path: Str) -> List<Entry> fails Problem {
   claim before Course.list(asked) { asked == path and asked.count("/") < 64 }
   claim (fails :too_deep(_)) == (path.count("/") >= 64)
 
+  if path.count("/") + 1 > max_names { fail :too_deep(path) }
   entries = match take Course.list(path) {
     :listed(entries) => entries
     :gone => fail :gone(path)
