@@ -37,6 +37,8 @@ None.
 - Pinning a folder pins the files that it has then. One that's added later needs another pin.
 - A pin that can't fit pins and downloads nothing, and a read that can't fit downloads nothing. A pin
   that meets a file or a folder that's gone saves the others, and then fails.
+- Only the server's own "gone" is passed over. If a listing is unreachable, interrupted or bad, a pin or
+  a refresh stops there with that failure, and the pin pins and downloads nothing.
 - A pin stops at the first folder that's too deep to list, and pins and downloads nothing.
 - A refresh that meets a folder that's gone refreshes the others, and then fails. It leaves that folder
   as it is, since only its parent's listing can remove it.

@@ -89,6 +89,9 @@ no limit. Placeholders take memory but no capacity, so a server that lists enoug
   If it is shorter and has no note, and both gaps fit in one request, the planner always joins them.
 - The server is never asked to list a path of more than 64 names, and no shorter one is refused as
   too deep.
+- A listing only counts as gone if the server said so. After one fails in any other way, a pin or a
+  refresh lists no more folders, and the pin doesn't go on to pin or download. That the caller is told
+  the right problem is only tested.
 - The files' blocks never take more than the capacity, and `free_space` is exactly what's left. That
   leaves out placeholders, the record of which bytes are present, and pieces on their way.
 - Every index, lookup and sum is safe, whatever a server or a caller sends, and each loop that doesn't

@@ -237,6 +237,7 @@ pub fn Volume.write(edit self, file: Handle, at: Size, bytes: [u8]) fails Proble
 // refresh has kept though the server no longer lists its name.
 pub fn Volume.pin(edit self, handle: Handle) fails Problem uses Course {
   claim before Store.fetch(link: used) { used == old @link }
+  claim before Store.pin(_) { remote.only_gone_so_far() }
 
   node = @node(handle)
   @tree.visit_all(edit @store, node)

@@ -13,6 +13,9 @@ pub fn list(path: Str) -> List<Entry> fails Problem {
   claim before Course.list(asked) { asked == path and asked.count("/") < 64 }
   claim (fails :too_deep(_)) == (path.count("/") >= 64)
 
+  // A folder is only gone if the server says so.
+  claim (fails :gone(_)) == (Course.list returned :gone)
+
   if path.count("/") + 1 > max_names { fail :too_deep(path) }
   entries = match take Course.list(path) {
     :listed(entries) => entries
@@ -29,6 +32,11 @@ pub fn list(path: Str) -> List<Entry> fails Problem {
   }
 
   entries
+}
+
+// Whether no listing so far has failed, apart from those of folders that are gone.
+pub spec fn only_gone_so_far() -> Bool {
+  every list(_) failed problem { problem is :gone(_) }
 }
 
 pub spec fn has_distinct_names(listing: [Entry]) -> Bool {

@@ -162,6 +162,12 @@ pub fn Tree.refresh(edit self, edit store: Store, first: FolderId) fails Problem
   claim keeps_notes_and_editions(old store, store)
   claim @is_sound(store)
 
+  // Only a folder that's gone is passed over. Any other failure of a listing ends the call.
+  claim before remote.list(_) { remote.only_gone_so_far() }
+  claim every remote.list(_) failed problem {
+    problem is :gone(_) or (fails failure and failure == problem)
+  }
+
   var waiting: List<FolderId> = [first], first_gone: Text? = none
   while waiting.pop() is some(id) {
     invariant keeps_notes_and_editions(old store, store) and @is_sound(store)
@@ -237,6 +243,12 @@ pub fn Tree.visit_all(edit self, edit store: Store, top_node: Node) fails Proble
   claim @is_sound(store)
   claim @adds_no_leftovers(old self)
   claim @has(store, top_node)
+
+  // Only a folder that's gone is passed over. Any other failure of a listing ends the call.
+  claim before remote.list(_) { remote.only_gone_so_far() }
+  claim every remote.list(_) failed problem {
+    problem is :gone(_) or (fails failure and failure == problem)
+  }
 
   var waiting: List<Node> = [top_node]
   while waiting.pop() is some(node) {
