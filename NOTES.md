@@ -1,7 +1,10 @@
 # Notes
 
 ## Open questions about the spec
-None.
+- **Is a withdrawn unit half lost if all that it loses is a leftover?** Here it is, as for any other
+  loss. So if I unpin a leftover in a saved unit, and the tutor then withdraws the unit, a refresh
+  above it drops the leftover, and the unit itself stops being ready. The alternative is not to count
+  that loss, since the unit's readiness had left the leftover out.
 
 ## Rules that must always hold
 1. What I read is the lesson's bytes or my own notes. A part that's missing is fetched or reported,

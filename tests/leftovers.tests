@@ -90,3 +90,18 @@ test "a pin doesn't visit the folders inside a leftover" {
   volume.pin(unit)
   expect volume.status(unit).is_ready_offline
 }
+
+test "a withdrawn unit is half lost even if it only loses a leftover" {
+  var volume = with_answer(1 << 20)
+  (top, unit) = (volume.open(""), volume.open("u"))
+  volume.pin(top)
+  Course.withdraw("u/audio")
+  volume.refresh(top)
+  volume.unpin(volume.open("u/audio"))
+  expect volume.status(unit).is_ready_offline
+
+  Course.withdraw("u/book")
+  volume.refresh(top)
+  expect not volume.status(unit).is_ready_offline and volume.status(top).is_ready_offline
+  expect volume.pin(unit) fails :gone("u")
+}

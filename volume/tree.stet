@@ -326,6 +326,7 @@ pub fn Tree.passed_over(self, store: Store, found: Subtree) -> Set<Node> {
   proved require @has_good_entries(store) and every id in found.folders { @folders.has(id) }
   claim @are_left_over(found, result)
 
+  // One pass is enough, since each folder comes before the ones inside it.
   var nodes = Set<Node>()
   for id in found.folders {
     invariant @are_left_over(found, nodes)
