@@ -1,10 +1,10 @@
 # Notes
 
 ## Open questions about the spec
-- **Is a withdrawn unit half lost if all that it loses is a leftover?** Here it is, as for any other
-  loss. So if I unpin a leftover in a saved unit, and the tutor then withdraws the unit, a refresh
-  above it drops the leftover, and the unit itself stops being ready. The alternative is not to count
-  that loss, since the unit's readiness had left the leftover out.
+- **May a whole save be appended, like any other part?** The ticket calls what either save returns a
+  part, so here it may, if it's the one that followed, and it replaces all that came before it. To tell,
+  a whole save names the part before it, so two saves of the same contents aren't the same bytes. The
+  alternative is to refuse it with `:bad_save`.
 
 ## Rules that must always hold
 1. What I read is the lesson's bytes or my own notes. A part that's missing is fetched or reported,
@@ -21,6 +21,9 @@
 9. Releasing a folder never takes a byte from a workbook that I've written in, since mine may be the
    last copy.
 10. However deeply the server's folders nest, a pin ends, and my notes stay.
+11. A volume restored from an undamaged save answers just as the saved one would have.
+12. A damaged save never gives me a wrong byte, or drops a note without telling me.
+13. Whatever bytes I restore from, nothing panics, and any volume that I get keeps all of these rules.
 
 ## Other rules
 - A workbook with notes stays at its edition, even when it's set aside, since its notes would be in
@@ -74,3 +77,16 @@
 - A `MemoryCourse` answers `:gone` to a request for bytes outside the file. It refuses to publish a
   path that's empty or has `.` or `..` as a name. If a file and a folder share a name, it lists the
   folder.
+- A whole save's size follows what's present and the entries that are known. The size of the changes
+  follows what has changed, and one short note takes under 16 KiB. Neither save changes the answer of
+  any call but those two.
+- A restore ignores all of a later part that the bytes end inside. But if what's there of its header is
+  damaged, or shows that it isn't the part that followed, that's `:bad_save`, as a part may be missing.
+- Damage to a downloaded byte costs the bytes of its 4 KiB block that were downloaded and saved in the
+  same part. `lost` leaves out those that a later part released, replaced or fetched again.
+- After a restore that lost bytes, the next changes record that they're missing. Once those have been
+  appended, the same damage isn't counted again.
+- A restore only needs space for what it finally holds, without the bytes that were lost. A save that's
+  bad and also too large fails with `:bad_save`.
+- Parts whose checksums are right, but whose contents no volume could have, fail with `:bad_save` too.
+  That may only show once they've all been read, and `at` is then where the last one starts.
