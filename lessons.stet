@@ -9,9 +9,12 @@ must terminate
 
 import ./course { Course, Piece, Request }
 import ./volume/file { File }
+import ./volume/parts { Writer }
 import ./volume/plan
 import ./volume/problem
 import ./volume/remote
+import ./volume/restoring { Rebuilt }
+import ./volume/saving
 import ./volume/spans
 import ./volume/store { FileId, Store, keeps_editions, keeps_notes, space_taken, supplies }
 import ./volume/tree { FolderId, Node, Subtree, Tree, top }
@@ -56,7 +59,16 @@ pub data Released { freed: Int, kept_files: Int }
 // once, since it only leaves out the notes that had been written when it was planned.
 pub type Download { file: Handle, pub readonly request: Request }
 
-pub type Volume { tree: Tree, store: Store, pub link: Link }
+// A volume that was read from a save. `used` is the length of the save's complete parts, and `lost`
+// is how many downloaded bytes would have been present if they hadn't been damaged.
+pub data Restored { volume: Volume, used: Size, lost: Int }
+
+pub type Volume {
+  tree: Tree,
+  store: Store,
+  pub link: Link,
+  seal: u64? = none,  // This stands for the last part that was saved or restored.
+}
   claim @tree.is_sound(@store)
   claim every pub method { @store.capacity == old @store.capacity }
   claim every pub method { keeps_editions(old @store, @store) }
@@ -108,6 +120,22 @@ pub fn Volume.new(capacity: Size, link: Link = Link {}) -> Volume {
   claim result.store.capacity == capacity
 
   Volume { tree: Tree.new(), store: Store.new(capacity), link }
+}
+
+// Brings back a volume from a save. Its paths have to be opened again.
+pub fn Volume.restore(bytes: [u8], capacity: Size, link: Link = Link {}) -> Restored fails Problem
+    uses nothing {
+  Rebuilt { tree, store, seal, used, lost } = restoring.restore(bytes, capacity)
+  Restored { volume: Volume { tree, store, link, seal }, used, lost }
+}
+
+// Returns the whole volume as bytes, for restore.
+pub fn Volume.save(edit self) -> List<u8> uses nothing {
+  var out = Writer.new()
+  saving.write_whole(edit out, @tree, @store)
+  (bytes, seal) = out.finish(is_whole: true, previous: @seal)
+  @seal = seal
+  bytes
 }
 
 // Placeholders are free, and a file's contents take space in blocks of 4 KiB.

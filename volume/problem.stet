@@ -16,7 +16,8 @@ pub type Problem =
   | gone(Text)      // The server no longer has this path, or not at the edition that's here.
   | bad_reply
   | unreachable
-  | interrupted  // The wait for the server timed out or was canceled.
+  | interrupted     // The wait for the server timed out or was canceled.
+  | bad_save(Size)  // The part of a save that starts here is damaged or out of place.
 
 Problem is Shown {
   fn text(self) -> Text {
@@ -37,6 +38,7 @@ Problem is Shown {
       :bad_reply => "the server's reply doesn't fit what was asked"
       :unreachable => "the server can't be reached"
       :interrupted => "the wait for the server timed out or was canceled"
+      :bad_save(at) => "the part of the save that starts at byte {at} is damaged or out of place"
     }
   }
 }

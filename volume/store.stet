@@ -68,6 +68,18 @@ pub fn Store.new(capacity: Size) -> Store {
   Store { files: Map(), capacity, free_space: capacity, next_id: 0 }
 }
 
+// Makes a store for the files in a save. It returns none if one already takes space, or has an id
+// that no volume could have counted to.
+pub fn Store.of_placeholders(take files: Map<FileId, File>, capacity: Size) -> Store? {
+  var next_id = 0
+  for id, file in files {
+    if file.space() != 0 { return none }
+    next_id = max(next_id, (try Size.of(Int(id))) + 1)
+  }
+
+  Store { files, capacity, free_space: capacity, next_id }
+}
+
 pub fn Store.add(edit self, take path: Text, take edition: Edition) -> FileId {
   claim not (old @files).has(result)
   claim every id: FileId { @files.has(id) == (id == result or (old @files).has(id)) }

@@ -115,6 +115,36 @@ pub fn Tree.new() -> Tree {
   Tree { folders, next_id: 1, homes: proof_only(SpecMap<Node, Home>()) }
 }
 
+// Makes a tree of the folders in a save. It returns none unless each of them and each of the
+// store's files can be reached from the top in just one way, and has a name and a path that a
+// listing could have given it.
+pub fn Tree.of(take folders: Map<FolderId, Folder>, store: Store) -> Tree? {
+  claim if result is some(tree) { tree.is_sound(store) }
+
+  if not (try folders.get(top)).path.is_empty() { return none }
+  var next_id = 0, listed = Set<Node>()
+  spec var homes = SpecMap<Node, Home>()
+  for id, folder in folders {
+    next_id = max(next_id, (try Size.of(Int(id))) + 1)
+    if not folder.is_visited and not folder.entries.is_empty() { return none }
+    for name, node in folder.entries {
+      path: Str = match node {
+        :file(file) => (try store.files.get(file)).path
+        :folder(child) if Int(child) > Int(id) => (try folders.get(child)).path
+        :folder(_) => return none
+      }
+
+      if not remote.is_name(name) or not is_inside(path, folder.path) { return none }
+      if not listed.add(node) { return none }
+      spec homes = homes.with_entry(node, Home { folder: id, name })
+    }
+  }
+
+  if folders.any((id, _) => id != top and not listed.has(:folder(id))) { return none }
+  if store.files.any((id, _) => not listed.has(:file(id))) { return none }
+  Tree { folders, next_id, homes: proof_only(homes) }
+}
+
 pub fn Tree.has(self, store: Store, node: Node) -> Bool {
   match node {
     :file(id) => store.files.has(id)
@@ -585,4 +615,10 @@ fn Tree.add(edit self, edit store: Store, parent: FolderId, entry: Entry) -> Nod
 
 fn join(folder: Str, name: Str) -> Text {
   if folder.is_empty() { name } else { "{folder}/{name}" }
+}
+
+// Whether a path is a folder's, and then one more name.
+fn is_inside(path: Str, folder: Str) -> Bool {
+  name = path.cut_last('/').1 else path
+  remote.is_name(name) and path == join(folder, name)
 }

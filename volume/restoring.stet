@@ -1,0 +1,82 @@
+// Reads a save's parts, and builds the folders and files that they describe. The bytes may be
+// anything, even if their checksums are right.
+
+import ./file { File }
+import ./parts { Part }
+import ./problem { Problem }
+import ./record { Place, Record, SavedFolder }
+import ./store { FileId, Store }
+import ./tree { Folder, FolderId, Node, Tree }
+
+pub data Rebuilt { tree: Tree, store: Store, seal: u64, used: Size, lost: Int }
+
+// What the records so far describe.
+type Draft {
+  folders: Map<FolderId, SavedFolder> = Map(),
+  places: Map<Node, Place> = Map(),
+  files: Map<FileId, File> = Map(),
+}
+
+pub fn restore(bytes: [u8], capacity: Size) -> Rebuilt fails Problem {
+  :complete(part) = parts.read(bytes, none) else fail :bad_save(0)
+  var draft = Draft {}
+  if not draft.apply_part(part) { fail :bad_save(0) }
+
+  Draft { folders, places, files } = take draft
+  store = Store.of_placeholders(files, capacity) else fail :bad_save(0)
+  listed = with_entries(folders, places) else fail :bad_save(0)
+  tree = Tree.of(listed, store) else fail :bad_save(0)
+  Rebuilt { tree, store, seal: part.seal, used: part.size, lost: 0 }
+}
+
+// Returns false if a record can't be read, or doesn't fit what came before.
+fn Draft.apply_part(edit self, part: Part) -> Bool {
+  var at = 0
+  while at < part.records.size {
+    decreases part.records.size - at
+
+    start = at
+    record = Record.read(part.records, edit at) else return false
+    if at <= start or not @apply(record) { return false }
+  }
+
+  true
+}
+
+fn Draft.apply(edit self, take record: Record) -> Bool {
+  match take record {
+    :folder(id, folder) => @folders[id] = folder
+    :place(node, place) => @places[node] = place
+    :file(id, path, edition) => return @files.put(id, File.new(path, edition)) is none
+    :marks(id, marks) => {
+      edit file = @files.get(id) else return false
+      file.is_pinned = marks.is_pinned
+      file.is_outdated = marks.is_outdated
+    }
+  }
+
+  true
+}
+
+// Follows each folder's chain of entries. It returns none if one is broken, or repeats a name.
+fn with_entries(
+  saved: Map<FolderId, SavedFolder>,
+  take places: Map<Node, Place>,
+) -> Map<FolderId, Folder>? {
+  var folders = Map<FolderId, Folder>(), unused = places
+  for id, SavedFolder { path, is_visited, is_remnant, first } in saved {
+    var folder = Folder { path, is_visited, is_remnant }, next = first
+    while next is some(node) {
+      decreases unused.size
+
+      place = try unused.swap_remove(node)
+      if place.is_leftover { folder.leftovers.add(place.name) }
+      if folder.entries.put(place.name, node) is not none { return none }
+      next = place.next
+    }
+
+    folders[id] = folder
+  }
+
+  folders
+}
