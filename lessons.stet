@@ -8,6 +8,7 @@ must only panic explicitly
 must terminate
 
 import ./course { Course, Piece, Request }
+import ./volume/contents { Contents }
 import ./volume/file { File }
 import ./volume/parts { Writer }
 import ./volume/plan
@@ -23,8 +24,9 @@ import ./volume/tree { FolderId, Node, Subtree, Tree, top }
 claim never uses Course.fetch except [Store.fetch]
 claim never uses Course.list except [remote.list]
 
-// Each piece that's stored comes from the server or the caller, so none is made up to fill a gap.
-claim never uses File.fill except [Store.fetch, Volume.deliver]
+// Each piece that's stored comes from the server, the caller or a save, so none is made up to fill
+// a gap.
+claim never uses File.fill except [Store.fetch, Volume.deliver, Contents.put_in]
 
 pub type Link = plan.Link
 pub type Problem = problem.Problem

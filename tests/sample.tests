@@ -41,6 +41,15 @@ pub fn with_answer(capacity: Size) -> Volume {
   volume
 }
 
+// Returns such a volume, on which u/audio has been pinned too.
+pub fn after_a_day() -> Volume {
+  var volume = with_answer(1 << 20)
+  volume.pin(volume.open("u/audio"))
+  volume
+}
+
+pub fn restored(bytes: [u8]) -> Volume { Volume.restore(bytes, 1 << 20).volume }
+
 pub fn pairs(spans: [Span]) -> List<(Size, Size)> { spans.map(span => (span.start, span.end)) }
 
 // Returns the start and end of each range that the test has asked the server for.

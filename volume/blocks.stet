@@ -62,6 +62,17 @@ pub fn Blocks.space_needed(self, span: Span) -> Int {
   (end - first - held) * block_size
 }
 
+// Returns how much space it would take to store just these spans.
+pub fn space_for(spans: [Span]) -> Size {
+  var taken = SpanSet.new()
+  for Span { start, end } in spans {
+    if start == end { continue }
+    taken.add(Span { start: start - start % block_size, end: end.round_up(block_size) })
+  }
+
+  taken.count()
+}
+
 pub fn Blocks.put(edit self, span: Span, bytes: [u8]) {
   require bytes.size == span.size()
   claim every at in span.start..span.end { @byte(at) == bytes[at - span.start] }

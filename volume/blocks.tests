@@ -27,3 +27,9 @@ test "a block is kept if it holds even one byte that's wanted" {
   blocks.keep_only(kept)
   expect blocks.space() == 4096 and blocks.get(span(8191, 8192)) == [7]
 }
+
+test "spans that share a block only need it once" {
+  expect space_for([span(5, 5)]) == 0
+  expect space_for([span(8192, 8193), span(0, 1), span(4095, 4096)]) == 8192
+  expect space_for([span(4095, 4097), span((1 << 56) - 1, 1 << 56)]) == 3 * 4096
+}

@@ -3,6 +3,7 @@
 
 import bytes { Bytes }
 import ../course { Edition }
+import ./spans { Span }
 import ./store { FileId }
 import ./tree { FolderId, Node }
 
@@ -11,6 +12,10 @@ pub type Record =
   | place(Node, Place)
   | file(FileId, Text, Edition)  // This is a new placeholder, with its path on the server.
   | marks(FileId, Marks)
+  | note(FileId, Size, List<u8>)
+
+  // The part's next downloaded bytes go in these spans of one block, and have this CRC-64.
+  | downloads(FileId, List<Span>, u64)
 
 Record is Bytes
 

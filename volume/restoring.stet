@@ -1,7 +1,9 @@
 // Reads a save's parts, and builds the folders and files that they describe. The bytes may be
 // anything, even if their checksums are right.
 
-import ./file { File }
+import cursor { Cursor }
+import ./contents { Contents, History }
+import ./file { File, check_space }
 import ./parts { Part }
 import ./problem { Problem }
 import ./record { Place, Record, SavedFolder }
@@ -15,6 +17,7 @@ type Draft {
   folders: Map<FolderId, SavedFolder> = Map(),
   places: Map<Node, Place> = Map(),
   files: Map<FileId, File> = Map(),
+  histories: Map<FileId, History> = Map(),
 }
 
 pub fn restore(bytes: [u8], capacity: Size) -> Rebuilt fails Problem {
@@ -22,28 +25,44 @@ pub fn restore(bytes: [u8], capacity: Size) -> Rebuilt fails Problem {
   var draft = Draft {}
   if not draft.apply_part(part) { fail :bad_save(0) }
 
-  Draft { folders, places, files } = take draft
-  store = Store.of_placeholders(files, capacity) else fail :bad_save(0)
+  Draft { folders, places, files, histories } = take draft
+  var store = Store.of_placeholders(files, capacity) else fail :bad_save(0)
   listed = with_entries(folders, places) else fail :bad_save(0)
   tree = Tree.of(listed, store) else fail :bad_save(0)
-  Rebuilt { tree, store, seal: part.seal, used: part.size, lost: 0 }
+  lost = fill(edit store, histories)
+  Rebuilt { tree, store, seal: part.seal, used: part.size, lost }
+}
+
+// Stores the files' final contents if they all fit, and returns how many bytes damage has cost.
+fn fill(edit store: Store, take histories: Map<FileId, History>) -> Int fails Problem {
+  var settled = Map<FileId, Contents>(), needed = 0, lost = 0
+  for (id, history) in histories.into_list() {
+    contents = history.settle()
+    needed = needed.checked_add(contents.space()) else fail :too_large
+    lost = lost.checked_add(contents.lost().count()) else fail :too_large
+    settled[id] = contents
+  }
+
+  check_space(needed, store.free_space)
+  for id, contents in settled { contents.put_in(edit store, id) }
+  lost
 }
 
 // Returns false if a record can't be read, or doesn't fit what came before.
-fn Draft.apply_part(edit self, part: Part) -> Bool {
-  var at = 0
+fn Draft.apply_part(edit self, take part: Part) -> Bool {
+  var at = 0, unread = cursor.new(part.downloads)
   while at < part.records.size {
     decreases part.records.size - at
 
     start = at
     record = Record.read(part.records, edit at) else return false
-    if at <= start or not @apply(record) { return false }
+    if at <= start or not @apply(record, edit unread) { return false }
   }
 
-  true
+  unread.is_at_end()
 }
 
-fn Draft.apply(edit self, take record: Record) -> Bool {
+fn Draft.apply(edit self, take record: Record, edit unread: Cursor) -> Bool {
   match take record {
     :folder(id, folder) => @folders[id] = folder
     :place(node, place) => @places[node] = place
@@ -53,9 +72,22 @@ fn Draft.apply(edit self, take record: Record) -> Bool {
       file.is_pinned = marks.is_pinned
       file.is_outdated = marks.is_outdated
     }
+    :note(id, start, bytes) => {
+      edit history = @history(id) else return false
+      return history.add_note(start, bytes)
+    }
+    :downloads(id, spans, checksum) => {
+      edit history = @history(id) else return false
+      return history.add_downloads(spans, checksum, edit unread)
+    }
   }
 
   true
+}
+
+fn Draft.history(edit self, id: FileId) -> edit History? {
+  size = (try @files.get(id)).edition.size
+  @histories.get_or_insert(id, History.new(size))
 }
 
 // Follows each folder's chain of entries. It returns none if one is broken, or repeats a name.

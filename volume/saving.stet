@@ -1,8 +1,11 @@
 // Writes a volume's folders and files as records.
 
+import crc
+import ./blocks { block_size }
 import ./file { File }
 import ./parts { Writer }
 import ./record { Marks, Place, Record, SavedFolder }
+import ./spans { Span }
 import ./store { FileId, Store }
 import ./tree { Folder, FolderId, Node, Tree }
 
@@ -40,4 +43,39 @@ fn write_file(edit out: Writer, id: FileId, file: File) {
   write(edit out, :file(id, file.path, file.edition))
   marks = Marks { is_pinned: file.is_pinned, is_outdated: file.is_outdated }
   if marks != Marks {} { write(edit out, :marks(id, marks)) }
+  write_contents(edit out, id, file, [file.whole()])
+}
+
+// Writes the bytes that are present in these spans, which are in order.
+fn write_contents(edit out: Writer, id: FileId, file: File, spans: [Span]) {
+  for span in spans.flat_map(span => file.notes.runs(span)) {
+    write(edit out, :note(id, span.start, file.read(span) catch _ { never }))
+  }
+
+  downloads = spans
+    .flat_map(span => file.present.runs(span))
+    .flat_map(span => file.notes.gaps(span))
+    .flat_map(span => by_block(span))
+  for in_block in downloads.chunks_by(span => span.start / block_size) {
+    var checksum = u64(0)
+    for span in in_block {
+      bytes = file.read(span) catch _ { never }
+      checksum = crc.crc64(checksum, bytes)
+      out.add_download(bytes)
+    }
+
+    write(edit out, :downloads(id, in_block, checksum))
+  }
+}
+
+// Cuts a span wherever a block ends.
+fn by_block(span: Span) -> List<Span> {
+  var pieces = List<Span>(), start = span.start
+  while start < span.end {
+    end = min(start - start % block_size + block_size, span.end)
+    pieces.push(Span { start, end })
+    start = end
+  }
+
+  pieces
 }

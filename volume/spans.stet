@@ -89,6 +89,34 @@ pub fn SpanSet.gap_end(self, from: Size, limit: Size) -> Size {
   min(max(span.start, from), limit)
 }
 
+// Returns the stretches of a span that the set has, in order.
+pub fn SpanSet.runs(self, within: Span) -> List<Span> {
+  var runs = List<Span>(), start = @gap_end(within.start, within.end)
+  while start < within.end {
+    decreases within.end - start
+
+    end = @run_end(start, within.end)
+    runs.push(Span { start, end })
+    start = @gap_end(end, within.end)
+  }
+
+  runs
+}
+
+// Returns the stretches of a span that the set lacks, in order.
+pub fn SpanSet.gaps(self, within: Span) -> List<Span> {
+  var gaps = List<Span>(), start = @run_end(within.start, within.end)
+  while start < within.end {
+    decreases within.end - start
+
+    end = @gap_end(start, within.end)
+    gaps.push(Span { start, end })
+    start = @run_end(end, within.end)
+  }
+
+  gaps
+}
+
 pub fn SpanSet.covers(self, span: Span) -> Bool {
   claim result == every at in span.start..span.end { @has(at) }
 

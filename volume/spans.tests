@@ -27,6 +27,14 @@ test "a set agrees with a flag for each offset" (
   expect set.gap_end(start, end) == start + (part.find(true) else part.size)
   expect set.covers(Span { start, end }) == not part.has(false)
   if start < end { expect set.overlaps(start, end) == part.has(true) }
+  for at in 0..40 {
+    is_inside = start <= at < end
+    expect set.runs(between(a, b)).count(run => run.start <= at < run.end)
+      == Int(is_inside and flags[at])
+    expect set.gaps(between(a, b)).count(gap => gap.start <= at < gap.end)
+      == Int(is_inside and not flags[at])
+  }
+
   expect set.count() == flags.count(flag => flag)
   expect set.is_empty() == not flags.has(true)
 }
