@@ -21,16 +21,28 @@ type Draft {
 }
 
 pub fn restore(bytes: [u8], capacity: Size) -> Rebuilt fails Problem {
-  :complete(part) = parts.read(bytes, none) else fail :bad_save(0)
-  var draft = Draft {}
-  if not draft.apply_part(part) { fail :bad_save(0) }
+  var draft = Draft {}, previous: u64? = none, last_start: Size = 0, used: Size = 0
+  while used < bytes.size {
+    part = match parts.read(bytes[used..], previous) {
+      :complete(part) => part
+      :cut_short => break
+      :bad => fail :bad_save(used)
+    }
 
+    if part.is_whole { draft = Draft {} }
+    if not draft.apply_part(part) { fail :bad_save(used) }
+    previous = part.seal
+    last_start = used
+    used += part.size
+  }
+
+  seal = previous else fail :bad_save(0)
   Draft { folders, places, files, histories } = take draft
-  var store = Store.of_placeholders(files, capacity) else fail :bad_save(0)
-  listed = with_entries(folders, places) else fail :bad_save(0)
-  tree = Tree.of(listed, store) else fail :bad_save(0)
+  var store = Store.of_placeholders(files, capacity) else fail :bad_save(last_start)
+  listed = with_entries(folders, places) else fail :bad_save(last_start)
+  tree = Tree.of(listed, store) else fail :bad_save(last_start)
   lost = fill(edit store, histories)
-  Rebuilt { tree, store, seal: part.seal, used: part.size, lost }
+  Rebuilt { tree, store, seal, used, lost }
 }
 
 // Stores the files' final contents if they all fit, and returns how many bytes damage has cost.
