@@ -27,6 +27,8 @@ pub type File {
   // Only notes make a file longer than its edition.
   claim @edition.size <= @size and every at in @edition.size..@size { @notes.has(at) }
 
+pub data Marks { is_pinned: Bool = false, is_outdated: Bool = false }
+
 // The byte at an offset, or none if it's missing.
 pub spec fn File.byte(self, at: Size) -> u8? {
   if @present.has(at) { @blocks.byte(at) } else { none }
@@ -71,6 +73,10 @@ pub fn File.clip(self, at: Size, size: Size) -> Span {
 }
 
 pub fn File.whole(self) -> Span { Span { start: 0, end: @size } }
+
+pub fn File.marks(self) -> Marks { Marks { is_pinned: @is_pinned, is_outdated: @is_outdated } }
+
+pub fn File.has_downloads(self) -> Bool { @present.count() > @notes.count() }
 
 pub fn File.is_ready_offline(self) -> Bool {
   claim result == (@is_pinned and every at in 0..@size { @byte(at) is not none })

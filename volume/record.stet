@@ -3,6 +3,7 @@
 
 import bytes { Bytes }
 import ../course { Edition }
+import ./file { Marks }
 import ./spans { Span }
 import ./store { FileId }
 import ./tree { FolderId, Node }
@@ -24,8 +25,6 @@ pub data SavedFolder { path: Text, is_visited: Bool, is_remnant: Bool, first: No
 // Where a node is in its folder. A listing is saved as a chain, so that adding, moving or removing
 // an entry only changes its neighbors' records, however many others there are.
 pub data Place { name: Text, is_leftover: Bool, next: Node? }
-
-pub data Marks { is_pinned: Bool = false, is_outdated: Bool = false }
 
 pub fn Record.add_to(self, edit records: List<u8>) { bytes.encode_to(self, edit records) }
 

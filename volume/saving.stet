@@ -2,9 +2,9 @@
 
 import crc
 import ./blocks { block_size }
-import ./file { File }
+import ./file { File, Marks }
 import ./parts { Writer }
-import ./record { Marks, Place, Record, SavedFolder }
+import ./record { Place, Record, SavedFolder }
 import ./spans { Span }
 import ./store { FileId, Store }
 import ./tree { Folder, FolderId, Node, Tree }
@@ -41,8 +41,7 @@ fn node_at(folder: Folder, at: Size) -> Node? {
 
 fn write_file(edit out: Writer, id: FileId, file: File) {
   write(edit out, :file(id, file.path, file.edition))
-  marks = Marks { is_pinned: file.is_pinned, is_outdated: file.is_outdated }
-  if marks != Marks {} { write(edit out, :marks(id, marks)) }
+  if file.marks() != Marks {} { write(edit out, :marks(id, file.marks())) }
   write_contents(edit out, id, file, [file.whole()])
 }
 

@@ -6,6 +6,7 @@ import ./plan { Link }
 import ./problem { Problem }
 import ./remote
 import ./spans { Span }
+import ./unsaved { Unsaved }
 
 // An id is never used for a second file.
 pub type FileId = distinct Int
@@ -14,6 +15,7 @@ pub type Store {
   pub readonly files: Map<FileId, File>,
   pub readonly capacity: Size,
   pub readonly free_space: Size,
+  pub readonly unsaved: Unsaved,
   next_id: Int,
 }
   // The files never take more than the capacity, and the free space is exactly what's left.
@@ -65,7 +67,7 @@ pub spec fn supplies(piece: Piece, edition: Edition, at: Size, byte: u8) -> Bool
 }
 
 pub fn Store.new(capacity: Size) -> Store {
-  Store { files: Map(), capacity, free_space: capacity, next_id: 0 }
+  Store { files: Map(), capacity, free_space: capacity, unsaved: Unsaved.new(0), next_id: 0 }
 }
 
 // Makes a store for the files in a save. It returns none if one already takes space, or has an id
@@ -77,7 +79,7 @@ pub fn Store.of_placeholders(take files: Map<FileId, File>, capacity: Size) -> S
     next_id = max(next_id, (try Size.of(Int(id))) + 1)
   }
 
-  Store { files, capacity, free_space: capacity, next_id }
+  Store { files, capacity, free_space: capacity, unsaved: Unsaved.new(0), next_id }
 }
 
 pub fn Store.add(edit self, take path: Text, take edition: Edition) -> FileId {
@@ -148,6 +150,11 @@ pub fn Store.fill(edit self, id: FileId, request: Request, piece: Piece) fails P
   if piece.edition == request.edition and not answers(piece, request) { fail :bad_reply }
 
   edit file = @files[id]
+  if @unsaved.tracks(id) {
+    span = file.clip(piece.start, piece.bytes.size)
+    for gap in file.present.gaps(span) { @unsaved.add(id, file, gap) }
+  }
+
   space_before = file.space()
   file.fill(piece, @free_space)
   @free_space -= file.space() - space_before
@@ -170,6 +177,7 @@ pub fn Store.write(edit self, id: FileId, at: Size, bytes: [u8]) fails Problem {
   space_before = file.space()
   file.write(at, bytes, @free_space)
   @free_space -= file.space() - space_before
+  @unsaved.add(id, file, file.clip(at, bytes.size))
 }
 
 // Pins files and downloads the rest of them. If they can't all fit, it changes nothing.
@@ -200,7 +208,11 @@ pub fn Store.set_pinned(edit self, ids: [FileId], is_pinned: Bool) {
   proved require every id in ids { @files.has(id) }
   claim @next_id == old @next_id
 
-  for id in ids { @files[id].is_pinned = is_pinned }
+  for id in ids {
+    edit file = @files[id]
+    if file.is_pinned != is_pinned { @unsaved.touch(id, file) }
+    file.is_pinned = is_pinned
+  }
 }
 
 // Frees all of a file but its notes, and returns how many bytes that was.
@@ -209,6 +221,7 @@ pub fn Store.release(edit self, id: FileId) -> Int {
   claim result == @free_space - old @free_space
 
   edit file = @files[id]
+  if @unsaved.tracks(id) and file.has_downloads() { @unsaved.drop(id, file, file.whole()) }
   space_before = file.space()
   file.release()
   freed = space_before - file.space()
@@ -222,6 +235,7 @@ pub fn Store.retire(edit self, id: FileId) {
   claim every other: FileId { other == id or @files.has(other) == (old @files).has(other) }
 
   edit file = @files[id]
+  @unsaved.touch(id, file)
   if not file.notes.is_empty() or file.is_ready_offline() {
     file.is_outdated = true
   } else {
@@ -233,8 +247,22 @@ pub fn Store.retire(edit self, id: FileId) {
 pub fn Store.mark_current(edit self, id: FileId) {
   proved require @files.has(id)
 
-  @files[id].is_outdated = false
+  edit file = @files[id]
+  if file.is_outdated { @unsaved.touch(id, file) }
+  file.is_outdated = false
 }
+
+// Returns the files that have been added since the last save, and are still here.
+pub fn Store.new_files(self) -> List<FileId> {
+  var ids = List<FileId>()
+  for number in @unsaved.first_new..@next_id {
+    if @files.has(FileId(number)) { ids.push(FileId(number)) }
+  }
+
+  ids
+}
+
+pub fn Store.mark_saved(edit self) { @unsaved = Unsaved.new(@next_id) }
 
 // A piece may stop short. But it has to have the first byte, or we could be asking forever.
 fn answers(piece: Piece, request: Request) -> Bool {
