@@ -124,7 +124,9 @@ pub fn Volume.new(capacity: Size, link: Link = Link {}) -> Volume {
   Volume { tree: Tree.new(), store: Store.new(capacity), link }
 }
 
-// Brings back a volume from a save. Its paths have to be opened again.
+// Brings back a volume from a whole save and the changes that followed it, joined end to end. If
+// they end inside a later part, cut them to `used` before appending any more. Paths have to be
+// opened again, since handles and downloads don't carry over.
 pub fn Volume.restore(bytes: [u8], capacity: Size, link: Link = Link {}) -> Restored fails Problem
     uses nothing {
   Rebuilt { tree, store, seal, used, lost } = restoring.restore(bytes, capacity)
@@ -135,9 +137,16 @@ pub fn Volume.restore(bytes: [u8], capacity: Size, link: Link = Link {}) -> Rest
 pub fn Volume.save(edit self) -> List<u8> uses nothing {
   var out = Writer.new()
   saving.write_whole(edit out, @tree, @store)
-  (bytes, seal) = out.finish(is_whole: true, previous: @seal)
-  @seal = seal
-  bytes
+  @finish_part(out, is_whole: true)
+}
+
+// Returns what has changed since the last save or restore, to append to the bytes from then. That's
+// no bytes if nothing has, and a whole save if there's never been one.
+pub fn Volume.save_changes(edit self) -> List<u8> uses nothing {
+  if @seal is none { return @save() }
+  var out = Writer.new()
+  saving.write_changes(edit out, @tree, @store)
+  @finish_part(out, is_whole: false)
 }
 
 // Placeholders are free, and a file's contents take space in blocks of 4 KiB.
@@ -411,6 +420,15 @@ pub fn Volume.present(self, file: Handle) -> List<Span> fails Problem {
 // Returns which parts of a file the student has written.
 pub fn Volume.notes(self, file: Handle) -> List<Span> fails Problem {
   @store.files[@file_id(file)].notes.list()
+}
+
+fn Volume.finish_part(edit self, take out: Writer, is_whole: Bool) -> List<u8> {
+  @tree.mark_saved()
+  @store.mark_saved()
+  if out.records.is_empty() { return [] }
+  (bytes, seal) = out.finish(is_whole, previous: @seal)
+  @seal = seal
+  bytes
 }
 
 fn Volume.node(self, handle: Handle) -> Node fails Problem {

@@ -11,9 +11,11 @@ import ./store { FileId, Store }
 
 data Note { span: Span, bytes: List<u8> }
 
-// Its bytes are none if they were damaged.
-data Download { span: Span, bytes: [u8]? }
-  where if bytes is some(intact) { intact.size == span.size() }
+// What became of the downloaded bytes in a span.
+data Download { span: Span, fate: Fate }
+  where if fate is :intact(bytes) { bytes.size == span.size() }
+
+type Fate = intact([u8]) | damaged | dropped
 
 // All that a save's parts say about one file's bytes, oldest first.
 pub type History {
@@ -44,32 +46,33 @@ pub fn History.add_downloads(edit self, spans: [Span], checksum: u64, edit unrea
     if span.end > @edition_size { return false }
     bytes = unread.bytes(span.size()) catch _ { return false }
     actual = crc.crc64(actual, bytes)
-    downloads.push(Download { span, bytes })
+    downloads.push(Download { span, fate: :intact(bytes) })
   }
 
-  for download in downloads {
-    @downloads.push(
-      if actual == checksum { download } else { Download { ..download, bytes: none } }
-    )
+  if actual != checksum {
+    downloads = spans.map(span => Download { span, fate: :damaged })
   }
 
+  @downloads.append(downloads)
   true
 }
 
-// A note outranks any download, and a later download an earlier one.
+pub fn History.drop(edit self, span: Span) { @downloads.push(Download { span, fate: :dropped }) }
+
+// A note outranks any download, and what came later outranks what came before.
 pub fn History.settle(take self) -> Contents {
   var settled = SpanSet.new(), downloads = List<Download>()
   for note in @notes { settled.add(note.span) }
-  for download in reverse @downloads {
-    for span in settled.gaps(download.span) {
-      from = span.start - download.span.start
-      downloads.push(Download {
-        span,
-        bytes: download.bytes.map(all => all[from..from + span.size()]),
-      })
+  for Download { span: whole, fate } in reverse @downloads {
+    if fate is not :dropped {
+      for span in settled.gaps(whole) {
+        (from, to) = (span.start - whole.start, span.end - whole.start)
+        part: Fate = if fate is :intact(bytes) { :intact(bytes[from..to]) } else { :damaged }
+        downloads.push(Download { span, fate: part })
+      }
     }
 
-    settled.add(download.span)
+    settled.add(whole)
   }
 
   Contents { notes: take @notes, downloads }
@@ -77,15 +80,15 @@ pub fn History.settle(take self) -> Contents {
 
 // Returns how much space the contents will take.
 pub fn Contents.space(self) -> Size {
-  intact = @downloads.filter_map(download => download.bytes.map(_ => download.span))
-  blocks.space_for(@notes.map(note => note.span) + intact)
+  intact = @downloads.filter(download => download.fate is :intact(_))
+  blocks.space_for(@notes.map(note => note.span) + intact.map(download => download.span))
 }
 
 // Returns the bytes that would have been present if they hadn't been damaged.
 pub fn Contents.lost(self) -> SpanSet {
   var lost = SpanSet.new()
   for download in @downloads {
-    if download.bytes is none { lost.add(download.span) }
+    if download.fate is :damaged { lost.add(download.span) }
   }
 
   lost
@@ -95,10 +98,10 @@ pub fn Contents.put_in(self, edit store: Store, id: FileId) fails Problem {
   proved require store.files.has(id)
 
   for note in @notes { store.write(id, note.span.start, note.bytes) }
-  for Download { span, bytes } in reverse @downloads {
+  for Download { span, fate } in reverse @downloads {
+    :intact(bytes) = fate else continue
     file = store.files[id]
     request = Request { path: file.path, edition: file.edition, start: span.start, end: span.end }
-    piece = Piece { edition: file.edition, start: span.start, bytes: bytes else continue }
-    store.fill(id, request, piece)
+    store.fill(id, request, Piece { edition: file.edition, start: span.start, bytes })
   }
 }

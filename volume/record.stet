@@ -17,6 +17,8 @@ pub type Record =
 
   // The part's next downloaded bytes go in these spans of one block, and have this CRC-64.
   | downloads(FileId, List<Span>, u64)
+  | dropped(FileId, Span)  // The downloaded bytes here are gone.
+  | removed(Node)
 
 Record is Bytes
 

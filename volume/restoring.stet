@@ -40,8 +40,10 @@ pub fn restore(bytes: [u8], capacity: Size) -> Rebuilt fails Problem {
   Draft { folders, places, files, histories } = take draft
   var store = Store.of_placeholders(files, capacity) else fail :bad_save(last_start)
   listed = with_entries(folders, places) else fail :bad_save(last_start)
-  tree = Tree.of(listed, store) else fail :bad_save(last_start)
+  var tree = Tree.of(listed, store) else fail :bad_save(last_start)
   lost = fill(edit store, histories)
+  tree.mark_saved()
+  store.mark_saved()
   Rebuilt { tree, store, seal, used, lost }
 }
 
@@ -91,6 +93,20 @@ fn Draft.apply(edit self, take record: Record, edit unread: Cursor) -> Bool {
     :downloads(id, spans, checksum) => {
       edit history = @history(id) else return false
       return history.add_downloads(spans, checksum, edit unread)
+    }
+    :dropped(id, span) => {
+      edit history = @history(id) else return false
+      history.drop(span)
+    }
+    :removed(node) => {
+      @places.swap_remove(node)
+      match node {
+        :folder(id) => @folders.swap_remove(id)
+        :file(id) => {
+          @files.swap_remove(id)
+          @histories.swap_remove(id)
+        }
+      }
     }
   }
 

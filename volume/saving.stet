@@ -8,10 +8,33 @@ import ./record { Place, Record, SavedFolder }
 import ./spans { Span }
 import ./store { FileId, Store }
 import ./tree { Folder, FolderId, Node, Tree }
+import ./unsaved { FileChanges }
 
 pub fn write_whole(edit out: Writer, tree: Tree, store: Store) {
   for id, folder in tree.folders { write_folder(edit out, id, folder) }
   for id, file in store.files { write_file(edit out, id, file) }
+}
+
+// Writes nothing if the volume is as it was last saved.
+pub fn write_changes(edit out: Writer, tree: Tree, store: Store) {
+  for id, saved in tree.as_saved {
+    if tree.folders.get(id) is some(folder) {
+      write_folder_changes(edit out, id, saved, folder)
+    } else {
+      write(edit out, :removed(:folder(id)))
+    }
+  }
+
+  for id, changes in store.unsaved.files {
+    if store.files.get(id) is some(file) {
+      write_file_changes(edit out, id, changes, file)
+    } else {
+      write(edit out, :removed(:file(id)))
+    }
+  }
+
+  for id in tree.new_folders() { write_folder(edit out, id, tree.folders[id]) }
+  for id in store.new_files() { write_file(edit out, id, store.files[id]) }
 }
 
 fn write(edit out: Writer, record: Record) { record.add_to(edit out.records) }
@@ -20,6 +43,20 @@ fn write_folder(edit out: Writer, id: FolderId, folder: Folder) {
   write(edit out, :folder(id, saved_folder(folder)))
   for at in 0..folder.entries.size {
     write(edit out, :place(folder.entries.value_at(at), place_at(folder, at)))
+  }
+}
+
+fn write_folder_changes(edit out: Writer, id: FolderId, saved: Folder, folder: Folder) {
+  if saved_folder(folder) != saved_folder(saved) {
+    write(edit out, :folder(id, saved_folder(folder)))
+  }
+
+  for at in 0..folder.entries.size {
+    (node, place) = (folder.entries.value_at(at), place_at(folder, at))
+    is_unchanged = saved.entries.position(place.name) is some(saved_at)
+      and saved.entries.value_at(saved_at) == node
+      and place_at(saved, saved_at) == place
+    if not is_unchanged { write(edit out, :place(node, place)) }
   }
 }
 
@@ -43,6 +80,12 @@ fn write_file(edit out: Writer, id: FileId, file: File) {
   write(edit out, :file(id, file.path, file.edition))
   if file.marks() != Marks {} { write(edit out, :marks(id, file.marks())) }
   write_contents(edit out, id, file, [file.whole()])
+}
+
+fn write_file_changes(edit out: Writer, id: FileId, changes: FileChanges, file: File) {
+  if file.marks() != changes.saved_marks { write(edit out, :marks(id, file.marks())) }
+  for span in changes.dropped.list() { write(edit out, :dropped(id, span)) }
+  write_contents(edit out, id, file, changes.added.list())
 }
 
 // Writes the bytes that are present in these spans, which are in order.

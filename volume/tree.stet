@@ -46,6 +46,12 @@ fn Subtree.add(edit self, node: Node) {
 pub type Tree {
   pub readonly folders: Map<FolderId, Folder>,
   next_id: Int,
+
+  // The folders from first_new on have never been saved. Each older one that may have changed since
+  // it was saved is in as_saved, as it was then.
+  first_new: Int = 0,
+  pub readonly as_saved: Map<FolderId, Folder> = Map(),
+
   homes: ProofOnly<SpecMap<Node, Home>>,  // tree_shape.stet ties these to the entries.
 }
   claim @folders.has(top)
@@ -254,6 +260,7 @@ pub fn Tree.set_aside(edit self, edit store: Store, id: FolderId, name: Str, new
   listing = remote.list(@folders[id].path)
   if listing.any(entry => entry.name() == new_name) { fail :name_taken }
 
+  @touch(id)
   @retire(edit store, node)
 
   // The workbook's notes keep it, and so the node that leads to it is still there to be renamed.
@@ -382,6 +389,28 @@ pub fn Tree.first_incomplete(self, ids: [FolderId]) -> Str? {
   @folders[try ids.first_where(id => not @folders[id].is_visited or @folders[id].is_remnant)].path
 }
 
+// Returns the folders that have been added since the last save, and are still here.
+pub fn Tree.new_folders(self) -> List<FolderId> {
+  var ids = List<FolderId>()
+  for number in @first_new..@next_id {
+    if @folders.has(FolderId(number)) { ids.push(FolderId(number)) }
+  }
+
+  ids
+}
+
+pub fn Tree.mark_saved(edit self) {
+  @first_new = @next_id
+  @as_saved = Map()
+}
+
+// Call this before a folder is changed or removed.
+fn Tree.touch(edit self, id: FolderId) {
+  proved require @folders.has(id)
+
+  if Int(id) < @first_new and not @as_saved.has(id) { @as_saved[id] = @folders[id] }
+}
+
 // Brings a folder's entries into line with the server's listing.
 fn Tree.merge(edit self, edit store: Store, id: FolderId, listing: [Entry]) {
   proved require @is_sound(store) and @folders.has(id) and remote.has_distinct_names(listing)
@@ -405,6 +434,7 @@ fn Tree.merge(edit self, edit store: Store, id: FolderId, listing: [Entry]) {
     }
   }
 
+  @touch(id)
   before = replace(edit @folders[id].entries, Map())
   var entries = Map<Text, Node>()
   for at, entry in listing {
@@ -571,6 +601,7 @@ fn Tree.retire(edit self, edit store: Store, node: Node) {
     invariant every done in at..folders.size { @is_tidied(store, old self, folders[done], node) }
 
     prove every done in at + 1..folders.size { @parent(:folder(id)) != folders[done] }
+    @touch(id)
     kept = @folders[id].entries.filter((_, child) => @has(store, child))
     if kept.is_empty() {
       @folders.swap_remove(id)

@@ -1,0 +1,131 @@
+// Appends a volume's changes to its save, and restores from them.
+
+import course { Course, Edition, Piece }
+import lessons { Restored, Volume }
+import ./sample {
+  after_a_day, book_course, book_size, names_in, pairs, pattern, restored, with_answer,
+}
+
+with Course = book_course()
+
+fn notes_in(edit volume: Volume) -> List<(Size, Size)> {
+  pairs(volume.notes(volume.open("u/book")))
+}
+
+fn is_ready(edit volume: Volume, path: Str) -> Bool {
+  volume.status(volume.open(path)).is_ready_offline
+}
+
+test "the first changes are a whole save, and there are none straight after a save or a restore" {
+  var volume = after_a_day()
+  var bytes = volume.save_changes()
+  expect volume.save_changes().is_empty()
+
+  volume.write(volume.open("u/book"), 200, "es")
+  bytes += volume.save_changes()
+  expect volume.save_changes().is_empty()
+
+  var again = restored(bytes)
+  expect again.save_changes().is_empty() and notes_in(edit again) == [(100, 104), (200, 202)]
+
+  volume.write(volume.open("u/book"), 300, "est")
+  _ = volume.save()
+  expect volume.save_changes().is_empty()
+}
+
+test "a workbook that's been set aside comes back beside its new edition" {
+  var volume = after_a_day()
+  first = volume.save()
+  Course.publish("u/book", pattern(book_size, seed: 1))
+  volume.refresh(volume.open(""))
+  volume.set_aside(volume.open("u"), "book", "mine")
+  volume.pin(volume.open("u"))
+
+  var again = restored(first + volume.save_changes())
+  (book, mine) = (again.open("u/book"), again.open("u/mine"))
+  unit = again.status(again.open("u"))
+  expect unit.is_ready_offline
+  expect (unit.size, unit.present, unit.outdated_files) == (48_192, 33_192, 1)
+  expect names_in(edit again, "u") == ["book", "audio", "mine"]
+  expect again.read_offline(book, 0, book_size) == pattern(book_size, seed: 1)
+  expect again.notes(book).is_empty() and again.read_offline(mine, 100, 4) == "suis"
+  expect again.pin(mine) fails :gone("u/book")
+}
+
+test "a withdrawn unit comes back half lost, and as a leftover" {
+  var volume = after_a_day()
+  volume.pin(volume.open("u"))
+  volume.unpin(volume.open("u/audio"))
+  first = volume.save()
+  for path in ["u/book", "u/audio"] { Course.withdraw(path) }
+  volume.refresh(volume.open(""))
+
+  var again = restored(first + volume.save_changes())
+  expect names_in(edit again, "u") == ["book"]
+  expect is_ready(edit again, "u/book") and not is_ready(edit again, "u")
+  expect again.pin(again.open("u")) fails :gone("u")
+
+  requests = Course.requests
+  again.pin(again.open(""))
+  expect Course.requests == requests + 2 and is_ready(edit again, "")
+}
+
+// Returns a whole save, the changes for a second note, and those for releasing the unit.
+fn three_parts() -> (List<u8>, List<u8>, List<u8>) {
+  var volume = after_a_day()
+  a = volume.save()
+  volume.write(volume.open("u/book"), 200, "es")
+  b = volume.save_changes()
+  volume.unpin(volume.open("u"))
+  _ = volume.release(volume.open("u"))
+  (a, b, volume.save_changes())
+}
+
+// Restores a volume, and returns the changes for a third note.
+fn third_note(bytes: [u8]) -> List<u8> {
+  var volume = restored(bytes)
+  volume.write(volume.open("u/book"), 300, "est")
+  volume.save_changes()
+}
+
+test "a part that's cut short is ignored, and I can go on from the one before it" {
+  (a, b, c) = three_parts()
+  var whole = restored(a + b + c)
+  expect notes_in(edit whole) == [(100, 104), (200, 202)]
+  expect whole.present(whole.open("u/audio")).is_empty()
+
+  for end in 0..c.size {
+    cut = concat([a, b, c[..end]])
+    var Restored { volume, used, lost } = Volume.restore(cut, 1 << 20)
+    expect used == a.size + b.size and lost == 0
+    expect notes_in(edit volume) == [(100, 104), (200, 202)] and is_ready(edit volume, "u/audio")
+
+    var later = restored(a + b + third_note(cut))
+    expect notes_in(edit later) == [(100, 104), (200, 202), (300, 303)]
+    expect is_ready(edit later, "u/audio")
+  }
+}
+
+test "a part that isn't the one that followed is refused, where it starts" {
+  (a, b, c) = three_parts()
+  d = third_note(a + b)
+  for (good, bad) in [(a, c), (a + b, b), (a + b + d, c), (List<u8>(), b)] {
+    expect Volume.restore(good + bad, 1 << 20) fails :bad_save(at) and at == good.size
+  }
+}
+
+test "changes don't fit a save that differs in just one downloaded byte" {
+  (a, b, _) = three_parts()
+  var other = with_answer(1 << 20), bytes = pattern(8192)
+  bytes[5000] = 0
+  edition = Edition { tag: "2", size: 8192 }
+  Course.fetch.answer_next(:sent(Piece { edition, start: 0, bytes }))
+  other.pin(other.open("u/audio"))
+  expect Volume.restore(other.save() + b, 1 << 20) fails :bad_save(at) and at == a.size
+}
+
+test "only the final contents have to fit" {
+  (a, b, c) = three_parts()
+  expect Volume.restore(a, 16_383) fails :no_space(1)
+  expect Volume.restore(a + b + c, 8192).volume.free_space() == 0
+}
