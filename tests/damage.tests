@@ -1,7 +1,7 @@
 // Restores from copies that are cut short, damaged or out of order.
 
 import course { Course }
-import lessons { Restored, Volume }
+import lessons { Handle, Restored, Volume }
 import ./sample { after_a_day, book_course, pairs, pattern, requested, restored }
 
 with Course = book_course()
@@ -59,6 +59,37 @@ test "a damaged byte of a lesson costs the downloaded bytes of its block, and no
   requests = requested().size
   again.pin(unit)
   expect requested()[requests..] == [(0, 100), (104, 4096)]
+
+  var Restored { volume: mended, lost: still_lost, .. } =
+    Volume.restore(bytes + again.save_changes(), 1 << 20)
+  expect still_lost == 0 and mended.status(mended.open("u")).is_ready_offline
+  expect mended.read_offline(mended.open("u/book"), 104, 3992) == pattern(4096)[104..]
+}
+
+test "a loss is only counted until it's been appended, and stands even if the damage goes away" {
+  var volume = after_a_day()
+  good = volume.save()
+  bad = damaged(good, near: pattern(4096)[104..])
+  var again = restored(bad)
+  changes = again.save_changes()
+
+  var Restored { volume: later, lost, .. } = Volume.restore(each(good, bad) + changes, 1 << 20)
+  expect lost == 0 and pairs(later.present(later.open("u/book"))) == [(100, 104), (4096, 5000)]
+  expect later.save_changes().is_empty()
+}
+
+test "damaged bytes aren't counted as lost if a later part did away with them" {
+  var volume = after_a_day()
+  var bytes = damaged(volume.save(), near: pattern(4096)[104..])
+  book = volume.open("u/book")
+  volume.write(book, 4090, "0123456789")
+  bytes += volume.save_changes()
+  expect Volume.restore(bytes, 1 << 20).lost == 4092 - 6
+
+  _ = volume.release(book)
+  volume.fetch(book, 0, 10)
+  var Restored { volume: again, lost, .. } = Volume.restore(bytes + volume.save_changes(), 1 << 20)
+  expect lost == 0 and pairs(again.present(again.open("u/book"))) == pairs(volume.present(book))
 }
 
 test "a block that's lost needs no space" {
@@ -73,4 +104,42 @@ test "a damaged note or name is refused, even if the save is also too large" {
   volume.pin(volume.open("u"))
   bytes = damaged(volume.save(), near: each("suis", "audio"))
   expect Volume.restore(bytes, each(0, 1 << 20)) fails :bad_save(0)
+}
+
+fn bytes_in(volume: Volume, file: Handle) -> List<u8?> {
+  List.filled_by(volume.status(file).size, at => volume.read_offline(file, at, 1).first() catch _ {
+    none
+  })
+}
+
+test "no changed byte in any part passes for good data" {
+  Course.publish("w/book", pattern(40))
+  var volume = Volume.new(1 << 20), bytes = List<u8>(), starts = List<Size>()
+  book = volume.open("w/book")
+  for at in [0, 10, 20] {
+    volume.write(book, at + 3, "es")
+    volume.fetch(book, at, 10)
+    starts.push(bytes.size)
+    bytes += volume.save_changes()
+  }
+
+  flipped = each(u8(1), 0x80, 0xff)
+  var losses = 0
+  for at in 0..bytes.size {
+    var bad = copy bytes
+    bad[at] ^= flipped
+    var Restored { volume: again, used, lost } = Volume.restore(bad, 1 << 20) catch problem {
+      expect problem is :bad_save(start) and start == starts.last_where(each => each <= at)
+      continue
+    }
+
+    losses += 1
+    file = again.open("w/book")
+    expect used == bytes.size and lost == 8 and again.notes(file) == volume.notes(book)
+    (was, now) = (bytes_in(volume, book), bytes_in(again, file))
+    for offset, byte in now { expect byte is none or byte == was[offset] }
+    expect now.count(byte => byte is none) == was.count(byte => byte is none) + lost
+  }
+
+  expect losses == 3 * 8  // That's each downloaded byte, and no other.
 }

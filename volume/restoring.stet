@@ -43,7 +43,6 @@ pub fn restore(bytes: [u8], capacity: Size) -> Rebuilt fails Problem {
   var tree = Tree.of(listed, store) else fail :bad_save(last_start)
   lost = fill(edit store, histories)
   tree.mark_saved()
-  store.mark_saved()
   Rebuilt { tree, store, seal, used, lost }
 }
 
@@ -59,6 +58,13 @@ fn fill(edit store: Store, take histories: Map<FileId, History>) -> Int fails Pr
 
   check_space(needed, store.free_space)
   for id, contents in settled { contents.put_in(edit store, id) }
+
+  // The save still describes the lost bytes, so the next changes have to say that they're gone.
+  store.mark_saved()
+  for id, contents in settled {
+    for span in contents.lost().list() { store.mark_lost(id, span) }
+  }
+
   lost
 }
 

@@ -264,6 +264,13 @@ pub fn Store.new_files(self) -> List<FileId> {
 
 pub fn Store.mark_saved(edit self) { @unsaved = Unsaved.new(@next_id) }
 
+// Records that the file lacks some downloaded bytes that its save has.
+pub fn Store.mark_lost(edit self, id: FileId, span: Span) {
+  proved require @files.has(id)
+
+  @unsaved.drop(id, @files[id], span)
+}
+
 // A piece may stop short. But it has to have the first byte, or we could be asking forever.
 fn answers(piece: Piece, request: Request) -> Bool {
   piece.start == request.start and 1 <= piece.bytes.size <= request.end - request.start
