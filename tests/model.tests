@@ -3,7 +3,9 @@
 import course { Course, Piece }
 import lessons { Download, Handle, Link, Problem, Released, Volume }
 import memory_course { MemoryCourse }
+import random
 import sim
+import ./keeping { Keeping, keep }
 import ./sample { pairs, pattern }
 
 const paths: List<Text> = ["a", "unit/b", "unit/more/c"]
@@ -378,4 +380,52 @@ test "a volume agrees with the model when requests and replies are lost" {
       expect_same(edit volume, model)
     }
   )
+}
+
+// Changes one byte of the copy. If that can still be restored, the model loses what the volume did,
+// which may only be downloaded bytes of one block.
+fn check_damage(edit volume: Volume, edit model: Model, edit bytes: List<u8>, at: Size) {
+  bytes[at] ^= 1
+  restored = Volume.restore(bytes, capacity_blocks * 4096, link) catch :bad_save(start) {
+    expect start <= at
+    bytes[at] ^= 1
+    return
+  }
+
+  volume = restored.volume
+  model.pending = []
+  var lost = List<(Int, Int)>()
+  for pick, edit file in model.files {
+    present = volume.present(volume.open(paths[pick]))
+    for offset, edit cell in file.cells {
+      if cell == :fetched and not present.any(span => span.start <= offset < span.end) {
+        cell = :missing
+        lost.push((pick, offset / 4096))
+      }
+    }
+  }
+
+  expect restored.lost == lost.size and Set.of(lost).size <= 1
+}
+
+type KeptSteps = List<(Step, Keeping)> where it.size <= 24
+
+test "a volume agrees with the model while it's saved, damaged and restored" (
+  steps: KeptSteps,
+  seed: Int,
+) {
+  var (volume, model) = start()
+  var bytes = List<u8>(), rng = random.new(seed)
+  for (step, keeping) in steps {
+    take_step(edit volume, edit model, step)
+    keep(edit volume, edit bytes, keeping, capacity_blocks * 4096)
+    if keeping == :reopen {
+      model.pending = []
+      if rng.below(2) == 0 {
+        check_damage(edit volume, edit model, edit bytes, rng.below(bytes.size))
+      }
+    }
+
+    expect_same(edit volume, model)
+  }
 }

@@ -5,6 +5,7 @@ import course { Course }
 import lessons { Handle, Problem, Status, Volume }
 import random
 import ./changing_server { ChangingServer, Kind, contents, is_child, is_within, joined, parts_of }
+import ./keeping { Keeping, keep }
 import ./sample { plenty }
 
 with Course = ChangingServer.new()
@@ -201,7 +202,7 @@ type ServerPath = Int where 0 <= it < 9
 type Call = list | fetch_one | write(u8) | pin | unpin | release | refresh | set_aside(Name)
 
 // A call's number picks one of the paths that the volume has by then.
-type Step = call(u8, Call) | publish(ServerPath, Kind) | withdraw(ServerPath)
+type Step = call(u8, Call) | publish(ServerPath, Kind) | withdraw(ServerPath) | keep(Keeping)
 type Steps = List<Step> where it.size <= 40
 
 // Returns how a call ended. Which path was the first to be found gone is left open.
@@ -280,7 +281,7 @@ fn expect_same(edit volume: Volume, edit model: Model) {
 
 fn compare(steps: [Step]) {
   for path in ["b", "a/b", "a/a/a", "a/a/b"] { Course.publish(path, :file(2)) }
-  var volume = Volume.new(plenty)
+  var volume = Volume.new(plenty), bytes = List<u8>()
   var model = Model { locals: Map.of_pairs([("", placeholder("", :folder))]) }
   for path in ["", "a", "a/a"] {
     call_volume(edit volume, path, :list)
@@ -291,6 +292,15 @@ fn compare(steps: [Step]) {
     match step {
       :publish(path, kind) => Course.publish(server_paths[path], kind)
       :withdraw(path) => Course.withdraw(server_paths[path])
+      :keep(keeping) => {
+        keep(edit volume, edit bytes, keeping, plenty)
+        if keeping == :reopen {
+          model.stale = []
+          for _, edit local in model.locals { local.handle = none }
+        }
+
+        expect_same(edit volume, edit model)
+      }
       :call(pick, call) => {
         path = model.within("")[pick % model.locals.size]
         expect ending(() => call_volume(edit volume, path, call))
@@ -307,9 +317,8 @@ test "a volume agrees with a table of paths while the course changes" (steps: St
 
 // Generated lists seldom get as far as two workbooks that have been set aside, so this goes
 // further.
-test "a volume agrees with a table of paths through a long term" (seed: Int) {
-  var rng = random.new(seed)
-  compare(List.filled_by(120, _ => {
+fn long_term(edit rng: random.Rng) -> List<Step> {
+  List.filled_by(120, _ => {
     (pick, path) = (u8(rng.below(256)), rng.below(server_paths.size))
     match rng.below(16) {
       0 | 1 => Step.publish(path, :file(rng.below(4)))
@@ -325,5 +334,17 @@ test "a volume agrees with a table of paths through a long term" (seed: Int) {
       13 => :call(pick, :release)
       else => :call(pick, :set_aside(rng.below(names.size)))
     }
-  }))
+  })
+}
+
+test "a volume agrees with a table of paths through a long term" (seed: Int) {
+  var rng = random.new(seed)
+  compare(long_term(edit rng))
+}
+
+test "a volume agrees with a table of paths through a long term of saves and restores" (seed: Int) {
+  var rng = random.new(seed)
+  keepings: List<Keeping> = [:append, :append, :append, :reopen, :reopen, :replace]
+  compare(long_term(edit rng)
+    .flat_map(step => { [step, :keep(keepings.get(rng.below(24)) else :nothing)] }))
 }
