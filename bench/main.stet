@@ -40,6 +40,24 @@ fn read_scattered(edit volume: Volume, video: Handle) {
   }
 }
 
+// Saves a volume, and goes on with the one that's restored.
+fn time_saving(edit volume: Volume, path: Str) {
+  var bytes = List<u8>()
+  time("save it", () => { bytes = volume.save() })
+  time("10,000 notes, each with its changes", () => {
+    file = volume.open(path)
+    for n in 0..10_000 {
+      volume.write(file, n % 100, "n")
+      bytes.append(volume.save_changes())
+    }
+  })
+
+  volume = Volume.new(0)
+  time("restore it, from {bytes.size.with_commas()} bytes", () => {
+    volume = Volume.restore(bytes, video_size).volume
+  })
+}
+
 fn time_video() {
   var volume = Volume.new(video_size)
   video = volume.open("video")
@@ -60,8 +78,10 @@ fn time_video() {
   })
 
   time("pin it around them", () => volume.pin(video))
-  volume.unpin(video)
-  time("release it around them", () => { _ = volume.release(video) })
+  time_saving(edit volume, "video")
+  restored = volume.open("video")
+  volume.unpin(restored)
+  time("release it around them", () => { _ = volume.release(restored) })
 }
 
 fn time_folders() {
@@ -76,6 +96,11 @@ fn time_folders() {
   })
 
   time("refresh them", () => volume.refresh(units))
+  time_saving(edit volume, "units/unit-0/lesson-0")
+  time("refresh them again", () => volume.refresh(volume.open("units")))
+  time("find that nothing has changed", () => {
+    if not volume.save_changes().is_empty() { panic("the course never changes") }
+  })
 }
 
 fn main() {
