@@ -129,6 +129,12 @@ pub fn Volume.new(capacity: Size, link: Link = Link {}) -> Volume {
 // opened again, since handles and downloads don't carry over.
 pub fn Volume.restore(bytes: [u8], capacity: Size, link: Link = Link {}) -> Restored fails Problem
     uses nothing {
+  claim if succeeds {
+    result.volume.store.capacity == capacity and result.volume.link == link
+  }
+
+  claim if succeeds { result.used <= bytes.size }
+
   Rebuilt { tree, store, seal, used, lost } = restoring.restore(bytes, capacity)
   Restored { volume: Volume { tree, store, link, seal }, used, lost }
 }
@@ -175,6 +181,10 @@ pub fn Volume.list(edit self, folder: Handle) -> List<Item> fails Problem uses C
 
   id = @folder_id(folder)
   @tree.visit(edit @store, id)
+  prove every name, node in @tree.folders[id].entries {
+    @tree.entry(id, name) == node and @tree.has(@store, node)
+  }
+
   @tree.folders[id].entries.map((name, node) => {
     size = if node is :file(file) { some(@store.files[file].size) } else { none }
     Item { name, handle: Handle { node }, size }

@@ -96,6 +96,8 @@ pub fn Contents.lost(self) -> SpanSet {
 
 pub fn Contents.put_in(self, edit store: Store, id: FileId) fails Problem {
   proved require store.files.has(id)
+  claim every other: FileId { store.files.has(other) == (old store).files.has(other) }
+  claim store.capacity == old store.capacity
 
   for note in @notes { store.write(id, note.span.start, note.bytes) }
   for Download { span, fate } in reverse @downloads {

@@ -19,8 +19,15 @@ type Draft {
   files: Map<FileId, File> = Map(),
   histories: Map<FileId, History> = Map(),
 }
+  claim every id, _ in @histories { @files.has(id) }
 
 pub fn restore(bytes: [u8], capacity: Size) -> Rebuilt fails Problem {
+  claim if succeeds {
+    result.tree.is_sound(result.store) and result.store.capacity == capacity
+  }
+
+  claim if succeeds { result.used <= bytes.size }
+
   var draft = Draft {}, previous: u64? = none, last_start: Size = 0, used: Size = 0
   while used < bytes.size {
     part = match parts.read(bytes[used..], previous) {
@@ -48,8 +55,14 @@ pub fn restore(bytes: [u8], capacity: Size) -> Rebuilt fails Problem {
 
 // Stores the files' final contents if they all fit, and returns how many bytes damage has cost.
 fn fill(edit store: Store, take histories: Map<FileId, History>) -> Int fails Problem {
+  proved require every id, _ in histories { store.files.has(id) }
+  claim every id: FileId { store.files.has(id) == (old store).files.has(id) }
+  claim store.capacity == old store.capacity
+
   var settled = Map<FileId, Contents>(), needed = 0, lost = 0
   for (id, history) in histories.into_list() {
+    invariant every other, _ in settled { store.files.has(other) }
+
     contents = history.settle()
     needed = needed.checked_add(contents.space()) else fail :too_large
     lost = lost.checked_add(contents.lost().count()) else fail :too_large

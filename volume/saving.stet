@@ -90,28 +90,55 @@ fn write_file_changes(edit out: Writer, id: FileId, changes: FileChanges, file: 
 
 // Writes the bytes that are present in these spans, which are in order.
 fn write_contents(edit out: Writer, id: FileId, file: File, spans: [Span]) {
-  for span in spans.flat_map(span => file.notes.runs(span)) {
-    write(edit out, :note(id, span.start, file.read(span) catch _ { never }))
-  }
+  var downloads = List<Span>()
+  for span in spans {
+    invariant are_present(file, downloads)
 
-  downloads = spans
-    .flat_map(span => file.present.runs(span))
-    .flat_map(span => file.notes.gaps(span))
-    .flat_map(span => by_block(span))
-  for in_block in downloads.chunks_by(span => span.start / block_size) {
-    var checksum = u64(0)
-    for span in in_block {
-      bytes = file.read(span) catch _ { never }
-      checksum = crc.crc64(checksum, bytes)
-      out.add_download(bytes)
+    for note in file.notes.runs(span) {
+      prove every at in note.start..note.end { file.notes.has(at) }
+      write(edit out, :note(id, note.start, file.read(note) catch _ { never }))
     }
 
-    write(edit out, :downloads(id, in_block, checksum))
+    for run in file.present.runs(span) {
+      invariant are_present(file, downloads)
+
+      prove every at in run.start..run.end { file.present.has(at) }
+      for download in file.notes.gaps(run) {
+        invariant are_present(file, downloads)
+
+        downloads.append(by_block(download))
+      }
+    }
   }
+
+  for in_block in downloads.chunks_by(span => span.start / block_size) {
+    write_downloads(edit out, id, file, in_block)
+  }
+}
+
+spec fn are_present(file: File, spans: [Span]) -> Bool {
+  every span in spans {
+    every at in span.start..span.end { file.present.has(at) }
+  }
+}
+
+fn write_downloads(edit out: Writer, id: FileId, file: File, spans: [Span]) {
+  proved require are_present(file, spans)
+
+  var checksum = u64(0)
+  for span in spans {
+    bytes = file.read(span) catch _ { never }
+    checksum = crc.crc64(checksum, bytes)
+    out.add_download(bytes)
+  }
+
+  write(edit out, :downloads(id, spans, checksum))
 }
 
 // Cuts a span wherever a block ends.
 fn by_block(span: Span) -> List<Span> {
+  claim every piece in result { span.start <= piece.start and piece.end <= span.end }
+
   var pieces = List<Span>(), start = span.start
   while start < span.end {
     end = min(start - start % block_size + block_size, span.end)

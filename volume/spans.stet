@@ -91,6 +91,11 @@ pub fn SpanSet.gap_end(self, from: Size, limit: Size) -> Size {
 
 // Returns the stretches of a span that the set has, in order.
 pub fn SpanSet.runs(self, within: Span) -> List<Span> {
+  claim every run in result { within.start <= run.start and run.end <= within.end }
+  claim every run in result {
+    every at in run.start..run.end { @has(at) }
+  }
+
   var runs = List<Span>(), start = @gap_end(within.start, within.end)
   while start < within.end {
     decreases within.end - start
@@ -105,6 +110,8 @@ pub fn SpanSet.runs(self, within: Span) -> List<Span> {
 
 // Returns the stretches of a span that the set lacks, in order.
 pub fn SpanSet.gaps(self, within: Span) -> List<Span> {
+  claim every gap in result { within.start <= gap.start and gap.end <= within.end }
+
   var gaps = List<Span>(), start = @run_end(within.start, within.end)
   while start < within.end {
     decreases within.end - start

@@ -131,9 +131,28 @@ pub fn Tree.of(take folders: Map<FolderId, Folder>, store: Store) -> Tree? {
   var next_id = 0, listed = Set<Node>()
   spec var homes = SpecMap<Node, Home>()
   for id, folder in folders {
+    invariant every other, done in folders {
+      _rest.has(other)
+        or (0 <= Int(other) < next_id
+          and (done.is_visited or done.entries.is_empty())
+          and every name, node in done.entries { homes.get(node) == Home { folder: other, name } })
+    }
+
+    invariant are_homes(homes, listed, folders, store)
+
     next_id = max(next_id, (try Size.of(Int(id))) + 1)
     if not folder.is_visited and not folder.entries.is_empty() { return none }
+    spec earlier = homes
     for name, node in folder.entries {
+      invariant are_homes(homes, listed, folders, store)
+      invariant every other: Node {
+        not earlier.has(other) or homes.get(other) == earlier.get(other)
+      }
+
+      invariant every done, other in folder.entries {
+        _rest.has(done) or homes.get(other) == Home { folder: id, name: done }
+      }
+
       path: Str = match node {
         :file(file) => (try store.files.get(file)).path
         :folder(child) if Int(child) > Int(id) => (try folders.get(child)).path
