@@ -109,6 +109,11 @@ spec fn Volume.is_complete(self, node: Node) -> Bool {
   }
 }
 
+// Whether all that the calls other than the two saves look at is the same.
+spec fn Volume.answers_like(self, other: Volume) -> Bool {
+  @tree.is_like(other.tree) and @store.is_like(other.store) and @link == other.link
+}
+
 // A note is never left where no path leads.
 pub proof fn Volume.note_has_a_path(self, file: Handle, at: Size) {
   require @note(file, at) is not none
@@ -141,6 +146,8 @@ pub fn Volume.restore(bytes: [u8], capacity: Size, link: Link = Link {}) -> Rest
 
 // Returns the whole volume as bytes, for restore.
 pub fn Volume.save(edit self) -> List<u8> uses nothing {
+  claim @answers_like(old self)
+
   var out = Writer.new()
   saving.write_whole(edit out, @tree, @store)
   @finish_part(out, is_whole: true)
@@ -149,6 +156,8 @@ pub fn Volume.save(edit self) -> List<u8> uses nothing {
 // Returns what has changed since the last save or restore, to append to the bytes from then. That's
 // no bytes if nothing has, and a whole save if there's never been one.
 pub fn Volume.save_changes(edit self) -> List<u8> uses nothing {
+  claim @answers_like(old self)
+
   if @seal is none { return @save() }
   var out = Writer.new()
   saving.write_changes(edit out, @tree, @store)

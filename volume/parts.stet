@@ -78,3 +78,28 @@ fn opening(previous: u64) -> List<u8> {
   bytes.put_le64(previous)
   bytes
 }
+
+// One changed byte makes a part bad, unless it's a downloaded one. So it neither passes for good
+// nor makes the part look cut short.
+pub proof fn damage_shows(good: [u8], damaged: [u8], at: Size, previous: u64?) {
+  require damaged.size == good.size and at < good.size and damaged[at] != good[at]
+  require every other in 0..good.size { other == at or damaged[other] == good[other] }
+  claim if read(good, previous) is :complete(part) and at < part.size {
+    header_size <= at < header_size + part.downloads.size or read(damaged, previous) is :bad
+  }
+
+  if good.size >= header_size {
+    if at < seal_at {
+      crc.crc64_shows_change(0, good[..seal_at], at, damaged[at])
+      prove damaged[..seal_at] == good[..seal_at].with_item_at(at, damaged[at])
+    } else {
+      prove damaged[..seal_at] == good[..seal_at]
+      start = header_size + Int(good.load_le64(16))
+      end = start + Int(good.load_le64(24))
+      if start <= at < end and end <= good.size {
+        crc.crc64_shows_change(0, good[start..end], at - start, damaged[at])
+        prove damaged[start..end] == good[start..end].with_item_at(at - start, damaged[at])
+      }
+    }
+  }
+}

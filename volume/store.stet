@@ -61,6 +61,11 @@ pub spec fn keeps_notes_and_editions(before: Store, after: Store) -> Bool {
   keeps_notes(before, after) and keeps_editions(before, after)
 }
 
+// Whether two stores only differ in what they have yet to save.
+pub spec fn Store.is_like(self, other: Store) -> Bool {
+  identical(self, Store { ..other, unsaved: @unsaved })
+}
+
 // Whether a piece is of this edition, and has this byte at this offset.
 pub spec fn supplies(piece: Piece, edition: Edition, at: Size, byte: u8) -> Bool {
   piece.edition == edition and piece.bytes.get(at - piece.start) == byte

@@ -84,6 +84,11 @@ pub spec fn Tree.is_leftover(self, id: FolderId, name: Str) -> Bool {
   @folders.get(id) is some(folder) and folder.leftovers.has(name)
 }
 
+// Whether two trees only differ in what they have yet to save.
+pub spec fn Tree.is_like(self, other: Tree) -> Bool {
+  identical(self, Tree { ..other, first_new: @first_new, as_saved: @as_saved })
+}
+
 pub spec fn Tree.adds_no_leftovers(self, was: Tree) -> Bool {
   every id: FolderId {
     every name: Text {
