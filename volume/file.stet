@@ -76,7 +76,7 @@ pub fn File.whole(self) -> Span { Span { start: 0, end: @size } }
 
 pub fn File.marks(self) -> Marks { Marks { is_pinned: @is_pinned, is_outdated: @is_outdated } }
 
-pub fn File.has_downloads(self) -> Bool { @present.count() > @notes.count() }
+pub fn File.has_downloads(self) -> Bool { not @notes.has_all(@present) }
 
 pub fn File.is_ready_offline(self) -> Bool {
   claim result == (@is_pinned and every at in 0..@size { @byte(at) is not none })

@@ -111,6 +111,9 @@ pub fn SpanSet.runs(self, within: Span) -> List<Span> {
 // Returns the stretches of a span that the set lacks, in order.
 pub fn SpanSet.gaps(self, within: Span) -> List<Span> {
   claim every gap in result { within.start <= gap.start and gap.end <= within.end }
+  claim every at in within.start..within.end {
+    @has(at) or any gap in result { gap.has(at) }
+  }
 
   var gaps = List<Span>(), start = @run_end(within.start, within.end)
   while start < within.end {
@@ -128,6 +131,12 @@ pub fn SpanSet.covers(self, span: Span) -> Bool {
   claim result == every at in span.start..span.end { @has(at) }
 
   @run_end(span.start, span.end) == span.end
+}
+
+pub fn SpanSet.has_all(self, other: SpanSet) -> Bool {
+  claim result == every at: Int { @has(at) or not other.has(at) }
+
+  other.start_by_end.iter().all((end, start) => @covers(Span { start, end }))
 }
 
 // Whether the set has any offset in start..end.
@@ -166,6 +175,14 @@ pub fn SpanSet.add(edit self, span: Span) {
   }
 
   @put_apart(joined)
+}
+
+pub fn SpanSet.add_all(edit self, spans: [Span]) {
+  claim every at: Int {
+    @has(at) == ((old self).has(at) or any span in spans { span.has(at) })
+  }
+
+  for span in spans { @add(span) }
 }
 
 fn SpanSet.remove_whole(edit self, span: Span) {

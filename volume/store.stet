@@ -21,7 +21,8 @@ pub type Store {
   // The files never take more than the capacity, and the free space is exactly what's left.
   claim 0 <= @free_space and @free_space == @capacity - space_taken(@files)
   claim every method { @capacity == old @capacity }
-  claim every id, _ in @files { Int(id) < @next_id }
+  claim every id, _ in @files { 0 <= Int(id) < @next_id }
+  claim 0 <= @unsaved.first_new <= @next_id and @unsaved.covers(@files)
   claim every method except [add, retire] {
     every id: FileId { @files.has(id) == (old @files).has(id) }
   }
@@ -72,7 +73,7 @@ pub spec fn supplies(piece: Piece, edition: Edition, at: Size, byte: u8) -> Bool
 }
 
 pub fn Store.new(capacity: Size) -> Store {
-  Store { files: Map(), capacity, free_space: capacity, unsaved: Unsaved.new(0), next_id: 0 }
+  Store { files: Map(), capacity, free_space: capacity, unsaved: Unsaved.new(), next_id: 0 }
 }
 
 // Makes a store for the files in a save. It returns none if one already takes space, or has an id
@@ -84,7 +85,7 @@ pub fn Store.of_placeholders(take files: Map<FileId, File>, capacity: Size) -> S
     next_id = max(next_id, (try Size.of(Int(id))) + 1)
   }
 
-  Store { files, capacity, free_space: capacity, unsaved: Unsaved.new(0), next_id }
+  Store { files, capacity, free_space: capacity, unsaved: Unsaved.new(), next_id }
 }
 
 pub fn Store.add(edit self, take path: Text, take edition: Edition) -> FileId {
@@ -155,11 +156,7 @@ pub fn Store.fill(edit self, id: FileId, request: Request, piece: Piece) fails P
   if piece.edition == request.edition and not answers(piece, request) { fail :bad_reply }
 
   edit file = @files[id]
-  if @unsaved.tracks(id) {
-    span = file.clip(piece.start, piece.bytes.size)
-    for gap in file.present.gaps(span) { @unsaved.add(id, file, gap) }
-  }
-
+  @unsaved.add_gaps(id, file, file.clip(piece.start, piece.bytes.size))
   space_before = file.space()
   file.fill(piece, @free_space)
   @free_space -= file.space() - space_before
@@ -267,7 +264,7 @@ pub fn Store.new_files(self) -> List<FileId> {
   ids
 }
 
-pub fn Store.mark_saved(edit self) { @unsaved = Unsaved.new(@next_id) }
+pub fn Store.mark_saved(edit self) { @unsaved = Unsaved.since(@files, @next_id) }
 
 // Records that the file lacks some downloaded bytes that its save has.
 pub fn Store.mark_lost(edit self, id: FileId, span: Span) {

@@ -13,9 +13,45 @@ pub data FileChanges {
 
 // The files from first_new on haven't been saved at all, so their changes aren't tracked. That's
 // every file until the first save.
-pub type Unsaved { pub readonly first_new: Int, pub readonly files: Map<FileId, FileChanges> }
+pub type Unsaved {
+  pub readonly first_new: Int,
+  pub readonly files: Map<FileId, FileChanges>,
+  saved: ProofOnly<SpecMap<FileId, File>>,
+}
 
-pub fn Unsaved.new(first_new: Int) -> Unsaved { Unsaved { first_new, files: Map() } }
+// Whether each way in which these files differ from the saved ones is on record.
+pub spec fn Unsaved.covers(self, files: Map<FileId, File>) -> Bool {
+  opaque
+
+  every id: FileId { @covers_file(id, files.get(id)) }
+}
+
+spec fn Unsaved.covers_file(self, id: FileId, now: File?) -> Bool {
+  saved = @saved.get(id) else return now is none or not @tracks(id)
+  if not @tracks(id) { return false }
+  changes = @files.get(id)
+    else return now is some(file)
+      and file.marks() == saved.marks()
+      and every at: Size { is_same_at(saved, file, at) }
+  file = now else return true
+  changes.saved_marks == saved.marks() and every at: Size {
+    is_same_at(saved, file, at)
+      or if file.byte(at) is none { changes.dropped.has(at) } else { changes.added.has(at) }
+  }
+}
+
+spec fn is_same_at(saved: File, file: File, at: Size) -> Bool {
+  file.byte(at) == saved.byte(at) and file.note(at) == saved.note(at)
+}
+
+pub fn Unsaved.new() -> Unsaved {
+  Unsaved { first_new: 0, files: Map(), saved: proof_only(SpecMap<FileId, File>()) }
+}
+
+// Starts tracking from a save of these files.
+pub fn Unsaved.since(saved: Map<FileId, File>, first_new: Int) -> Unsaved {
+  Unsaved { first_new, files: Map(), saved: proof_only(SpecMap.of(saved)) }
+}
 
 pub fn Unsaved.tracks(self, id: FileId) -> Bool { Int(id) < @first_new }
 
@@ -32,6 +68,13 @@ pub fn Unsaved.touch(edit self, id: FileId, file: File) {
 pub fn Unsaved.add(edit self, id: FileId, file: File, span: Span) {
   @touch(id, file)
   if edit @files.get(id) is some(changes) { changes.added.add(span) }
+}
+
+// Call this before a span is filled. What it already has needn't be saved again.
+pub fn Unsaved.add_gaps(edit self, id: FileId, file: File, span: Span) {
+  if not @tracks(id) or file.present.covers(span) { return }
+  @touch(id, file)
+  @files[id].added.add_all(file.present.gaps(span))
 }
 
 pub fn Unsaved.drop(edit self, id: FileId, file: File, span: Span) {
