@@ -9,13 +9,29 @@ import ./problem { Problem }
 import ./spans { Span, SpanSet }
 import ./store { FileId, Store }
 
-data Note { span: Span, bytes: List<u8> }
+data Note { span: Span, bytes: List<u8> } where bytes.size == span.size()
 
 // What became of the downloaded bytes in a span.
 data Download { span: Span, fate: Fate }
   where if fate is :intact(bytes) { bytes.size == span.size() }
 
 type Fate = intact([u8]) | damaged | dropped
+
+// Whether one of these downloads is intact, and has this byte at this offset.
+spec fn vouch_for(downloads: [Download], at: Int, byte: u8) -> Bool {
+  any download in downloads {
+    download.fate is :intact(bytes) and bytes.get(at - download.span.start) == byte
+  }
+}
+
+// Whether each intact piece has just what an intact download has at the same offsets.
+spec fn are_cut_from(pieces: [Download], downloads: [Download]) -> Bool {
+  every piece in pieces {
+    if piece.fate is :intact(bytes) {
+      every i, byte in bytes { vouch_for(downloads, piece.span.start + i, byte) }
+    }
+  }
+}
 
 // All that a save's parts say about one file's bytes, oldest first.
 pub type History {
@@ -41,15 +57,22 @@ pub fn History.add_note(edit self, start: Size, take bytes: List<u8>) -> Bool {
 
 // Reads the spans' bytes, and returns false if they aren't all there, or aren't all in the edition.
 pub fn History.add_downloads(edit self, spans: [Span], checksum: u64, edit unread: Cursor) -> Bool {
-  var downloads = List<Download>(), actual = u64(0)
+  // Bytes only count as intact if their checksum is right.
+  claim if result {
+    taken = (old unread).rest[..(old unread).remaining() - unread.remaining()]
+    crc.crc64_of(0, taken) == checksum
+      or every at in old @downloads.size..@downloads.size { @downloads[at].fate is :damaged }
+  }
+
+  all = unread.rest
+  var downloads = List<Download>()
   for span in spans {
     if span.end > @edition_size { return false }
     bytes = unread.bytes(span.size()) catch _ { return false }
-    actual = crc.crc64(actual, bytes)
     downloads.push(Download { span, fate: :intact(bytes) })
   }
 
-  if actual != checksum {
+  if crc.crc64(0, all[..all.size - unread.remaining()]) != checksum {
     downloads = spans.map(span => Download { span, fate: :damaged })
   }
 
@@ -61,11 +84,18 @@ pub fn History.drop(edit self, span: Span) { @downloads.push(Download { span, fa
 
 // A note outranks any download, and what came later outranks what came before.
 pub fn History.settle(take self) -> Contents {
+  claim result.notes == old @notes
+  claim are_cut_from(result.downloads, old @downloads)
+
   var settled = SpanSet.new(), downloads = List<Download>()
   for note in @notes { settled.add(note.span) }
   for Download { span: whole, fate } in reverse @downloads {
+    invariant are_cut_from(downloads, @downloads)
+
     if fate is not :dropped {
       for span in settled.gaps(whole) {
+        invariant are_cut_from(downloads, @downloads)
+
         (from, to) = (span.start - whole.start, span.end - whole.start)
         part: Fate = if fate is :intact(bytes) { :intact(bytes[from..to]) } else { :damaged }
         downloads.push(Download { span, fate: part })
@@ -99,7 +129,27 @@ pub fn Contents.put_in(self, edit store: Store, id: FileId) fails Problem {
   claim every other: FileId { store.files.has(other) == (old store).files.has(other) }
   claim store.capacity == old store.capacity
 
-  for note in @notes { store.write(id, note.span.start, note.bytes) }
+  // No note is left out, and any other byte that it stores is an intact download's.
+  claim if succeeds {
+    every note in @notes {
+      every at in note.span.start..note.span.end { store.note(id, at) is not none }
+    }
+  }
+
+  claim every at: Size {
+    if store.byte(id, at) is some(byte) and store.note(id, at) is none {
+      (old store).byte(id, at) == byte or vouch_for(@downloads, at, byte)
+    }
+  }
+
+  for index, note in @notes {
+    invariant every done in @notes[..index] {
+      every at in done.span.start..done.span.end { store.note(id, at) is not none }
+    }
+
+    store.write(id, note.span.start, note.bytes)
+  }
+
   for Download { span, fate } in reverse @downloads {
     :intact(bytes) = fate else continue
     file = store.files[id]
