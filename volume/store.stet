@@ -127,6 +127,12 @@ pub fn Store.fetch(edit self, id: FileId, span: Span, link: Link) fails Problem 
 
   @check_fits(id, span)
   while @files[id].next_request(span, link) is some(request) {
+    // Without these steps, the proof only passes after a long search, which `stet add` won't make.
+    prove every at in request.start..request.end {
+      if file.present.has(at) { file.byte(at) is not none and @files[id].present.has(at) }
+    }
+
+    prove file.suits_link(request, link)
     @fill(id, request, remote.fetch(request))
   }
 }
