@@ -3,7 +3,8 @@
 A simulated local volume for students with slow connections and little disk space. It shows a remote
 course at once, as placeholders. It lists each folder on its first visit, fetches byte ranges when
 they're read, and tracks exactly which bytes are present. Students can pin lessons for offline use,
-write notes into workbooks and release finished units. The volume lives in memory, and saves nothing.
+write notes into workbooks and release finished units. The volume lives in memory, and gives your program
+the bytes to keep it by.
 
 Add it to a program with `stet add DIR tutor/lessons`, where DIR is this folder.
 
@@ -50,6 +51,8 @@ sent with it.
 | `refresh(folder)` | Picks up the tutor's changes. After a `:gone`, call it on a folder above that path that's still there, such as the top, and then open the file again. | yes |
 | `set_aside(folder, name, new_name)` | Renames a workbook with notes, so that its new edition can have the name. | yes |
 | `next_download(file, at, size)`, `deliver(download, piece)` | Let you make the requests yourself, so that the student can read and write while they're under way. | |
+| `save()`, `save_changes()` | Return the whole volume as bytes, or just what has changed, to append to those. | |
+| `Volume.restore(bytes, capacity, link)` | Brings a volume back from those bytes, and says how many it `used`, and how many downloaded ones were `lost` to damage. | |
 
 A *leftover* is an entry that was set aside, or that a refresh kept though the server no longer lists
 its name. A folder's pin and its readiness leave out the leftovers below it, so to save one, pin it by
@@ -62,6 +65,77 @@ Offsets and sizes are `Size`s, so check a number from outside with `Size.of`, or
 A folder whose path has more than 64 names shows in its parent, but is never listed. A call that would
 list it fails with `:too_deep`, so a link to a parent can't keep a pin going. The number of entries has
 no limit. Placeholders take memory but no capacity, so a server that lists enough can use up the memory.
+
+## Keeping a volume from one day to the next
+The volume uses no files, so your program stores what it returns. This one goes on from where it last
+stopped, even with no connection.
+
+```stet
+import io
+import tutor/lessons { Restored, Volume }
+import tutor/lessons/course { Course }
+import tutor/lessons/memory_course { MemoryCourse }
+
+const capacity = 64 << 20
+
+fn load() -> Volume {
+  if not io.exists("course.save") {
+    var volume = Volume.new(capacity)
+    io.save("course.save", volume.save())
+    return volume
+  }
+
+  Restored { volume, used, lost } = Volume.restore(io.read("course.save"), capacity)
+  var file = io.open_appender("course.save")
+  file.cut_to(used)  // The battery may have died during an append.
+  if lost > 0 { Console.print("{lost} damaged bytes will have to be downloaded again.") }
+  volume
+}
+
+fn keep(edit volume: Volume) {
+  var file = io.open_appender("course.save")
+  file.add(volume.save_changes())
+  file.sync()
+}
+
+fn main() {
+  var server = MemoryCourse.new()
+  server.publish("unit-1/workbook.txt", "Je ____ Anna.")
+
+  var volume = load()
+  with Course = edit server {
+    workbook = volume.open("unit-1/workbook.txt")  // Handles don't carry over.
+    Console.print(volume.read(workbook, 0, 100).utf8_lossy())  // Next time, it has "suis".
+    volume.write(workbook, 3, "suis")
+    keep(edit volume)
+  }
+}
+```
+
+What either save returns is a *part*, unless it's empty. Each part is only returned once, so if you
+fail to store one, replace your copy with a whole save before you append any more.
+
+**Released bytes stay in your copy until you replace it with a whole save,** and so do notes that were
+written over and files that a refresh removed. So now and then, do `io.save(path, volume.save())`.
+
+- If the bytes end inside a later part, all of that part is ignored. Cut your copy to `used`.
+- A damaged downloaded byte costs at most the downloaded bytes of its 4 KiB block. They become missing,
+  and `lost` counts them. The notes and the pin stay, and pinning again fetches them.
+- Any other damage, or a part that's out of place, fails with `:bad_save(at)`. Unless `at` is 0, you
+  can restore the bytes before it, and cut your copy there, at the cost of all that came later.
+
+**What could go unnoticed.** Every byte is under a CRC-64, so one changed byte never passes for good
+data. But these can:
+- A copy that has lost its end looks like one from earlier, or one whose last append was cut off. So
+  does a last part that has lost bytes from its middle, or one that was cut off and then appended to,
+  until the copy is as long as that part should have been. Only a `used` that's short shows those, and
+  nothing does if whole parts are lost from the end.
+- Damage to several bytes may happen to keep their checksum, about one time in 2^64.
+- Someone who edits a save on purpose can mend its checksums, and so give you other bytes or notes.
+  A save is neither signed nor encrypted.
+- Bytes that were already wrong when the server sent them are saved as they are.
+
+Damage to downloaded bytes that are no longer present costs nothing, and isn't reported.
 
 ## What's proved
 - A read returns the whole range, as far as the file goes, or else it fails. Each byte that it returns
@@ -94,13 +168,23 @@ no limit. Placeholders take memory but no capacity, so a server that lists enoug
   the right problem is only tested.
 - The files' blocks never take more than the capacity, and `free_space` is exactly what's left. That
   leaves out placeholders, the record of which bytes are present, and pieces on their way.
-- Every index, lookup and sum is safe, whatever a server or a caller sends, and each loop that doesn't
-  wait for the server ends.
+- All of those hold for a restored volume too, whatever bytes it came from. It starts with the bytes
+  and the leftovers that it read from them.
+- Saving and restoring use neither files nor the server. A save changes nothing in the volume but its
+  record of what's been saved.
+- Each change to a saved file's bytes, notes, pin or outdated mark is on record until the next save,
+  and so is its removal. That the next part then has it is only tested, as are changes to folders.
+- One changed byte makes a complete part read as bad, and never as cut short, unless it's a downloaded
+  byte. That a restore then fails is only tested.
+- Downloaded bytes only count as intact if their checksum is right, and a file's downloads are only
+  restored from intact ones. That they're matched with the right file and offset is only tested.
+- Every index, lookup and sum is safe, whatever a server, a caller or a save holds, and each loop that
+  doesn't wait for the server ends.
 
 That last proof stops at running out of memory, at the code of your own provider and of Stet's
 libraries, and at counters, which are checked at run time. Those are the 5 guards and the 2 calls of
 `panic` that `stet add` reports, and it would take 2^48 separate spans, or 2^63 placeholders, editions,
-requests or bytes sent, to reach one. It also reports 4 loops, which are among those proved to end.
+requests or bytes sent, to reach one. It also reports 6 loops, which are among those proved to end.
 
 ## What's only tested
 - That a read, a write or a pin succeeds when there's space and the server answers.
@@ -114,8 +198,14 @@ requests or bytes sent, to reach one. It also reports 4 loops, which are among t
 - That a pin ends when the server's folders link to each other.
 - That bad names and pieces that don't fit their request are refused.
 - Downloads in other tasks that overlap with writes and releases.
+- That a restored volume has all that the saved one had, and answers as it would have. Both models
+  are run while the volume is saved and restored, and one of them also while its copy is damaged.
+- What `used`, `lost` and `at` are, that parts out of order are refused, and how large a save is.
+- That a forged save with bad names, bad paths or two editions of one file is refused.
 
 ## Speed
 To time it with a server that answers at once, build with `stet build bench/main.stet -o tmp/bench`.
 On one core, pinning 1 GiB took 0.8 s and reading it back took 0.08 s. Writing 250,000 scattered notes
 into that file took 0.4 s, and listing a million lessons took 0.2 s.
+With those notes, saving it took 1.5 s and restoring it 0.7 s. For the million lessons, those took 0.1 s
+and 0.5 s. On either volume, a note and its changes took under a microsecond.
