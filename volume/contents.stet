@@ -94,8 +94,6 @@ pub fn History.settle(take self) -> Contents {
 
     if fate is not :dropped {
       for span in settled.gaps(whole) {
-        invariant are_cut_from(downloads, @downloads)
-
         (from, to) = (span.start - whole.start, span.end - whole.start)
         part: Fate = if fate is :intact(bytes) { :intact(bytes[from..to]) } else { :damaged }
         downloads.push(Download { span, fate: part })
@@ -142,13 +140,7 @@ pub fn Contents.put_in(self, edit store: Store, id: FileId) fails Problem {
     }
   }
 
-  for index, note in @notes {
-    invariant every done in @notes[..index] {
-      every at in done.span.start..done.span.end { store.note(id, at) is not none }
-    }
-
-    store.write(id, note.span.start, note.bytes)
-  }
+  for note in @notes { store.write(id, note.span.start, note.bytes) }
 
   for Download { span, fate } in reverse @downloads {
     :intact(bytes) = fate else continue

@@ -91,14 +91,11 @@ pub proof fn damage_shows(good: [u8], damaged: [u8], at: Size, previous: u64?) {
   if good.size >= header_size {
     if at < seal_at {
       crc.crc64_shows_change(0, good[..seal_at], at, damaged[at])
-      prove damaged[..seal_at] == good[..seal_at].with_item_at(at, damaged[at])
     } else {
-      prove damaged[..seal_at] == good[..seal_at]
       start = header_size + Int(good.load_le64(16))
       end = start + Int(good.load_le64(24))
       if start <= at < end and end <= good.size {
         crc.crc64_shows_change(0, good[start..end], at - start, damaged[at])
-        prove damaged[start..end] == good[start..end].with_item_at(at - start, damaged[at])
       }
     }
   }

@@ -100,14 +100,8 @@ fn write_contents(edit out: Writer, id: FileId, file: File, spans: [Span]) {
     }
 
     for run in file.present.runs(span) {
-      invariant are_present(file, downloads)
-
       prove every at in run.start..run.end { file.present.has(at) }
-      for download in file.notes.gaps(run) {
-        invariant are_present(file, downloads)
-
-        downloads.append(by_block(download))
-      }
+      for download in file.notes.gaps(run) { downloads.append(by_block(download)) }
     }
   }
 
