@@ -207,5 +207,5 @@ requests or bytes sent, to reach one. It also reports 6 loops, which are among t
 To time it with a server that answers at once, build with `stet build bench/main.stet -o tmp/bench`.
 On one core, pinning 1 GiB took 0.8 s and reading it back took 0.08 s. Writing 250,000 scattered notes
 into that file took 0.4 s, and listing a million lessons took 0.2 s.
-With those notes, saving it took 1.5 s and restoring it 0.7 s. For the million lessons, those took 0.1 s
-and 0.5 s. On either volume, a note and its changes took under a microsecond.
+With those notes, saving the file took about 1.8 s and restoring it about 1 s. For the million lessons,
+those took 0.15 s and 0.8 s. On either volume, a note and its changes took about a microsecond.
