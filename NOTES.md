@@ -1,29 +1,32 @@
 # Notes
 
 ## Open questions about the spec
-- **May a whole save be appended, like any other part?** The ticket calls what either save returns a
-  part, so here it may, if it's the one that followed, and it replaces all that came before it. To tell,
-  a whole save names the part before it, so two saves of the same contents aren't the same bytes. The
-  alternative is to refuse it with `:bad_save`.
+- **What should erasing the middle of what I added at a file's end do?** The tutor has no text there to
+  fetch, and closing the gap would move or drop notes outside the range. So here an erase that takes
+  some of those bytes, and leaves later ones, fails with `:leaves_hole` and changes nothing, just as a
+  write can't leave a hole. I can erase through to the end, or write over them. The alternative is to
+  keep the hole, and fail each read and pin that meets it until it's written over.
 
 ## Rules that must always hold
 1. What I read is the lesson's bytes or my own notes. A part that's missing is fetched or reported,
    and never comes back as zeros.
-2. My notes stay as I wrote them, and a path always leads to them. No fetch, release or new edition
-   changes or removes them.
-3. I never download bytes that I've already replaced.
+2. My notes stay as I wrote them until I erase them, and a path always leads to them. No fetch, release
+   or new edition changes or removes them.
+3. I never download bytes that I've already replaced, unless I've since erased that note.
 4. A lesson that's marked ready offline has all of its bytes here, and so has every file below a
    folder that's marked ready, apart from the leftovers below it and what's inside them.
 5. One file never mixes two of the tutor's editions.
 6. Two gaps share a request only when that's cheaper than asking for them separately.
 7. The course never takes more space than I gave it.
 8. No size, listing or piece from the server makes the volume panic.
-9. Releasing a folder never takes a byte from a workbook that I've written in, since mine may be the
+9. Releasing a folder never takes a byte from a workbook that has my notes, since mine may be the
    last copy.
 10. However deeply the server's folders nest, a pin ends, and my notes stay.
 11. A volume restored from an undamaged save answers just as the saved one would have.
 12. A damaged save never gives me a wrong byte, or drops a note without telling me.
 13. Whatever bytes I restore from, nothing panics, and any volume that I get keeps all of these rules.
+14. Erasing changes no byte outside its range, and no byte that I didn't write.
+15. What I've erased is never passed off as the tutor's text.
 
 ## Other rules
 - A workbook with notes stays at its edition, even when it's set aside, since its notes would be in
@@ -56,7 +59,15 @@
 - Nothing is retried, and the volume sets no time limit. What arrived before a failure is kept.
 - Delivering another volume's download fails, unless its handle means the same file and edition here.
 - A read at or past the end of a file returns no bytes. A write can't start past the end.
-- Files can't be created, shortened or deleted locally, and notes aren't sent to the server.
+- Files can't be created or deleted locally, and notes aren't sent to the server. Only erasing what I
+  added at its end makes a file shorter, and never shorter than the tutor's.
+- An erase takes its range as a read does, and fails on a folder or a stale handle as a write does. It
+  needs no free space, and frees each block that it leaves with nothing present.
+- Erased bytes are missing, even if I had downloaded them before I wrote there. So a pinned workbook
+  keeps its pin, but isn't ready offline until they're fetched, and a refresh treats that as an
+  unfinished pin. If the server has dropped the edition, they can't be read any more.
+- Once its last note is erased, a workbook is like one that I never wrote in, for a release, a refresh
+  and setting aside. An outdated one or a leftover stays listed until a refresh removes it.
 - Changes on the server only show after a refresh, which covers the visited folders below it too. An
   edition is its tag and its size.
 - A refresh keeps a changed or removed file if it has notes or is ready offline, and counts it as
@@ -80,6 +91,8 @@
 - A whole save's size follows what's present and the entries that are known. The size of the changes
   follows what has changed, and one short note takes under 16 KiB. Neither save changes the answer of
   any call but those two.
+- A whole save may be appended like any other part, if it's the one that followed, and it replaces all
+  that came before it. It names the part before it, so two saves of the same contents aren't the same bytes.
 - A restore ignores all of a later part that the bytes end inside. But if what's there of its header is
   damaged, or shows that it isn't the part that followed, that's `:bad_save`, as a part may be missing.
 - Damage to a downloaded byte costs the bytes of its 4 KiB block that were downloaded and saved in the
