@@ -136,6 +136,19 @@ pub fn Blocks.keep_only(edit self, kept: SpanSet) {
   @by_number.shrink_to_fit()
 }
 
+// Is like keep_only, but only looks at the blocks that a span touches.
+pub fn Blocks.free_around(edit self, span: Span, kept: SpanSet) {
+  claim @taken() <= (old self).taken()
+  claim every at: Size {
+    if kept.has(at) { @byte(at) == (old self).byte(at) }
+  }
+
+  for number in span.start / block_size..span.end.ceil_div(block_size) {
+    start = number * block_size
+    if not kept.overlaps(start, start + block_size) { @by_number.swap_remove(number) }
+  }
+}
+
 // Storing a span never frees space.
 pub proof fn Blocks.span_only_adds(self, span: Span) {
   claim @taken() <= @taken_with(span)

@@ -185,6 +185,21 @@ pub fn File.write(edit self, start: Size, bytes: [u8], free_space: Size) fails P
   @size = max(@size, end)
 }
 
+// Makes the notes in a span missing, and returns where they were. What they were written over is
+// gone, so it has to be fetched again.
+pub fn File.erase(edit self, span: Span) -> List<Span> fails Problem {
+  size = size_after_erasing(span, @size, @edition.size) else fail :leaves_hole
+  erased = @notes.runs(span)
+  for run in erased {
+    @present.remove(run)
+    @blocks.free_around(run, @present)
+  }
+
+  @notes.remove(span)
+  @size = size
+  erased
+}
+
 // Turns everything but the notes back into a placeholder.
 pub fn File.release(edit self) {
   claim identical(self, File { ..old self, present: @present, blocks: @blocks })
@@ -193,6 +208,13 @@ pub fn File.release(edit self) {
 
   @present = @notes
   @blocks.keep_only(@notes)
+}
+
+// Returns none if that would leave a hole past the edition's end, which no fetch could ever fill.
+pub fn size_after_erasing(span: Span, size: Size, edition_size: Size) -> Size? {
+  first_added = max(span.start, edition_size)
+  if first_added >= min(span.end, size) { return size }
+  if span.end < size { none } else { first_added }
 }
 
 pub fn check_space(needed: Int, free_space: Size) fails Problem {

@@ -59,3 +59,36 @@ test "a note is refused if there's no space, or the file can't be any longer" {
   expect file.write(1 << 56, "a", plenty) fails :too_large
   expect file.notes.is_empty()
 }
+
+test "erasing a note frees just the blocks that it leaves empty" {
+  var file = placeholder(20_000)
+  file.fill(file.piece(0, "a"), plenty)
+  file.write(4095, List.filled(8194, u8('n')), plenty)
+  file.write(16_383, "z", plenty)
+  expect file.erase(file.clip(0, 16_383)) == [file.clip(4095, 8194)]
+  expect file.present.list() == [file.clip(0, 1), file.clip(16_383, 1)]
+  expect file.space() == 2 * 4096
+}
+
+test "an erased note's bytes can't be read, and a piece replaces them" {
+  var file = placeholder(6)
+  file.fill(file.piece(0, "abcdef"), plenty)
+  file.write(1, "BCD", plenty)
+  _ = file.erase(file.clip(2, 99))
+  expect file.read(file.clip(2, 1)) fails :not_present
+  file.fill(file.piece(0, "abcdef"), plenty)
+  expect file.read(file.whole()) == "aBcdef"
+}
+
+test "erasing can make a file shorter again, but can't leave a hole" {
+  var file = placeholder(3)
+  file.write(1, "BCDEF", plenty)
+  expect file.erase(each(file.clip(0, 4), file.clip(3, 1), file.clip(4, 1))) fails :leaves_hole
+  expect file.erase(file.clip(4, 0)).is_empty() and file.read(file.clip(1, 99)) == "BCDEF"
+
+  expect file.erase(file.clip(2, 1)) == [file.clip(2, 1)] and file.size == 6
+  _ = file.erase(file.clip(5, 1))
+  expect file.size == 5
+  _ = file.erase(file.whole())
+  expect file.size == 3 and file.space() == 0
+}

@@ -7,6 +7,7 @@ pub type Problem =
   | stale_handle  // A refresh has replaced or removed what the handle referred to.
   | not_present   // The call can't use the network, and some of the bytes haven't been fetched.
   | past_end
+  | leaves_hole  // The tutor's file ends before these notes do, and more notes follow them.
   | no_notes
   | bad_name
   | name_taken
@@ -28,6 +29,7 @@ Problem is Shown {
       :stale_handle => "a refresh has replaced or removed that, so it has to be opened again"
       :not_present => "that part hasn't been downloaded"
       :past_end => "a write can't start past the end of the file"
+      :leaves_hole => "what was added at the end of a file can only be erased through to its end"
       :no_notes => "only something with notes in it can be set aside"
       :bad_name => "a name can't be empty, . or .., or have a /"
       :name_taken => "that name is in use"

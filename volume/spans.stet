@@ -185,6 +185,19 @@ pub fn SpanSet.add_all(edit self, spans: [Span]) {
   for span in spans { @add(span) }
 }
 
+pub fn SpanSet.remove(edit self, span: Span) {
+  claim every at: Int { @has(at) == ((old self).has(at) and not span.has(at)) }
+
+  if span.start == span.end { return }
+
+  // Take out each span that overlaps this one, and put back what sticks out.
+  while @first_ending_after(span.start) is some(other) and other.start < span.end {
+    @remove_whole(other)
+    if other.start < span.start { @put_apart(Span { start: other.start, end: span.start }) }
+    if span.end < other.end { @put_apart(Span { start: span.end, end: other.end }) }
+  }
+}
+
 fn SpanSet.remove_whole(edit self, span: Span) {
   proved require any entry in @start_by_end.entries() {
     entry.key == span.end and entry.value == span.start

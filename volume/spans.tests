@@ -10,15 +10,24 @@ test "spans that touch or overlap become one" {
   expect set.list() == [between(10, 40)]
 }
 
+test "removing a span can split one, shorten two, and take out those between them" {
+  var set = SpanSet.new()
+  for (start, end) in [(0, 10), (15, 20), (30, 40)] { set.add(between(start, end)) }
+  for (start, end) in [(3, 5), (35, 35), (20, 30)] { set.remove(between(start, end)) }
+  expect set.list() == [between(0, 3), between(5, 10), between(15, 20), between(30, 40)]
+  set.remove(between(9, 31))
+  expect set.list() == [between(0, 3), between(5, 9), between(31, 40)]
+}
+
 test "a set agrees with a flag for each offset" (
-  added: List<(Offset, Offset)>,
+  changes: List<(Offset, Offset, Bool)>,
   a: Offset,
   b: Offset,
 ) {
   var set = SpanSet.new(), flags = [false; 40]
-  for (x, y) in added {
-    set.add(between(x, y))
-    flags[min(x, y)..max(x, y)].fill(true)
+  for (x, y, is_added) in changes {
+    if is_added { set.add(between(x, y)) } else { set.remove(between(x, y)) }
+    flags[min(x, y)..max(x, y)].fill(is_added)
   }
 
   Span { start, end } = between(a, b)
