@@ -5,17 +5,35 @@ import crc
 import cursor { Cursor }
 import ../course { Piece, Request }
 import ./blocks
+import ./file { size_after_erasing }
 import ./problem { Problem }
 import ./spans { Span, SpanSet }
 import ./store { FileId, Store }
 
 data Note { span: Span, bytes: List<u8> } where bytes.size == span.size()
 
+type Edit = wrote(Note) | erased(Span)
+
 // What became of the downloaded bytes in a span.
 data Download { span: Span, fate: Fate }
   where if fate is :intact(bytes) { bytes.size == span.size() }
 
 type Fate = intact([u8]) | damaged | dropped
+
+// The byte of a note that these edits leave at an offset, if any. The oldest edit comes first.
+spec fn left_at(edits: [Edit], at: Int) -> u8? {
+  match try edits.last() {
+    :wrote(note) if note.span.has(at) => note.bytes[at - note.span.start]
+    :erased(span) if span.has(at) => none
+    else => left_at(edits[..edits.size - 1], at)
+  }
+}
+
+// The byte at an offset in the first of these notes that has one.
+spec fn newest_at(notes: [Note], at: Int) -> u8? {
+  last = try notes.last()
+  newest_at(notes[..notes.size - 1], at) else last.bytes.get(at - last.span.start)
+}
 
 // Whether one of these downloads is intact, and has this byte at this offset.
 spec fn vouch_for(downloads: [Download], at: Int, byte: u8) -> Bool {
@@ -37,11 +55,12 @@ spec fn are_cut_from(pieces: [Download], downloads: [Download]) -> Bool {
 pub type History {
   edition_size: Size,
   size: Size,
-  notes: List<Note> = [],
+  edits: List<Edit> = [],
   downloads: List<Download> = [],
 }
 
-// What's left at the end of a history. Its downloads overlap neither each other nor the notes.
+// What's left at the end of a history, newest first. Its downloads overlap neither each other nor
+// the notes.
 pub type Contents { notes: List<Note>, downloads: List<Download> }
 
 pub fn History.new(edition_size: Size) -> History { History { edition_size, size: edition_size } }
@@ -50,8 +69,16 @@ pub fn History.new(edition_size: Size) -> History { History { edition_size, size
 pub fn History.add_note(edit self, start: Size, take bytes: List<u8>) -> Bool {
   end = Size.of(start + bytes.size) else return false
   if start > @size { return false }
-  @notes.push(Note { span: Span { start, end }, bytes })
+  @edits.push(:wrote(Note { span: Span { start, end }, bytes }))
   @size = max(@size, end)
+  true
+}
+
+// Returns false if no volume could have erased this span.
+pub fn History.erase(edit self, span: Span) -> Bool {
+  @size = size_after_erasing(span, @size, @edition_size) else return false
+  @edits.push(:erased(span))
+  @drop(span)
   true
 }
 
@@ -84,11 +111,12 @@ pub fn History.drop(edit self, span: Span) { @downloads.push(Download { span, fa
 
 // A note outranks any download, and what came later outranks what came before.
 pub fn History.settle(take self) -> Contents {
-  claim result.notes == old @notes
+  claim every at: Size { newest_at(result.notes, at) == left_at(old @edits, at) }
   claim are_cut_from(result.downloads, old @downloads)
 
+  notes = unerased(@edits)
   var settled = SpanSet.new(), downloads = List<Download>()
-  for note in @notes { settled.add(note.span) }
+  for note in reverse notes { settled.add(note.span) }
   for Download { span: whole, fate } in reverse @downloads {
     invariant are_cut_from(downloads, @downloads)
 
@@ -103,7 +131,23 @@ pub fn History.settle(take self) -> Contents {
     settled.add(whole)
   }
 
-  Contents { notes: take @notes, downloads }
+  Contents { notes, downloads }
+}
+
+// Returns the parts of the notes that weren't erased later, newest first.
+fn unerased(edits: [Edit]) -> List<Note> {
+  var erased = SpanSet.new(), notes = List<Note>()
+  for change in reverse edits {
+    match change {
+      :erased(span) => erased.add(span)
+      :wrote(note) => for span in erased.gaps(note.span) {
+        (from, to) = (span.start - note.span.start, span.end - note.span.start)
+        notes.push(Note { span, bytes: note.bytes[from..to] })
+      }
+    }
+  }
+
+  notes
 }
 
 // Returns how much space the contents will take.
@@ -140,7 +184,7 @@ pub fn Contents.put_in(self, edit store: Store, id: FileId) fails Problem {
     }
   }
 
-  for note in @notes { store.write(id, note.span.start, note.bytes) }
+  for note in reverse @notes { store.write(id, note.span.start, note.bytes) }
 
   for Download { span, fate } in reverse @downloads {
     :intact(bytes) = fate else continue

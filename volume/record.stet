@@ -19,6 +19,7 @@ pub type Record =
   | downloads(FileId, List<Span>, u64)
   | dropped(FileId, Span)  // The downloaded bytes here are gone.
   | removed(Node)
+  | erased(FileId, Span)  // The notes here are gone, and so is what they were written over.
 
 Record is Bytes
 

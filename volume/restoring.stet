@@ -117,6 +117,10 @@ fn Draft.apply(edit self, take record: Record, edit unread: Cursor) -> Bool {
       edit history = @history(id) else return false
       history.drop(span)
     }
+    :erased(id, span) => {
+      edit history = @history(id) else return false
+      return history.erase(span)
+    }
     :removed(node) => {
       @places.swap_remove(node)
       match node {

@@ -68,7 +68,7 @@ test "the records that the other tests spoil are sound" {
 test "changes that would break a rule are refused" {
   (first, seal) = forged(sound_records())
   (nowhere, huge) = (FileId(9), FileId(Int.max_value()))
-  records: List<Record> = match each(0..19) {
+  records: List<Record> = match each(0..22) {
     0 => [folder(unit, "u", :file(audio))]  // No path leads to the note.
     1 => [place(:file(book), "audio", :file(audio))]
     2 => [place(:file(book), each("", "..", "a/b"), :file(audio))]
@@ -98,6 +98,9 @@ test "changes that would break a rule are refused" {
     15 => [downloads(nowhere, 0, 1)]
     16 => [:marks(nowhere, Marks {})]
     17 => [:dropped(nowhere, Span { start: 0, end: 1 })]
+    18 => [:erased(nowhere, Span { start: 0, end: 1 })]
+    19 => [:note(book, 10, "hole"), :erased(book, Span { start: 9, end: 12 })]
+    20 => [:note(book, 10, "a"), :erased(book, Span { start: 10, end: 11 }), :note(book, 11, "b")]
     else => [
       place(:file(audio), "audio", :file(huge)),
       place(:file(huge), "x"),
@@ -127,6 +130,25 @@ test "neither a download nor a release in a save takes the place of a note" {
   var volume = Volume.restore(forged(records).0, capacity).volume
   with Course = MemoryCourse.new() {
     expect volume.read(volume.open("u/book"), 0, 10) == "xxxsuisxxx"
+  }
+}
+
+test "an erasure in a save takes all that came before it in its span, and nothing that came later" {
+  records = sound_records() + [
+    downloads(book, 0, 10),
+    :note(book, 9, "long"),
+    :erased(book, Span { start: 4, end: 6 }),
+    :erased(book, Span { start: 11, end: 99 }),
+    :note(book, 11, "w"),
+    downloads(book, 5, 6),
+  ]
+
+  var volume = Volume.restore(forged(records).0, capacity).volume
+  with Course = MemoryCourse.new() {
+    file = volume.open("u/book")
+    expect volume.read(file, 0, 4) == "xxxs" and volume.read(file, 5, 99) == "xsxxlow"
+    expect volume.read_offline(file, 4, 1) fails :not_present
+    expect volume.status(file).notes == 5
   }
 }
 
