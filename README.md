@@ -45,6 +45,7 @@ sent with it.
 | `read(file, at, size)` | Returns bytes, after fetching those that are missing. `fetch` only fetches them. | yes |
 | `read_offline(file, at, size)` | Returns bytes if they're all present. | |
 | `write(file, at, bytes)` | Writes a note over a file's bytes, or at its end. | |
+| `erase(file, at, size)` | Takes away the notes in a range, and returns how many bytes that was. The tutor's text there is fetched on the next read. | |
 | `pin(handle)` | Saves a file or a whole folder for offline use. If it's cut off, call it again to go on. | yes |
 | `unpin(handle)`, `release(handle)` | Turn lessons back into placeholders. Notes and pinned files stay, and a folder's release spares all of each file that has notes. | |
 | `status(handle)`, `present(file)`, `notes(file)`, `free_space()` | Say what's here. | |
@@ -57,6 +58,9 @@ sent with it.
 A *leftover* is an entry that was set aside, or that a refresh kept though the server no longer lists
 its name. A folder's pin and its readiness leave out the leftovers below it, so to save one, pin it by
 its own handle.
+
+Erasing what you added at the end of a file makes it shorter again. That has to go through to the end,
+or it fails with `:leaves_hole`, since the tutor has no text for the gap.
 
 A call fails with a `Problem`, which volume/problem.stet lists. NOTES.md has the finer rules.
 Use a handle only with the volume that it came from, since in another it may mean some other file.
@@ -116,7 +120,8 @@ What either save returns is a *part*, unless it's empty. Each part is only retur
 fail to store one, replace your copy with a whole save before you append any more.
 
 **Released bytes stay in your copy until you replace it with a whole save,** and so do notes that were
-written over and files that a refresh removed. So now and then, do `io.save(path, volume.save())`.
+erased or written over, and files that a refresh removed. So now and then, do
+`io.save(path, volume.save())`.
 
 - If the bytes end inside a later part, all of that part is ignored. Cut your copy to `used`.
 - A damaged downloaded byte costs at most the downloaded bytes of its 4 KiB block. They become missing,

@@ -74,7 +74,7 @@ pub type Volume {
   claim @tree.is_sound(@store)
   claim every pub method { @store.capacity == old @store.capacity }
   claim every pub method { keeps_editions(old @store, @store) }
-  claim every pub method except [write] { keeps_notes(old @store, @store) }
+  claim every pub method except [write, erase] { keeps_notes(old @store, @store) }
   claim every pub method except [refresh, set_aside] { @tree.adds_no_leftovers(old @tree) }
 
 // The byte that's stored at an offset, or none if it's missing.
@@ -287,6 +287,15 @@ pub fn Volume.write(edit self, file: Handle, at: Size, bytes: [u8]) fails Proble
   }
 
   @store.write(@file_id(file), at, bytes)
+}
+
+// Takes away the notes in a range, and returns how many bytes they had. The tutor's text there is
+// missing until it's fetched. What was added at the end of a file can only be erased through to its
+// end, which makes the file shorter again. If it fails, nothing is erased.
+pub fn Volume.erase(edit self, file: Handle, at: Size, size: Size) -> Int fails Problem
+    uses nothing {
+  id = @file_id(file)
+  @store.erase(id, @store.files[id].clip(at, size))
 }
 
 // Saves a file, or everything in a folder, for use offline. If that can't fit or is too deep,

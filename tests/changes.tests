@@ -129,3 +129,42 @@ test "only the final contents have to fit" {
   expect Volume.restore(a, 16_383) fails :no_space(1)
   expect Volume.restore(a + b + c, 8192).volume.free_space() == 0
 }
+
+test "a saved note that's erased comes back neither as a note nor as the text that was under it" {
+  var volume = with_answer(1 << 20)
+  book = volume.open("u/book")
+  var bytes = volume.save()
+  volume.write(book, 200, "es")
+  if each(true, false) { bytes += volume.save_changes() }
+  _ = volume.erase(book, 102, 99)
+
+  var again = restored(bytes + volume.save_changes())
+  expect notes_in(edit again) == [(100, 102), (201, 202)]
+  expect pairs(again.present(again.open("u/book"))) == [(0, 102), (104, 200), (201, 5000)]
+}
+
+test "what's fetched or written where a note was erased is saved in the same part" {
+  var volume = with_answer(1 << 20)
+  book = volume.open("u/book")
+  volume.write(book, book_size, "Et toi, Anna?")
+  first = volume.save()
+  _ = volume.erase(book, 0, 1 << 56)
+  volume.fetch(book, 100, 4)
+  volume.write(book, book_size, "Et vous?")
+  _ = volume.erase(book, book_size + 7, 1)
+
+  var again = restored(first + volume.save_changes())
+  file = again.open("u/book")
+  expect notes_in(edit again) == [(book_size, book_size + 7)]
+  expect again.read_offline(file, 0, 5000) == pattern(5000)
+  expect again.read_offline(file, book_size, 99) == "Et vous"
+}
+
+test "a note that a later part erased needs no space" {
+  var volume = Volume.new(1 << 20)
+  book = volume.open("u/book")
+  volume.write(book, 0, pattern(book_size + 5000))
+  first = volume.save()
+  _ = volume.erase(book, 1, 1 << 56)
+  expect Volume.restore(first + volume.save_changes(), 4096).volume.free_space() == 0
+}

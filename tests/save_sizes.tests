@@ -57,7 +57,7 @@ test "a note is a small part, however long its file's name and tag, or crowded i
   expect volume.save_changes().size < 100
 }
 
-type Change = unpin | release | read | revise | insert | withdraw | move | set_aside
+type Change = unpin | release | read | erase | revise | insert | withdraw | move | set_aside
 
 test "any other small change is a small part too" {
   var volume = large_volume(lessons: 2000, book_size: 1 << 20, notes: 2000)
@@ -71,6 +71,7 @@ test "any other small change is a small part too" {
       _ = volume.release(book)
     }
     :read => volume.fetch(volume.open("lesson-1"), 5000, 10)
+    :erase => _ = volume.erase(book, 5000, 2000)
     :revise => Course.entries[1000] = lesson("lesson-1000", 5)
     :insert => Course.entries.insert(0, :folder("new"))
     :withdraw => _ = Course.entries.remove(1000)

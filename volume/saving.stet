@@ -85,6 +85,7 @@ fn write_file(edit out: Writer, id: FileId, file: File) {
 fn write_file_changes(edit out: Writer, id: FileId, changes: FileChanges, file: File) {
   if file.marks() != changes.saved_marks { write(edit out, :marks(id, file.marks())) }
   for span in changes.dropped.list() { write(edit out, :dropped(id, span)) }
+  for span in changes.erased.list() { write(edit out, :erased(id, span)) }
   write_contents(edit out, id, file, changes.added.list())
 }
 

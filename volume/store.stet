@@ -27,7 +27,7 @@ pub type Store {
     every id: FileId { @files.has(id) == (old @files).has(id) }
   }
   claim every method { keeps_editions(old self, self) }
-  claim every method except [write] { keeps_notes(old self, self) }
+  claim every method except [write, erase] { keeps_notes(old self, self) }
 
 pub spec fn Store.byte(self, id: FileId, at: Size) -> u8? { (try @files.get(id)).byte(at) }
 
@@ -186,6 +186,18 @@ pub fn Store.write(edit self, id: FileId, at: Size, bytes: [u8]) fails Problem {
   file.write(at, bytes, @free_space)
   @free_space -= file.space() - space_before
   @unsaved.add(id, file, file.clip(at, bytes.size))
+}
+
+// Takes away the notes in a span, and returns how many bytes they had.
+pub fn Store.erase(edit self, id: FileId, span: Span) -> Int fails Problem {
+  proved require @files.has(id)
+
+  edit file = @files[id]
+  space_before = file.space()
+  erased = file.erase(span)
+  @free_space += space_before - file.space()
+  @unsaved.erase(id, file, erased)
+  erased.sum(run => run.size())
 }
 
 // Pins files and downloads the rest of them. If they can't all fit, it changes nothing.

@@ -8,6 +8,7 @@ import ./store { FileId }
 pub data FileChanges {
   saved_marks: Marks,
   dropped: SpanSet,  // The bytes that had been downloaded here are gone.
+  erased: SpanSet,   // So are the notes that had been written here.
   added: SpanSet,    // What's present here has been written or downloaded.
 }
 
@@ -34,10 +35,18 @@ spec fn Unsaved.covers_file(self, id: FileId, now: File?) -> Bool {
       and file.marks() == saved.marks()
       and every at: Size { is_same_at(saved, file, at) }
   file = now else return true
-  changes.saved_marks == saved.marks() and every at: Size {
-    is_same_at(saved, file, at)
-      or if file.byte(at) is none { changes.dropped.has(at) } else { changes.added.has(at) }
+  changes.saved_marks == saved.marks() and every at: Size { changes.cover_at(saved, file, at) }
+}
+
+// A restore takes away what's been erased or dropped, and then puts in what's been added. Only an
+// erasure takes away a note.
+spec fn FileChanges.cover_at(self, saved: File, file: File, at: Size) -> Bool {
+  if saved.note(at) is not none and file.note(at) is none and not @erased.has(at) { return false }
+  if file.byte(at) is none {
+    return saved.byte(at) is none or @dropped.has(at) or @erased.has(at)
   }
+
+  @added.has(at) or (is_same_at(saved, file, at) and not @erased.has(at))
 }
 
 spec fn is_same_at(saved: File, file: File, at: Size) -> Bool {
@@ -61,6 +70,7 @@ pub fn Unsaved.touch(edit self, id: FileId, file: File) {
   @files[id] = FileChanges {
     saved_marks: file.marks(),
     dropped: SpanSet.new(),
+    erased: SpanSet.new(),
     added: SpanSet.new(),
   }
 }
@@ -80,4 +90,10 @@ pub fn Unsaved.add_gaps(edit self, id: FileId, file: File, span: Span) {
 pub fn Unsaved.drop(edit self, id: FileId, file: File, span: Span) {
   @touch(id, file)
   if edit @files.get(id) is some(changes) { changes.dropped.add(span) }
+}
+
+pub fn Unsaved.erase(edit self, id: FileId, file: File, spans: [Span]) {
+  if spans.is_empty() { return }
+  @touch(id, file)
+  if edit @files.get(id) is some(changes) { changes.erased.add_all(spans) }
 }

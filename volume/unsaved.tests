@@ -55,6 +55,7 @@ test "calls that change nothing leave nothing to save" {
   store.mark_current(id)
   fetch(edit store, id, 10, 20)
   _ = store.release(id)
+  expect store.erase(id, span(20, 100)) == 0
   expect store.write(id, 101, "note") fails :past_end
   expect store.unsaved.files.is_empty() and store.new_files().is_empty()
 }
