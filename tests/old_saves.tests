@@ -33,3 +33,20 @@ test "a save in the first format restores" {
   expect not volume.status(volume.open("u")).is_ready_offline
   expect Course.requests == 0
 }
+
+// "Je ____ Anna." was fetched, and saved with "suis" in the blank and " Et toi ?" at its end. Then
+// the last two bytes of each note were erased.
+const with_erasures = """
+  bGVzc29uczEAAAAAAAAAAAkAAAAAAAAAagAAAAAAAAD3R+iGPZ/g0wFGEuM/HE0iWkplICBBbm5hLsKzbACEwJDfqza2scnB
+  qf0AAQBAwir6wan9AIPfMDF4XtFEYm9vawDgw6n9AERib29rgmS8/PpBMQ3Dp50AA0RzdWlzw6edAA1JIEV0IHRvaSA/w4wY
+  AKICJB/0YQMADQcfoFZJuVrH0mhsZXNzb25zMUYS4z8cTSJaAAAAAAAAAAAWAAAAAAAAAFnrHK3OHNw7AF+ddmTI8gEcwgxx
+  AIIkH/RhBwXCDHEAgiQf9GEWFA==
+  """
+
+test "a save with erased notes restores" {
+  var volume = restored(codec.from_base64_wrapped(with_erasures) else panic("it's base64"))
+  book = volume.open("book")
+  expect volume.read_offline(book, 0, 5) == "Je su"
+  expect volume.read_offline(book, 7, 99) == " Anna. Et toi"
+  expect volume.status(book).present == 18 and volume.status(book).notes == 9
+}
