@@ -75,6 +75,7 @@ port Desk {
   next_download(at: Size) -> Download? fails Problem
   deliver(download: Download, piece: Piece) fails Problem
   write(at: Size, bytes: [u8]) fails Problem
+  erase(at: Size, size: Size) -> Int fails Problem
   release() fails Problem
 }
 
@@ -88,6 +89,7 @@ SharedVolume is Desk {
   }
 
   fn write(edit self, at: Size, bytes: [u8]) fails Problem { @volume.write(@file, at, bytes) }
+  fn erase(edit self, at: Size, size: Size) -> Int fails Problem { @volume.erase(@file, at, size) }
   fn release(edit self) fails Problem { _ = @volume.release(@file) }
 }
 
@@ -128,5 +130,28 @@ test "two downloads, a writer and a release can all overlap" {
   }
 
   expect desk.volume.read_offline(file, 0, plenty) == expected
+  expect desk.volume.free_space() == plenty - 5 * 4096
+}
+
+test "notes that are erased while downloads are under way give way to the tutor's text" {
+  var volume = Volume.new(plenty, Link { max_request: 3000 })
+  file = volume.open("unit-1/audio.ogg")
+  var desk = SharedVolume { volume, file }
+  with Desk = edit desk {
+    simulate(only: [], () => tasks.each_index(3, role => match role {
+      0 => download_from(0)
+      1 => download_from(8000)
+      else => for at in note_offsets {
+        pause()
+        Desk.write(at, "note")
+        pause()
+        expect Desk.erase(at, 4) == 4
+      }
+    }))
+
+    download_from(0)
+  }
+
+  expect desk.volume.read_offline(file, 0, plenty) == audio
   expect desk.volume.free_space() == plenty - 5 * 4096
 }

@@ -45,6 +45,7 @@ fn Target.picks(self) -> List<Int> {
 type Step =
   | read(Pick, Offset, Offset)
   | write(Pick, Offset, u8)
+  | erase(Pick, Offset, Offset)
   | pin(Target)
   | unpin(Target)
   | release(Target)
@@ -154,7 +155,7 @@ fn Model.watch_network(edit self) -> Bool {
   was_lost
 }
 
-type Outcome = done | no_space | gone | past_end | stale | lost
+type Outcome = done | no_space | gone | past_end | leaves_hole | stale | lost
 
 fn outcome(action: fn() fails Problem) -> Outcome {
   action() catch problem {
@@ -162,6 +163,7 @@ fn outcome(action: fn() fails Problem) -> Outcome {
       :no_space(_) => :no_space
       :gone(_) => :gone
       :past_end => :past_end
+      :leaves_hole => :leaves_hole
       :stale_handle => :stale
       :interrupted | :unreachable | :bad_reply => :lost
       else => panic("{problem}")
@@ -205,6 +207,27 @@ fn check_write(edit volume: Volume, edit model: Model, pick: Pick, start: Size, 
     model.files[pick].cells.grow_to(end, :missing)
     model.files[pick].cells[start..end].fill(:note(byte))
   }
+}
+
+fn check_erase(edit volume: Volume, edit model: Model, pick: Pick, a: Size, b: Size) {
+  edit file = model.files[pick]
+  var cells = copy file.cells, erased = 0
+  for at, edit cell in cells {
+    if cell is :note(_) and min(a, b) <= at < max(a, b) {
+      cell = :missing
+      erased += 1
+    }
+  }
+
+  while cells.size > file.original.size and cells.last() == :missing { _ = cells.pop() }
+  expected: Outcome = if cells[file.original.size..].has(:missing) { :leaves_hole } else { :done }
+  actual = outcome(() => {
+    count = volume.erase(volume.open(paths[pick]), min(a, b), (a - b).abs())
+    expect count == erased
+  })
+
+  expect actual == expected and Course.fetch.calls.size == model.calls_seen
+  if expected == :done { file.cells = cells }
 }
 
 fn check_pin(edit volume: Volume, edit model: Model, target: Target) {
@@ -293,6 +316,7 @@ fn take_step(edit volume: Volume, edit model: Model, step: Step) {
   match step {
     :read(pick, a, b) => check_read(edit volume, edit model, pick, offsets[a], offsets[b])
     :write(pick, at, byte) => check_write(edit volume, edit model, pick, offsets[at], byte)
+    :erase(pick, a, b) => check_erase(edit volume, edit model, pick, offsets[a], offsets[b])
     :pin(target) => check_pin(edit volume, edit model, target)
     :unpin(target) => {
       volume.unpin(volume.open(target.path()))
@@ -364,6 +388,7 @@ test "a volume agrees with the model when requests and replies are lost" {
     :write(1, 6, 0),
     :start_download(2, 0, 4),
     :pin(:folder(1)),
+    :erase(1, 7, 13),
     :unpin(:folder(2)),
     :read(0, 0, 7),
     :release(:folder(0)),
@@ -410,12 +435,9 @@ fn check_damage(edit volume: Volume, edit model: Model, edit bytes: List<u8>, at
 
 type KeptSteps = List<(Step, Keeping)> where it.size <= 24
 
-test "a volume agrees with the model while it's saved, damaged and restored" (
-  steps: KeptSteps,
-  seed: Int,
-) {
+fn compare_while_kept(steps: [(Step, Keeping)], edit rng: random.Rng) {
   var (volume, model) = start()
-  var bytes = List<u8>(), rng = random.new(seed)
+  var bytes = List<u8>()
   for (step, keeping) in steps {
     take_step(edit volume, edit model, step)
     keep(edit volume, edit bytes, keeping, capacity_blocks * 4096)
@@ -428,4 +450,33 @@ test "a volume agrees with the model while it's saved, damaged and restored" (
 
     expect_same(edit volume, model)
   }
+}
+
+test "a volume agrees with the model while it's saved, damaged and restored" (
+  steps: KeptSteps,
+  seed: Int,
+) {
+  var rng = random.new(seed)
+  compare_while_kept(steps, edit rng)
+}
+
+// Generated lists seldom write and erase in one place several times between two saves.
+test "a volume agrees with the model while one workbook is written in and erased" (seed: Int) {
+  var rng = random.new(seed)
+  keepings: List<Keeping> = [:append, :append, :reopen]
+  steps = List.filled_by(40, _ => {
+    (a, b) = (5 + rng.below(8), 5 + rng.below(8))
+    step: Step = match rng.below(12) {
+      0..=4 => :write(0, a, u8(rng.below(256)))
+      5..=7 => :erase(0, a, b)
+      8 => :read(0, a, b)
+      9 => :start_download(0, a, b)
+      10 => :deliver(0, a)
+      else => :release(:file(0))
+    }
+
+    (step, keepings.get(rng.below(10)) else :nothing)
+  })
+
+  compare_while_kept(steps, edit rng)
 }

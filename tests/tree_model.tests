@@ -50,6 +50,13 @@ fn Local.fetch(edit self, size: Size) -> Bool {
   true
 }
 
+fn Local.erase(edit self) {
+  if @kind is :file(size) { @cells.truncate(size) }
+  for edit cell in @cells {
+    if cell is :note(_) { cell = :missing }
+  }
+}
+
 // Holds everything by its path on the volume.
 data Model { locals: Map<Text, Local>, stale: List<Handle> = [] }
 
@@ -199,7 +206,7 @@ const server_paths: List<Text> = ["a", "b", "c", "a/a", "a/b", "a/c", "b/a", "a/
 type Name = Int where 0 <= it < 3
 type ServerPath = Int where 0 <= it < 9
 
-type Call = list | fetch_one | write(u8) | pin | unpin | release | refresh | set_aside(Name)
+type Call = list | fetch_one | write(u8) | erase | pin | unpin | release | refresh | set_aside(Name)
 
 // A call's number picks one of the paths that the volume has by then.
 type Step = call(u8, Call) | publish(ServerPath, Kind) | withdraw(ServerPath) | keep(Keeping)
@@ -221,6 +228,7 @@ fn call_volume(edit volume: Volume, path: Str, call: Call) fails Problem {
     :list => _ = volume.list(handle)
     :fetch_one => volume.fetch(handle, 0, 1)
     :write(byte) => volume.write(handle, 0, [byte])
+    :erase => _ = volume.erase(handle, 0, plenty)
     :pin => volume.pin(handle)
     :unpin => volume.unpin(handle)
     :release => _ = volume.release(handle)
@@ -230,7 +238,10 @@ fn call_volume(edit volume: Volume, path: Str, call: Call) fails Problem {
 }
 
 fn call_model(edit model: Model, path: Str, call: Call) fails Problem {
-  if call is :fetch_one | :write(_) and model.locals[path].kind == :folder { fail :not_a_file }
+  if call is :fetch_one | :write(_) | :erase and model.locals[path].kind == :folder {
+    fail :not_a_file
+  }
+
   match call {
     :list => model.visit(path)
     :fetch_one => if not model.locals[path].fetch(1) { fail :gone(path) }
@@ -238,6 +249,7 @@ fn call_model(edit model: Model, path: Str, call: Call) fails Problem {
       edit cells = model.locals[path].cells
       if cells.is_empty() { cells.push(:note(byte)) } else { cells[0] = :note(byte) }
     }
+    :erase => model.locals[path].erase()
     :pin => model.pin(path)
     :unpin => for file in model.files_within(path) { model.locals[file].is_pinned = false }
     :release => model.release(path)
@@ -320,7 +332,7 @@ test "a volume agrees with a table of paths while the course changes" (steps: St
 fn long_term(edit rng: random.Rng) -> List<Step> {
   List.filled_by(120, _ => {
     (pick, path) = (u8(rng.below(256)), rng.below(server_paths.size))
-    match rng.below(16) {
+    match rng.below(17) {
       0 | 1 => Step.publish(path, :file(rng.below(4)))
       2 => :publish(path, :folder)
       3 => :withdraw(path)
@@ -332,6 +344,7 @@ fn long_term(edit rng: random.Rng) -> List<Step> {
       10 | 11 => :call(pick, :pin)
       12 => :call(pick, :unpin)
       13 => :call(pick, :release)
+      14 => :call(pick, :erase)
       else => :call(pick, :set_aside(rng.below(names.size)))
     }
   })
