@@ -82,6 +82,20 @@ fn time_video() {
   restored = volume.open("video")
   volume.unpin(restored)
   time("release it around them", () => { _ = volume.release(restored) })
+  time_erasing(edit volume, restored)
+}
+
+fn time_erasing(edit volume: Volume, video: Handle) {
+  var bytes = volume.save()
+  time("erase half of it, 4 KiB at a time", () => {
+    for at in 0..video_size / 2 by 4096 { _ = volume.erase(video, at, 4096) }
+  })
+
+  time("erase the rest at once", () => { _ = volume.erase(video, 0, 1 << 56) })
+  time("save those changes, and restore it", () => {
+    bytes.append(volume.save_changes())
+    if Volume.restore(bytes, 0).lost != 0 { panic("the save isn't damaged") }
+  })
 }
 
 fn time_folders() {
