@@ -114,7 +114,7 @@ pub fn History.settle(take self) -> Contents {
   claim every at: Size { newest_at(result.notes, at) == left_at(old @edits, at) }
   claim are_cut_from(result.downloads, old @downloads)
 
-  notes = unerased(@edits)
+  notes = unerased(replace(edit @edits, []))
   var settled = SpanSet.new(), downloads = List<Download>()
   for note in reverse notes { settled.add(note.span) }
   for Download { span: whole, fate } in reverse @downloads {
@@ -135,11 +135,14 @@ pub fn History.settle(take self) -> Contents {
 }
 
 // Returns the parts of the notes that weren't erased later, newest first.
-fn unerased(edits: [Edit]) -> List<Note> {
+fn unerased(take edits: List<Edit>) -> List<Note> {
   var erased = SpanSet.new(), notes = List<Note>()
-  for change in reverse edits {
-    match change {
+  while edits.pop() is some(change) {
+    match take change {
       :erased(span) => erased.add(span)
+      :wrote(note) if erased.gap_end(note.span.start, note.span.end) == note.span.end => {
+        notes.push(note)
+      }
       :wrote(note) => for span in erased.gaps(note.span) {
         (from, to) = (span.start - note.span.start, span.end - note.span.start)
         notes.push(Note { span, bytes: note.bytes[from..to] })
