@@ -147,7 +147,10 @@ Damage to downloaded bytes that are no longer present costs nothing, and isn't r
   is one that's present, and a fetch only makes a byte present by storing what the server sent for
   that offset. So missing data never comes back as zeros.
 - `deliver` only fills in missing bytes, from its piece, in the file and edition that were requested.
-- A write stores exactly its bytes as notes, and no other call changes or removes a note.
+- A write stores exactly its bytes as notes, and no other call but `erase` changes or removes a note.
+- An erase makes just the notes in its range missing, so they never pass for the tutor's text. It changes
+  no other byte and no pin, never calls the server, and never leaves a file shorter than the tutor's.
+  It only fails on a folder or a stale handle, or if it would leave a hole, and then changes nothing.
 - No release takes a byte from a pinned file. Nor does one take a byte from a file with notes, unless
   it's given that file's own handle.
 - A file with a note can always be reached by listing folders from the top, even with no server.
@@ -198,11 +201,13 @@ requests or bytes sent, to reach one. It also reports 6 loops, which are among t
   elsewhere it can miss the cheapest plan, but joining never costs more than not joining.
 - Pins, what a release frees, and delivering downloads late, twice or cut short. They're compared with
   a model that has a cell for each byte, and some of them also while requests and replies are lost.
+- The number that an erase returns, the blocks that it frees, and that an erased note stays erased
+  through a save and a restore. They're compared with that model too.
 - What a refresh or setting aside keeps, replaces and counts as outdated, and the totals in a status.
   They're compared with a table of paths, while files and folders are published and withdrawn.
 - That a pin ends when the server's folders link to each other.
 - That bad names and pieces that don't fit their request are refused.
-- Downloads in other tasks that overlap with writes and releases.
+- Downloads in other tasks that overlap with writes, erases and releases.
 - That a restored volume has all that the saved one had, and answers as it would have. Both models
   are run while the volume is saved and restored, and one of them also while its copy is damaged.
 - What `used`, `lost` and `at` are, that parts out of order are refused, and how large a save is.
@@ -214,3 +219,4 @@ On one core, pinning 1 GiB took 0.8 s and reading it back took 0.08 s. Writing 2
 into that file took 0.4 s, and listing a million lessons took 0.2 s.
 With those notes, saving the file took about 1.8 s and restoring it about 1 s. For the million lessons,
 those took 0.15 s and 0.8 s. On either volume, a note and its changes took about a microsecond.
+Erasing all of those notes took about 0.1 s.

@@ -294,8 +294,36 @@ pub fn Volume.write(edit self, file: Handle, at: Size, bytes: [u8]) fails Proble
 // end, which makes the file shorter again. If it fails, nothing is erased.
 pub fn Volume.erase(edit self, file: Handle, at: Size, size: Size) -> Int fails Problem
     uses nothing {
+  // Each note in the range goes missing, so it can't pass for the tutor's text. No other byte
+  // changes.
+  claim every other: Handle {
+    every offset: Size {
+      is_inside = succeeds and other == file and at <= offset < at + size
+      if is_inside and (old self).note(other, offset) is not none {
+        @byte(other, offset) is none
+      } else {
+        @byte(other, offset) == (old self).byte(other, offset)
+          and @note(other, offset) == (old self).note(other, offset)
+      }
+    }
+  }
+
+  claim every id, stored in old @store.files { @store.files[id].marks() == stored.marks() }
+  claim if fails { identical(self, old self) }
+
+  // It works on any file that's here, unless it would leave a hole past the tutor's end.
+  claim succeeds
+    == (file.node is :file(id)
+      and (old @store).files.get(id) is some(stored)
+      and not (max(at, stored.edition.size) < at + size < stored.size))
+
   id = @file_id(file)
-  @store.erase(id, @store.files[id].clip(at, size))
+  span = @store.files[id].clip(at, size)
+  prove every offset: Size {
+    if @store.note(id, offset) is not none { span.has(offset) == (at <= offset < at + size) }
+  }
+
+  @store.erase(id, span)
 }
 
 // Saves a file, or everything in a folder, for use offline. If that can't fit or is too deep,

@@ -136,21 +136,49 @@ pub fn History.settle(take self) -> Contents {
 
 // Returns the parts of the notes that weren't erased later, newest first.
 fn unerased(take edits: List<Edit>) -> List<Note> {
+  claim every at: Size { newest_at(result, at) == left_at(old edits, at) }
+
   var erased = SpanSet.new(), notes = List<Note>()
   while edits.pop() is some(change) {
+    invariant every at: Size {
+      left_at(old edits, at)
+        == (newest_at(notes, at) else if erased.has(at) { none } else { left_at(edits, at) })
+    }
+
+    decreases edits.size
+
     match take change {
       :erased(span) => erased.add(span)
       :wrote(note) if erased.gap_end(note.span.start, note.span.end) == note.span.end => {
         notes.push(note)
       }
-      :wrote(note) => for span in erased.gaps(note.span) {
-        (from, to) = (span.start - note.span.start, span.end - note.span.start)
-        notes.push(Note { span, bytes: note.bytes[from..to] })
-      }
+      :wrote(note) => add_pieces(edit notes, note, erased.gaps(note.span))
     }
   }
 
   notes
+}
+
+fn add_pieces(edit notes: List<Note>, note: Note, spans: [Span]) {
+  proved require every span in spans { note.span.start <= span.start and span.end <= note.span.end }
+  claim every at: Size {
+    is_kept = any span in spans { span.has(at) }
+    newest_at(notes, at)
+      == (newest_at(old notes, at)
+        else if is_kept { note.bytes.get(at - note.span.start) } else { none })
+  }
+
+  for index, span in spans {
+    invariant every at: Size {
+      is_kept = any done in spans[..index] { done.has(at) }
+      newest_at(notes, at)
+        == (newest_at(old notes, at)
+          else if is_kept { note.bytes.get(at - note.span.start) } else { none })
+    }
+
+    (from, to) = (span.start - note.span.start, span.end - note.span.start)
+    notes.push(Note { span, bytes: note.bytes[from..to] })
+  }
 }
 
 // Returns how much space the contents will take.

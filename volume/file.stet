@@ -188,9 +188,37 @@ pub fn File.write(edit self, start: Size, bytes: [u8], free_space: Size) fails P
 // Makes the notes in a span missing, and returns where they were. What they were written over is
 // gone, so it has to be fetched again.
 pub fn File.erase(edit self, span: Span) -> List<Span> fails Problem {
+  require span.end <= @size
+  claim fails == (max(span.start, @edition.size) < span.end < old @size)
+  claim if fails { identical(self, old self) }
+  claim @path == old @path and @edition == old @edition and @marks() == (old self).marks()
+  claim @taken() <= (old self).taken()
+  claim if succeeds { 0 <= result.sum(run => run.size()) <= span.size() }
+  claim if succeeds {
+    every at: Size {
+      is_erased = span.has(at) and (old self).note(at) is not none
+      (any run in result { run.has(at) }) == is_erased
+        and if is_erased {
+          @byte(at) is none
+        } else {
+          @byte(at) == (old self).byte(at) and @note(at) == (old self).note(at)
+        }
+    }
+  }
+
   size = size_after_erasing(span, @size, @edition.size) else fail :leaves_hole
   erased = @notes.runs(span)
-  for run in erased {
+  for index, run in erased {
+    invariant @blocks.taken() <= (old @blocks).taken()
+    invariant every at: Int {
+      @present.has(at)
+        == ((old @present).has(at) and not any done in erased[..index] { done.has(at) })
+    }
+
+    invariant every at: Size {
+      if @present.has(at) { @blocks.byte(at) == (old @blocks).byte(at) }
+    }
+
     @present.remove(run)
     @blocks.free_around(run, @present)
   }

@@ -96,8 +96,15 @@ pub fn SpanSet.runs(self, within: Span) -> List<Span> {
     every at in run.start..run.end { @has(at) }
   }
 
+  claim every at in within.start..within.end {
+    not @has(at) or any run in result { run.has(at) }
+  }
+
+  claim 0 <= result.sum(run => run.size()) <= within.size()
+
   var runs = List<Span>(), start = @gap_end(within.start, within.end)
   while start < within.end {
+    invariant 0 <= runs.sum(run => run.size()) <= start - within.start
     decreases within.end - start
 
     end = @run_end(start, within.end)
@@ -113,6 +120,10 @@ pub fn SpanSet.gaps(self, within: Span) -> List<Span> {
   claim every gap in result { within.start <= gap.start and gap.end <= within.end }
   claim every at in within.start..within.end {
     @has(at) or any gap in result { gap.has(at) }
+  }
+
+  claim every gap in result {
+    every at in gap.start..gap.end { not @has(at) }
   }
 
   var gaps = List<Span>(), start = @run_end(within.start, within.end)
@@ -191,10 +202,19 @@ pub fn SpanSet.remove(edit self, span: Span) {
   if span.start == span.end { return }
 
   // Take out each span that overlaps this one, and put back what sticks out.
-  while @first_ending_after(span.start) is some(other) and other.start < span.end {
+  var next = span.start
+  while next < span.end and @first_ending_after(next) is some(other) and other.start < span.end {
+    invariant span.start <= next and (next == span.start or not @has(next - 1))
+    invariant every at: Int {
+      @has(at) == ((old self).has(at) and not (span.start <= at < min(next, span.end)))
+    }
+
+    decreases span.end - next
+
     @remove_whole(other)
     if other.start < span.start { @put_apart(Span { start: other.start, end: span.start }) }
     if span.end < other.end { @put_apart(Span { start: span.end, end: other.end }) }
+    next = min(other.end, span.end)
   }
 }
 

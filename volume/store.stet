@@ -190,7 +190,22 @@ pub fn Store.write(edit self, id: FileId, at: Size, bytes: [u8]) fails Problem {
 
 // Takes away the notes in a span, and returns how many bytes they had.
 pub fn Store.erase(edit self, id: FileId, span: Span) -> Int fails Problem {
-  proved require @files.has(id)
+  proved require @files.get(id) is some(stored) and span.end <= stored.size
+  spec before = old @files[id]
+
+  claim fails == (max(span.start, before.edition.size) < span.end < before.size)
+  claim if fails { identical(self, old self) }
+  claim every other, file in old @files { @files[other].marks() == file.marks() }
+  claim every other: FileId {
+    every at: Size {
+      if succeeds and other == id and span.has(at) and before.note(at) is not none {
+        @byte(other, at) is none
+      } else {
+        @note(other, at) == (old self).note(other, at)
+          and @byte(other, at) == (old self).byte(other, at)
+      }
+    }
+  }
 
   edit file = @files[id]
   space_before = file.space()
