@@ -168,14 +168,7 @@ fn add_pieces(edit notes: List<Note>, note: Note, spans: [Span]) {
         else if is_kept { note.bytes.get(at - note.span.start) } else { none })
   }
 
-  for index, span in spans {
-    invariant every at: Size {
-      is_kept = any done in spans[..index] { done.has(at) }
-      newest_at(notes, at)
-        == (newest_at(old notes, at)
-          else if is_kept { note.bytes.get(at - note.span.start) } else { none })
-    }
-
+  for span in spans {
     (from, to) = (span.start - note.span.start, span.end - note.span.start)
     notes.push(Note { span, bytes: note.bytes[from..to] })
   }

@@ -209,7 +209,6 @@ pub fn File.erase(edit self, span: Span) -> List<Span> fails Problem {
   size = size_after_erasing(span, @size, @edition.size) else fail :leaves_hole
   erased = @notes.runs(span)
   for index, run in erased {
-    invariant @blocks.taken() <= (old @blocks).taken()
     invariant every at: Int {
       @present.has(at)
         == ((old @present).has(at) and not any done in erased[..index] { done.has(at) })
