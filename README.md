@@ -192,7 +192,7 @@ Damage to downloaded bytes that are no longer present costs nothing, and isn't r
 That last proof stops at running out of memory, at the code of your own provider and of Stet's
 libraries, and at counters, which are checked at run time. Those are the 5 guards and the 2 calls of
 `panic` that `stet add` reports, and it would take 2^48 separate spans, or 2^63 placeholders, editions,
-requests or bytes sent, to reach one. It also reports 6 loops, which are among those proved to end.
+requests or bytes sent, to reach one. It also reports 7 loops, which are among those proved to end.
 
 ## What's only tested
 - That a read, a write or a pin succeeds when there's space and the server answers.
