@@ -125,7 +125,9 @@ erased or written over, and files that a refresh removed. So now and then, do
 
 - If the bytes end inside a later part, all of that part is ignored. Cut your copy to `used`.
 - A damaged downloaded byte costs at most the downloaded bytes of its 4 KiB block. They become missing,
-  and `lost` counts them. The notes and the pin stay, and pinning again fetches them.
+  and `lost` counts them. The notes and the pin stay, and pinning again fetches them. But if the server
+  has dropped that edition, they can't be fetched, and a refresh then removes the rest of the file too,
+  unless it has notes.
 - Any other damage, or a part that's out of place, fails with `:bad_save(at)`. Unless `at` is 0, you
   can restore the bytes before it, and cut your copy there, at the cost of all that came later.
 
@@ -143,56 +145,67 @@ data. But these can:
 Damage to downloaded bytes that are no longer present costs nothing, and isn't reported.
 
 ## What's proved
-- A read returns the whole range, as far as the file goes, or else it fails. Each byte that it returns
-  is one that's present, and a fetch only makes a byte present by storing what the server sent for
-  that offset. So missing data never comes back as zeros.
+These hold for any volume, new or restored, for as long as it's in memory. **That a save and a restore
+bring back the same volume, with all of its notes and none that were erased, is only tested.**
+
+Reading and writing:
+- A read returns the whole range, as far as the file goes, or else it fails. It only returns bytes that
+  are present, and a fetch only stores what the server sent for that offset. So missing data never
+  comes back as zeros.
 - `deliver` only fills in missing bytes, from its piece, in the file and edition that were requested.
+- A handle never comes to mean another edition in its own volume, and a piece is only stored if it has
+  that edition's tag and size. Two editions that a server gives the same tag and size can't be told apart.
 - A write stores exactly its bytes as notes, and no other call but `erase` changes or removes a note.
 - An erase makes just the notes in its range missing, so they never pass for the tutor's text. It changes
   no other byte and no pin, never calls the server, and never leaves a file shorter than the tutor's.
   It only fails on a folder or a stale handle, or if it would leave a hole, and then changes nothing.
-- No release takes a byte from a pinned file. Nor does one take a byte from a file with notes, unless
-  it's given that file's own handle.
 - A file with a note can always be reached by listing folders from the top, even with no server.
   Opening it by its path is only tested.
-- No request includes a byte that the student had replaced when the request was planned. So send
-  a request from `next_download` at once, since one that waits in a queue can't leave out later notes.
-- If a file or a folder is marked ready offline, every file at or below it has all of its bytes, and
-  no folder there is unvisited or recorded as half lost, apart from the leftovers below it and what's
-  inside them. That a refresh or setting aside records each such loss is only tested, and so is that a
-  finished pin is marked ready.
-- Only a refresh or setting aside makes a leftover. Once a folder's listing has been taken in, its
-  leftovers are just the entries that it still has and the listing doesn't. Setting aside makes just
-  the renamed entry one. That a pin passes over them is only tested.
-- A handle never comes to mean another edition, and a piece is only stored if it has that edition's
-  tag and size. Two editions that a server gives the same tag and size can't be told apart.
-- `read`, `fetch`, `pin` and `next_download` plan by the volume's own `Link`. No request is larger
-  than it allows, or joins two gaps unless the stretch between them is shorter than a request's cost.
-  If it is shorter and has no note, and both gaps fit in one request, the planner always joins them.
+
+Space and offline use:
+- The files' blocks never take more than the capacity, and `free_space` is exactly what's left. That
+  leaves out placeholders, the record of which bytes are present, and pieces on their way.
+- No release takes a byte from a pinned file. Nor does one take a byte from a file with notes, unless
+  it's given that file's own handle.
+- A file that's marked ready offline has all of its bytes, though its edition may be outdated.
+- If a folder is marked ready offline, every file below it has all of its bytes, and every folder there
+  has been visited. That leaves out its leftovers and what's inside them. It's only tested that a
+  finished pin is marked ready, and that a folder isn't if it was withdrawn or set aside and lost entries.
+- Only a refresh or setting aside makes a leftover. When a refresh updates a folder, its leftovers are
+  just the entries that it keeps and the server no longer lists. Setting aside only makes the renamed
+  entry a leftover. That a pin passes over them is only tested.
+
+Calls to the server:
+- No request includes a byte that had a note when the request was planned. So send a request from
+  `next_download` at once, since one that waits in a queue can't leave out later notes.
+- No request is larger than the volume's `Link` allows, or joins two gaps unless the stretch between
+  them is shorter than a request's cost.
+- The planner always adds the next gap to a request if the stretch before it is that short and has no
+  note, and the request still fits. That the volume sends the request as it was planned is only tested.
 - The server is never asked to list a path of more than 64 names, and no shorter one is refused as
   too deep.
 - A listing only counts as gone if the server said so. After one fails in any other way, a pin or a
   refresh lists no more folders, and the pin doesn't go on to pin or download. That the caller is told
   the right problem is only tested.
-- The files' blocks never take more than the capacity, and `free_space` is exactly what's left. That
-  leaves out placeholders, the record of which bytes are present, and pieces on their way.
-- All of those hold for a restored volume too, whatever bytes it came from. It starts with the bytes
-  and the leftovers that it read from them.
-- Saving and restoring use neither files nor the server. A save changes nothing in the volume but its
-  record of what's been saved.
-- Each change to a saved file's bytes, notes, pin or outdated mark is on record until the next save,
-  and so is its removal. That the next part then has it is only tested, as are changes to folders.
-- One changed byte makes a complete part read as bad, and never as cut short, unless it's a downloaded
-  byte. That a restore then fails is only tested.
-- Downloaded bytes only count as intact if their checksum is right, and a file's downloads are only
-  restored from intact ones. That they're matched with the right file and offset is only tested.
-- Every index, lookup and sum is safe, whatever a server, a caller or a save holds, and each loop that
-  doesn't wait for the server ends.
 
-That last proof stops at running out of memory, at the code of your own provider and of Stet's
-libraries, and at counters, which are checked at run time. Those are the 5 guards and the 2 calls of
-`panic` that `stet add` reports, and it would take 2^48 separate spans, or 2^63 placeholders, editions,
-requests or bytes sent, to reach one. It also reports 7 loops, which are among those proved to end.
+Saving and restoring:
+- They use neither files nor the server, and saving changes the answer of no call but the two saves.
+- Whenever a saved file's bytes, notes, pin or outdated mark change, or it's removed, the volume records
+  that. It's only tested that the record is kept until the next save, and that the save then has it.
+- A restore only brings back downloaded bytes whose checksum is right. That it puts them in the right
+  file, at the right offset, is only tested.
+- If any other single byte of a complete part is changed, the part is seen to be damaged, and isn't
+  mistaken for one that was cut short. That the restore then fails is only tested.
+
+Panics and endless loops:
+- Nothing that a server sends, a caller passes or a save holds can make an index, a lookup or a sum
+  panic, and each loop that doesn't wait for the server ends.
+- That doesn't cover running out of memory, your own provider, Stet's libraries, or a counter that
+  overflows. A counter would take 2^48 separate spans, or 2^63 placeholders, editions, requests or
+  bytes sent.
+
+`stet add` reports those counters as 5 guards and 2 calls of `panic`. It also reports 7 loops that may
+not end, but they're proved to.
 
 ## What's only tested
 - That a read, a write or a pin succeeds when there's space and the server answers.
