@@ -55,3 +55,70 @@ The worst come first.
    earlier in the range stay too. This is already the open question in NOTES.md.
 9. **Is it enough to tell callers to send a download at once?** One from `next_download` that waits
    while I write in its range still asks for the bytes that I replaced. The note itself is safe.
+
+## 2027-01-08, a second look at the same code
+One bug in README.md's program that keeps a volume, and a far-fetched one in the volume. The bug and the
+questions above are still open, and aren't repeated here.
+
+### What I tried
+- 8,000 random runs of 200 steps with a server of my own. It reordered its listings, swapped files with
+  folders, went back to earlier editions, had empty files, folders and tags and odd names, and failed on
+  one path among good ones. Folders were set aside too, and downloads were delivered late or twice.
+  Capacities and request costs went from 0 to 2^56. No run lost a note, gave a zero, mixed editions or
+  miscounted its space. A finished pin was always ready, a second refresh changed nothing, and a twin
+  that was saved and restored always agreed.
+- Saving and restoring a file of over 4 GiB (12 s, with its pin). 1 GiB delivered and saved 4 KiB at a
+  time; a save of it with every other block damaged, then repaired; 200,000 notes 2^36 bytes apart; and
+  400,000 lessons all revised and then withdrawn. Each of those steps took under 3 s.
+- Adding the package to another program and releasing that, and making requests from one with
+  `next_download`. They work, though `stet add` took three and a half minutes on four cores.
+- README.md's second program run twice at once, and with its save behind a link, which works, or replaced
+  or deleted during a run. Forged saves that are accepted, and then used and saved again.
+
+### Bugs
+1. **Running README.md's second program twice at once can leave a save that it can't load again.**
+   - *Input:* build the program as it's printed, and run it once. In the same folder, start two runs at
+     the same moment, and when both have ended, a third.
+   - *Right answer:* the third prints "Je suis Anna.", since README.md says that it goes on from where it
+     last stopped. One of the two could fairly have waited or been refused. Neither README.md nor NOTES.md
+     says that only one run may use a save at a time.
+   - *What it did:* in 8 tries of 100, both runs succeeded, and the third failed with "the part of the save
+     that starts at byte 346 is damaged or out of place". With a pause before the write, as a student with two
+     windows would make, it happened on the first try, and the next start failed too. Cutting the copy there,
+     as README.md advises, loses what the later run had stored. With that pause, putting back an earlier copy
+     of the save during a run, or deleting it, also made the next start fail.
+2. **A forged save can give a volume whose own saves can't be restored.** No student would get there by
+   accident.
+   - *Input:* take `sound_records()` in volume/restoring.tests, and add a third file, `u/x`, with the id
+     `FileId(1 << 56)`, as that file's last refused case does with `huge`. Restore `forged` of those, which
+     succeeds. With a server that has `u/new`, refresh the top, write "suis" in `u/new`, and restore from `save()`.
+   - *Right answer:* either the first restore fails with `:bad_save`, or the second has the note. Rule 13 in
+     NOTES.md says that a volume restored from any bytes keeps all of the rules, and rule 11 that an undamaged
+     save restores.
+   - *What it did:* the second restore failed with `:bad_save(0)`, so every note was lost. Appending
+     `save_changes()` failed too. With an id that's one lower, both worked.
+
+### For the owner to decide
+I saw each of these. They follow from rules or gaps in README.md and NOTES.md. The worst come first.
+
+1. **Should updating a unit delete its withdrawn lessons?** Pin `u`. The tutor withdraws `u/audio` and
+   revises `u/book`, and a refresh keeps both. Now unpin, refresh and pin `u`, as NOTES.md advises for a lesson.
+   The last copy of the audio is deleted without warning, even if I had also pinned it by its own handle.
+   Just unpinning `u` and pinning it again does the same at the next refresh, though `u` showed as pinned
+   and ready, since an unpin takes in leftovers and a pin doesn't.
+2. **Should the stored copy be able to outgrow the capacity without limit?** On a volume of 64 MiB, I played
+   1 GiB, appending the changes and releasing as I went. The volume ended up empty, and its copy had
+   1,082,384,699 bytes, where a whole save had 298. README.md says to save whole "now and then", but its
+   program never does, and it reads all of the copy into memory at each start. These students have little disk.
+3. **Should there be a way to update a lesson that keeps the old one until the new one is sure to fit?** With
+   32 KiB of capacity, pin a book of 20,000 bytes, which the tutor then makes 40,000. After an unpin and a
+   refresh, the pin fails with `:no_space`, and I have neither. The volume didn't show me the new size beforehand.
+4. **Should bytes that can never be fetched stop a unit's pin?** With 16 KiB, write one byte in a book of
+   20,000, which the tutor then cuts to 4 bytes, and refresh. Pinning the unit asks for 12,288 more bytes,
+   for the dropped edition, and doesn't save its audio of 8,192, which fits. Nothing points to the book.
+5. **Should damage that an appended whole save has replaced cost anything?** Store a save, some changes and
+   then a whole save, and change the last byte of the changes. The restore fails, and cutting at `at`, as README.md
+   advises, left none of my notes. The whole save that this cuts off restores by itself, with all of them.
+6. **Should a folder that's set aside stop counting as outdated?** Write in `u/book`, set `u` aside as `old`,
+   and refresh `old` by its own handle. It gets its other lessons back as placeholders, and has no outdated
+   files, though NOTES.md says that what's set aside counts as outdated. A refresh of the top undoes both.
