@@ -1,11 +1,7 @@
 # Notes
 
 ## Open questions about the spec
-- **What should erasing the middle of what I added at a file's end do?** The tutor has no text there to
-  fetch, and closing the gap would move or drop notes outside the range. So here an erase that takes
-  some of those bytes, and leaves later ones, fails with `:leaves_hole` and changes nothing, just as a
-  write can't leave a hole. I can erase through to the end, or write over them. The alternative is to
-  keep the hole, and fail each read and pin that meets it until it's written over.
+None.
 
 ## Rules that must always hold
 1. What I read is the lesson's bytes or my own notes. A part that's missing is fetched or reported,
@@ -63,6 +59,8 @@
   added at its end makes a file shorter, and never shorter than the tutor's.
 - An erase takes its range as a read does, and fails on a folder or a stale handle as a write does. It
   needs no free space, and frees each block that it leaves with nothing present.
+- An erase that takes some of what I added at a file's end, and leaves later bytes, fails with
+  `:leaves_hole` and changes nothing, even earlier in its range.
 - Erased bytes are missing, even if I had downloaded them before I wrote there. So a pinned workbook
   keeps its pin, but isn't ready offline until they're fetched, and a refresh treats that as an
   unfinished pin. If the server has dropped the edition, they can't be read any more.
