@@ -1,0 +1,141 @@
+// A file is withdrawn when a refresh finds that the server doesn't list its name, or that of a
+// folder above it. The student's copy may then be the last one.
+
+import course { Course }
+import lessons { Released, Volume }
+import memory_course { MemoryCourse }
+import ./sample { book_course, book_size, names_in, pairs, pattern, restored }
+
+fn one_unit() -> MemoryCourse {
+  var course = book_course()
+  course.withdraw("v/audio")
+  course
+}
+
+with Course = one_unit()
+
+const capacity = 1 << 20
+const audio = pattern(8192)
+
+fn refresh(edit volume: Volume) { volume.refresh(volume.open("")) }
+
+fn withdraw_unit() {
+  for path in ["u/audio", "u/book"] { Course.withdraw(path) }
+}
+
+fn with_unit_pinned() -> Volume {
+  var volume = Volume.new(capacity)
+  volume.pin(volume.open("u"))
+  volume
+}
+
+// Returns a volume with all of u/audio and the start of u/book, and no pins.
+fn after_listening() -> Volume {
+  var volume = Volume.new(capacity)
+  volume.fetch(volume.open("u/audio"), 0, 8192)
+  volume.fetch(volume.open("u/book"), 0, 5000)
+  volume
+}
+
+test "a withdrawn lesson outlives the updating of its unit, until it's released" {
+  var volume = with_unit_pinned()
+  unit = volume.open("u")
+  Course.withdraw("u/audio")
+  Course.publish("u/book", pattern(book_size, seed: 1))
+  refresh(edit volume)
+  volume.unpin(unit)
+  refresh(edit volume)
+
+  requests = Course.requests
+  volume.pin(unit)
+  expect Course.requests == requests + 1
+  status = volume.status(unit)
+  expect status.is_ready_offline and status.size == 28_192 and status.outdated_files == 1
+  kept = volume.open("u/audio")
+  expect not volume.status(kept).is_pinned and volume.read_offline(kept, 0, 8192) == audio
+
+  expect volume.release(unit) == Released { freed: 8192, kept_files: 1 }
+  refresh(edit volume)
+  expect volume.open("u/audio") fails :not_found
+}
+
+test "a withdrawn lesson that's pinned outlives an erased keystroke" {
+  var volume = with_unit_pinned()
+  book = volume.open("u/book")
+  Course.withdraw("u/book")
+  refresh(edit volume)
+  volume.write(book, 100, "x")
+  expect volume.erase(book, 100, 1) == 1
+  refresh(edit volume)
+
+  expect pairs(volume.present(volume.open("u/book"))) == [(0, 100), (101, 20_000)]
+  expect volume.status(book).is_pinned and not volume.status(book).is_ready_offline
+  expect volume.pin(book) fails :gone("u/book")
+  expect volume.status(volume.open("u")).is_ready_offline
+}
+
+test "a withdrawn lesson that's pinned outlives a damaged byte" {
+  var volume = with_unit_pinned()
+  Course.withdraw("u/book")
+  refresh(edit volume)
+
+  // The book is saved before the audio, which starts with the same bytes.
+  var bytes = volume.save()
+  bytes[bytes.find_bytes(pattern(100)) else panic("the save has the book")] ^= 1
+  var again = restored(bytes)
+  refresh(edit again)
+  expect pairs(again.present(again.open("u/book"))) == [(4096, 20_000)]
+}
+
+test "a withdrawn unit keeps a complete lesson that was never pinned" {
+  var volume = after_listening()
+  withdraw_unit()
+  refresh(edit volume)
+  expect names_in(edit volume, "u") == ["audio"]
+  expect volume.read_offline(volume.open("u/audio"), 0, 8192) == audio
+  status = volume.status(volume.open(""))
+  expect status.space == 8192 and status.outdated_files == 1
+}
+
+test "a complete lesson that isn't pinned gives way to a new edition" {
+  var volume = after_listening()
+  Course.publish("u/audio", pattern(8192, seed: 1))
+  Course.publish("u/book", pattern(book_size, seed: 1))
+  refresh(edit volume)
+  expect names_in(edit volume, "u") == ["book", "audio"] and volume.free_space() == capacity
+}
+
+test "a complete lesson that isn't pinned gives way when a file and a folder are swapped" {
+  var volume = after_listening()
+  withdraw_unit()
+  if each(false, true) { refresh(edit volume) }
+  Course.publish(each("u", "u/audio/part-1"), "neuf")
+  refresh(edit volume)
+  expect volume.free_space() == capacity
+}
+
+test "a withdrawn file with no byte here goes, unless it's ready offline" {
+  for name in ["empty", "pinned-empty"] { Course.publish("u/{name}", "") }
+  var volume = Volume.new(capacity)
+  volume.pin(volume.open("u/pinned-empty"))
+  withdraw_unit()
+  for name in ["empty", "pinned-empty"] { Course.withdraw("u/{name}") }
+  book = volume.open("u/book")
+  expect volume.pin(book) fails :gone("u/book")
+  expect volume.status(book).is_pinned
+
+  refresh(edit volume)
+  expect names_in(edit volume, "u") == ["pinned-empty"]
+}
+
+test "a unit that's set aside keeps a complete lesson, whatever comes to have its new name" {
+  var volume = after_listening()
+  volume.write(volume.open("u/book"), 100, "suis")
+  volume.set_aside(volume.open(""), "u", "old")
+  kept = volume.open("old/audio")
+  expect volume.status(kept).outdated_files == 1
+
+  Course.publish(each("other", "old", "old/other"), "autre")
+  refresh(edit volume)
+  expect volume.read_offline(kept, 0, 8192) == audio
+}
