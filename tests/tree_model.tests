@@ -2,7 +2,7 @@
 // and folders. The files are tiny, since model.tests covers blocks and space.
 
 import course { Course }
-import lessons { Handle, Problem, Status, Volume }
+import lessons { Handle, Problem, Span, Status, Volume }
 import random
 import ./changing_server { ChangingServer, Kind, contents, is_child, is_within, joined, parts_of }
 import ./keeping { Keeping, keep }
@@ -291,6 +291,27 @@ fn expect_same(edit volume: Volume, edit model: Model) {
   for handle in model.stale { expect volume.status(handle) fails :stale_handle }
 }
 
+// Whether one of the server's folders on the way to a path doesn't list the next name.
+fn is_withdrawn(path: Str) -> Bool {
+  if Course.kinds.has(path) { return false }
+  folder = parts_of(path).0
+  Course.kinds.get(folder) == Kind.folder or is_withdrawn(folder)
+}
+
+// Returns the spans that are here of each withdrawn file that's pinned or complete. This asks the
+// volume and the server, so that it doesn't share a mistake in the model's rule for what's kept.
+fn last_copies(edit volume: Volume, files: [Text]) -> List<(Handle, List<Span>)> {
+  files.filter(path => is_withdrawn(path)).filter_map(path => {
+    file = volume.open(path)
+    Status { is_pinned, present, size, .. } = volume.status(file)
+    if present > 0 and (is_pinned or present == size) {
+      some((file, volume.present(file)))
+    } else {
+      none
+    }
+  })
+}
+
 fn compare(steps: [Step]) {
   for path in ["b", "a/b", "a/a/a", "a/a/b"] { Course.publish(path, :file(2)) }
   var volume = Volume.new(plenty), bytes = List<u8>()
@@ -315,8 +336,11 @@ fn compare(steps: [Step]) {
       }
       :call(pick, call) => {
         path = model.within("")[pick % model.locals.size]
+        is_full_refresh = call == :refresh and path.is_empty()
+        copies = if is_full_refresh { last_copies(edit volume, model.files_within("")) } else { [] }
         expect ending(() => call_volume(edit volume, path, call))
           == ending(() => call_model(edit model, path, call))
+        for (file, spans) in copies { expect volume.present(file) == spans }
         expect_same(edit volume, edit model)
       }
     }
