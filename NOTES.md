@@ -1,7 +1,10 @@
 # Notes
 
 ## Open questions about the spec
-None.
+- **Should a lesson that was already withdrawn survive when a file takes its folder's name?** Say a refresh
+  has kept `u/audio`, which is complete but not pinned, and the tutor then publishes a file named `u`. The
+  ticket says that nothing changes where a file and a folder are swapped, so the next refresh removes the
+  audio. The alternative is to keep it, and have `u` hide the new file until I release it.
 
 ## Rules that must always hold
 1. What I read is the lesson's bytes or my own notes. A part that's missing is fetched or reported,
@@ -23,6 +26,7 @@ None.
 13. Whatever bytes I restore from, nothing panics, and any volume that I get keeps all of these rules.
 14. Erasing changes no byte outside its range, and no byte that I didn't write.
 15. What I've erased is never passed off as the tutor's text.
+16. No refresh takes a byte from a withdrawn lesson that's pinned or complete.
 
 ## Other rules
 - A workbook with notes stays at its edition, even when it's set aside, since its notes would be in
@@ -68,16 +72,20 @@ None.
   and setting aside. An outdated one or a leftover stays listed until a refresh removes it.
 - Changes on the server only show after a refresh, which covers the visited folders below it too. An
   edition is its tag and its size.
-- A refresh keeps a changed or removed file if it has notes or is ready offline, and counts it as
-  outdated. Any other is replaced or removed, and its handle goes stale. An unfinished pin moves to
-  the new edition. To update a lesson that's ready offline, unpin it, refresh, and pin it again.
+- A refresh keeps a changed or removed file if it has notes or is ready offline, and a withdrawn one also
+  if it has a byte here and is pinned or complete. Those count as outdated. Any other is replaced or
+  removed, and its handle goes stale. An unfinished pin moves to the new edition. To update a lesson
+  that's ready offline, unpin it, refresh, and pin it again.
+- Each refresh decides afresh what's withdrawn. A file no longer is once the server lists another edition
+  or a folder under its name, or a file in place of a folder above it.
 - What a refresh keeps also keeps its name, and hides whatever the server now lists under it.
 - A removed folder stays for as long as it holds such a file. If it has lost anything else, even an
   empty folder or a leftover, it's half lost. It then isn't ready offline, and pinning it ends with
   `:gone`. The same goes for each folder above it, unless that leaves it out as a leftover or part of one.
 - What's set aside counts as outdated, and keeps its new name even if the server later lists that
-  name. The placeholder that takes its old name isn't pinned. A folder that's set aside loses what a
-  removed one would, and refreshing it by its own handle lists the path that it came from.
+  name. The placeholder that takes its old name isn't pinned. A folder that's set aside keeps what a
+  withdrawn one would, whatever the server lists under its new name. Refreshing it by its own handle
+  lists the path that it came from.
 - A folder's release counts each file that's pinned or has notes once in `kept_files`. Releasing a
   workbook by its own handle frees the text around its notes, unless it's pinned.
 - Names are compared byte for byte, and extra slashes in a path are ignored. A listing is refused if

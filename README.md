@@ -59,6 +59,13 @@ A *leftover* is an entry that was set aside, or that a refresh kept though the s
 its name. A folder's pin and its readiness leave out the leftovers below it, so to save one, pin it by
 its own handle.
 
+A file is *withdrawn* when a refresh finds that the server doesn't list its name, or that of a folder
+above it. Yours may be the last copy, so the refresh keeps it if it has a byte here and is pinned or
+complete, as well as if it has notes or is ready offline. It counts as outdated, and is a leftover or
+inside one. Setting a folder aside keeps the same files. To be rid of one, erase any notes, and then
+unpin, release and refresh. A file that has a new edition, or is part of a swap between a file and a
+folder, isn't withdrawn, and only stays if it has notes or is ready offline.
+
 Erasing what you added at the end of a file makes it shorter again. That has to go through to the end,
 or it fails with `:leaves_hole`, since the tutor has no text for the gap.
 
@@ -127,7 +134,7 @@ erased or written over, and files that a refresh removed. So now and then, do
 - A damaged downloaded byte costs at most the downloaded bytes of its 4 KiB block. They become missing,
   and `lost` counts them. The notes and the pin stay, and pinning again fetches them. But if the server
   has dropped that edition, they can't be fetched, and a refresh then removes the rest of the file too,
-  unless it has notes.
+  unless it has notes, or is withdrawn and pinned.
 - Any other damage, or a part that's out of place, fails with `:bad_save(at)`. Unless `at` is 0, you
   can restore the bytes before it, and cut your copy there, at the cost of all that came later.
 

@@ -381,7 +381,8 @@ pub fn Volume.release(edit self, handle: Handle) -> Released fails Problem {
 
 // Looks for changes in a folder, and in the visited folders below it. A file that has changed
 // becomes a new placeholder, and its old handle goes stale. But one that has notes or is ready
-// offline stays as it is, and counts as outdated.
+// offline stays as it is, and counts as outdated. So does one that the server has withdrawn, if it
+// has a byte here and is pinned or complete.
 pub fn Volume.refresh(edit self, folder: Handle) fails Problem uses Course {
   @tree.refresh(edit @store, @folder_id(folder))
 }

@@ -56,6 +56,7 @@ test "a withdrawn unit comes back half lost, and as a leftover" {
   var volume = after_a_day()
   volume.pin(volume.open("u"))
   volume.unpin(volume.open("u/audio"))
+  _ = volume.release(volume.open("u/audio"))
   first = volume.save()
   for path in ["u/book", "u/audio"] { Course.withdraw(path) }
   volume.refresh(volume.open(""))

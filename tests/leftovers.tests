@@ -98,6 +98,7 @@ test "a withdrawn unit is half lost even if it only loses a leftover" {
   Course.withdraw("u/audio")
   volume.refresh(top)
   volume.unpin(volume.open("u/audio"))
+  _ = volume.release(volume.open("u/audio"))
   expect volume.status(unit).is_ready_offline
 
   Course.withdraw("u/book")

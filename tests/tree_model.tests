@@ -37,6 +37,10 @@ fn Local.is_ready(self) -> Bool {
   }
 }
 
+fn Local.is_last_copy(self) -> Bool {
+  @cells.any(cell => cell != :missing) and (@is_pinned or not @cells.has(:missing))
+}
+
 fn Local.is_on_server(self) -> Bool { Course.kinds.get(@source) == @kind }
 
 // Fetches the first few bytes, and returns false if the server no longer has them.
@@ -80,8 +84,12 @@ fn Model.children(self, folder: Str) -> List<Text> {
 }
 
 // Removes everything at or below a path that doesn't lead to notes or to a saved lesson.
-fn Model.drop(edit self, top: Str) {
-  kept = @files_within(top).filter(path => @locals[path].has_notes() or @locals[path].is_ready())
+fn Model.drop(edit self, top: Str, keeps_last_copies: Bool) {
+  kept = @files_within(top).filter(path => {
+    file = @locals[path]
+    file.has_notes() or file.is_ready() or (keeps_last_copies and file.is_last_copy())
+  })
+
   for path in kept { @locals[path].is_outdated = true }
   for path in @within(top) {
     if kept.any(file => is_within(file, path)) { continue }
@@ -107,7 +115,8 @@ fn Model.relist(edit self, folder: Str) -> List<Text> fails Problem {
       if local.is_visited { current.push(path) }
     } else {
       if local.is_pinned { were_pinned.add(path) }
-      @drop(path)
+      is_folder_set_aside = local.kind == :folder and local.source != listed
+      @drop(path, keeps_last_copies: local.is_leftover or is_folder_set_aside)
     }
   }
 
@@ -169,7 +178,7 @@ fn Model.set_aside(edit self, path: Str, new_name: Str) fails Problem {
   if not @locals[folder].is_on_server() { fail :gone(source) }
   if Course.kinds.has(joined(source, new_name)) { fail :name_taken }
 
-  @drop(path)
+  @drop(path, keeps_last_copies: true)
   @locals[path].is_leftover = true
   for inside in @within(path) {
     moved = @locals.swap_remove(inside) else panic("it was just listed")

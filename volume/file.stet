@@ -29,6 +29,9 @@ pub type File {
 
 pub data Marks { is_pinned: Bool = false, is_outdated: Bool = false }
 
+// Why a file is due to be removed. If it's withdrawn, the server has nothing to take its place.
+pub type Removal = replaced | withdrawn
+
 // The byte at an offset, or none if it's missing.
 pub spec fn File.byte(self, at: Size) -> u8? {
   if @present.has(at) { @blocks.byte(at) } else { none }
@@ -81,7 +84,15 @@ pub fn File.has_downloads(self) -> Bool { not @notes.has_all(@present) }
 pub fn File.is_ready_offline(self) -> Bool {
   claim result == (@is_pinned and every at in 0..@size { @byte(at) is not none })
 
-  @is_pinned and @present.covers(@whole())
+  @is_pinned and @is_complete()
+}
+
+fn File.is_complete(self) -> Bool { @present.covers(@whole()) }
+
+// Whether the student relies on the file, so that it has to stay.
+pub fn File.outlives(self, removal: Removal) -> Bool {
+  if not @notes.is_empty() or @is_ready_offline() { return true }
+  removal == :withdrawn and not @present.is_empty() and (@is_pinned or @is_complete())
 }
 
 pub fn File.space(self) -> Int {

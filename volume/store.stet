@@ -1,7 +1,7 @@
 // All of a volume's files, and the space that they share.
 
 import ../course { Course, Edition, Piece, Request }
-import ./file { File, check_space }
+import ./file { File, Removal, check_space }
 import ./plan { Link }
 import ./problem { Problem }
 import ./remote
@@ -265,13 +265,13 @@ pub fn Store.release(edit self, id: FileId) -> Int {
 }
 
 // Removes a file that the server no longer lists, unless the student relies on it.
-pub fn Store.retire(edit self, id: FileId) {
+pub fn Store.retire(edit self, id: FileId, removal: Removal) {
   proved require @files.has(id)
   claim every other: FileId { other == id or @files.has(other) == (old @files).has(other) }
 
   edit file = @files[id]
   @unsaved.touch(id, file)
-  if not file.notes.is_empty() or file.is_ready_offline() {
+  if file.outlives(removal) {
     file.is_outdated = true
   } else {
     @free_space += file.space()

@@ -3,6 +3,7 @@
 part tree_shape
 
 import ../course { Entry }
+import ./file { Removal }
 import ./problem { Problem }
 import ./remote
 import ./store { FileId, Store, keeps_notes_and_editions }
@@ -285,7 +286,7 @@ pub fn Tree.set_aside(edit self, edit store: Store, id: FolderId, name: Str, new
   if listing.any(entry => entry.name() == new_name) { fail :name_taken }
 
   @touch(id)
-  @retire(edit store, node)
+  @retire(edit store, node, :withdrawn)
 
   // The workbook's notes keep it, and so the node that leads to it is still there to be renamed.
   proof @keeps_way_to(store, old self, old store, below, node, :file(workbook))
@@ -495,7 +496,7 @@ fn Tree.merge(edit self, edit store: Store, id: FolderId, listing: [Entry]) {
     invariant if before.is_empty() { @spares_all(store, old self, old store) }
 
     if entries.has(name) { continue }
-    @retire(edit store, node)
+    @retire(edit store, node, :withdrawn)
     if @has(store, node) {
       entries[name] = node
       leftovers.add(name)
@@ -567,8 +568,12 @@ fn Tree.update(edit self, edit store: Store, parent: FolderId, node: Node, entry
     return node
   }
 
+  // A folder that was set aside only shares a name with the entry, which replaces none of its
+  // files.
+  is_set_aside =
+    node is :folder(folder) and @folders[folder].path != join(@folders[parent].path, entry.name())
   was_pinned = node is :file(id) and store.files[id].is_pinned
-  @retire(edit store, node)
+  @retire(edit store, node, if is_set_aside { :withdrawn } else { :replaced })
   if @has(store, node) { return node }
 
   placeholder = @add(edit store, parent, entry)
@@ -592,7 +597,7 @@ fn Tree.is_same(self, store: Store, parent: FolderId, node: Node, entry: Entry) 
 
 // Removes what's at or below a node, apart from the files that the student relies on and the
 // folders that lead to them.
-fn Tree.retire(edit self, edit store: Store, node: Node) {
+fn Tree.retire(edit self, edit store: Store, node: Node, removal: Removal) {
   proved require @has_good_entries(store) and @has(store, node) and Int(@parent(node)) >= 0
   claim keeps_notes_and_editions(old store, store)
   claim every id, file in old store.files { file.notes.is_empty() or store.files.has(id) }
@@ -613,7 +618,7 @@ fn Tree.retire(edit self, edit store: Store, node: Node) {
       if (old store).files.has(other) { store.files.has(other) or files[..at].has(other) }
     }
 
-    store.retire(id)
+    store.retire(id, removal)
   }
 
   for at, id in reverse folders {
