@@ -2,7 +2,7 @@ import course { Course, Edition, Piece }
 import lessons { Download, Handle, Link, Problem, Volume }
 import sim
 import tasks
-import ./sample { audio, plenty, sample_course }
+import ./sample { audio, plenty, sample_course, welcome_edition }
 
 with Course = sample_course()
 
@@ -33,7 +33,7 @@ test "a piece that arrives after its edition was replaced is refused" {
 }
 
 test "a download from an earlier volume isn't stored in some other lesson" {
-  edition = Edition { tag: "1", size: 9 }
+  edition = welcome_edition()
   var earlier = Volume.new(plenty), volume = Volume.new(plenty)
   download = earlier.next_download(earlier.open("welcome.txt"), 0, 9) else panic("it's missing")
 

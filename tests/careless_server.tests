@@ -3,13 +3,13 @@
 import course { Course, Edition, Entry, Piece, Request }
 import lessons { Handle, Link, Problem, Volume }
 import sim
-import ./sample { sample_course }
+import ./sample { sample_course, welcome_edition }
 
 with Course = sample_course()
 
 test "a request for bytes outside a file is answered, and doesn't panic" {
   (start, end) = each((0, 10), (10, 11), (5, 4), (0, 1 << 56))
-  edition = Edition { tag: "1", size: 9 }
+  edition = welcome_edition()
   expect Course.fetch(Request { path: "welcome.txt", edition, start, end }) is :gone
   expect Course.bytes_sent == 0
 }

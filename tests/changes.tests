@@ -3,7 +3,7 @@
 import course { Course, Edition, Piece }
 import lessons { Restored, Volume }
 import ./sample {
-  after_a_day, book_course, book_size, names_in, pairs, pattern, restored, with_answer,
+  after_a_day, book_course, book_size, edition_in, names_in, pairs, pattern, restored, with_answer,
 }
 
 with Course = book_course()
@@ -119,7 +119,7 @@ test "changes don't fit a save that differs in just one downloaded byte" {
   (a, b, _) = three_parts()
   var other = with_answer(1 << 20), bytes = pattern(8192)
   bytes[5000] = 0
-  edition = Edition { tag: "2", size: 8192 }
+  edition = edition_in(book_course(), "u", "audio")
   Course.fetch.answer_next(:sent(Piece { edition, start: 0, bytes }))
   other.pin(other.open("u/audio"))
   expect Volume.restore(other.save() + b, 1 << 20) fails :bad_save(at) and at == a.size

@@ -1,6 +1,6 @@
 import course { Course, Edition, Piece, Request }
 import lessons { Volume }
-import ./sample { names_in, plenty, sample_course, text_at }
+import ./sample { names_in, plenty, sample_course, text_at, welcome_edition }
 
 with Course = sample_course()
 
@@ -21,7 +21,7 @@ test "a refresh swaps in a new edition whole, and a reader of the old one is tol
 test "a file whose size has changed is a new edition, even if its tag hasn't" {
   var volume = Volume.new(plenty)
   welcome = volume.open("welcome.txt")
-  Course.list.answer_next(:listed([:file("welcome.txt", Edition { tag: "1", size: 4 })]))
+  Course.list.answer_next(:listed([:file("welcome.txt", Edition { ..welcome_edition(), size: 4 })]))
   volume.refresh(volume.open(""))
   expect volume.status(welcome) fails :stale_handle
 }
@@ -201,7 +201,7 @@ test "a file that was set aside doesn't pass for one that's published under its 
   volume.set_aside(top, "welcome.txt", "mine.txt")
 
   // A tag only tells the editions of one file apart, so another file may have the same one.
-  Course.list.answer_next(:listed([:file("mine.txt", Edition { tag: "1", size: 9 })]))
+  Course.list.answer_next(:listed([:file("mine.txt", welcome_edition())]))
   volume.refresh(top)
   expect volume.open("mine.txt") == welcome and volume.status(welcome).outdated_files == 1
 }

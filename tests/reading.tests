@@ -1,10 +1,8 @@
 import course { Course, Edition, Piece }
 import lessons { Link, Volume }
-import ./sample { audio, pairs, pattern, plenty, requested, sample_course }
+import ./sample { audio, pairs, pattern, plenty, requested, sample_course, welcome_edition }
 
 with Course = sample_course()
-
-const welcome = Edition { tag: "1", size: 9 }
 
 test "a read fetches just what's missing" {
   var volume = Volume.new(plenty)
@@ -55,7 +53,12 @@ test "offline, what's here can be read, and what's missing is an error" {
 test "a read goes on from a short piece, and keeps it if the connection drops" {
   var volume = Volume.new(plenty)
   file = volume.open("welcome.txt")
-  Course.fetch.answer_next(:sent(Piece { edition: welcome, start: 0, bytes: "Bie".bytes }))
+  Course.fetch.answer_next(:sent(Piece {
+    edition: welcome_edition(),
+    start: 0,
+    bytes: "Bie".bytes,
+  }))
+
   Course.fetch.answer_next(:timed_out)
   expect volume.read(file, 0, 9) fails :interrupted
   expect volume.read(file, 0, 9) == "Bienvenue"
@@ -66,7 +69,7 @@ test "a piece that's empty, too long or from somewhere else is refused" {
   var volume = Volume.new(plenty)
   file = volume.open("welcome.txt")
   (start, text) = each((2, ""), (2, "enve"), (0, "Bie"), (3, "nv"))
-  Course.fetch.answer_next(:sent(Piece { edition: welcome, start, bytes: text.bytes }))
+  Course.fetch.answer_next(:sent(Piece { edition: welcome_edition(), start, bytes: text.bytes }))
   expect volume.read(file, 2, 3) fails :bad_reply
   expect volume.present(file).is_empty()
 }

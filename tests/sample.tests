@@ -1,6 +1,6 @@
 // The courses that most of the tests use.
 
-import course { Course }
+import course { Course, Edition }
 import lessons { Span, Volume }
 import memory_course { MemoryCourse }
 
@@ -56,6 +56,17 @@ pub fn pairs(spans: [Span]) -> List<(Size, Size)> { spans.map(span => (span.star
 pub fn requested() -> List<(Size, Size)> {
   Course.fetch.calls.map(call => (call.args.request.start, call.args.request.end))
 }
+
+// Returns the edition that a MemoryCourse gives a file.
+pub fn edition_in(take course: MemoryCourse, folder: Str, name: Str) -> Edition {
+  :listed(entries) =
+    (with Course = edit course { Course.list(folder) }) else panic("no such folder")
+  some(:file(_, edition)) =
+    entries.first_where(entry => entry.name() == name) else panic("no such file")
+  edition
+}
+
+pub fn welcome_edition() -> Edition { edition_in(sample_course(), "", "welcome.txt") }
 
 pub fn fetched_paths() -> List<Text> { Course.fetch.calls.map(call => call.args.request.path) }
 
