@@ -1,6 +1,7 @@
 import course { Course }
 import lessons { Volume }
-import ./sample { plenty, sample_course, text_at }
+import memory_course { MemoryCourse }
+import ./sample { pairs, plenty, requested, restored, sample_course, text_at }
 
 with Course = sample_course()
 
@@ -43,4 +44,40 @@ test "whatever is published, every file can be read unless a folder has its name
     if latest.any((other, _) => other.starts_with("{path}/")) { continue }
     expect text_at(edit volume, path) == text
   }
+}
+
+// Returns a restored volume with the start of w, which it read from another MemoryCourse.
+fn from_an_earlier_run() -> Volume {
+  var earlier = MemoryCourse.new(), volume = Volume.new(plenty)
+  earlier.publish("w", "Je ____ Anna.")
+  with Course = edit earlier { volume.fetch(volume.open("w"), 0, 7) }
+  restored(volume.save())
+}
+
+test "a file that was revised between two runs isn't mixed" with Course = MemoryCourse.new() {
+  var volume = from_an_earlier_run()
+  Course.publish("w", "Tu ____ Marc?")
+  volume.refresh(volume.open(""))
+  volume.pin(volume.open("w"))
+  expect text_at(edit volume, "w") == "Tu ____ Marc?"
+}
+
+test "a file that's the same in the next run keeps its bytes" with Course = MemoryCourse.new() {
+  var volume = from_an_earlier_run()
+  Course.publish("other", "autre")
+  Course.publish("w", "Je ____ Anna.")
+  volume.refresh(volume.open(""))
+  file = volume.open("w")
+  expect pairs(volume.present(file)) == [(0, 7)]
+
+  volume.pin(file)
+  expect requested().last() == (7, 13) and Course.bytes_sent == 6
+}
+
+test "publishing the same bytes again makes no new edition" {
+  var volume = Volume.new(plenty)
+  welcome = volume.open("welcome.txt")
+  Course.publish("welcome.txt", "Bienvenue")
+  volume.refresh(volume.open(""))
+  expect volume.read(welcome, 0, 9) == "Bienvenue"
 }
