@@ -1,7 +1,7 @@
-import course { Course }
+import course { Course, Edition }
 import lessons { Volume }
 import memory_course { MemoryCourse }
-import ./sample { pairs, plenty, requested, restored, sample_course, text_at }
+import ./sample { edition_in, pairs, pattern, plenty, requested, restored, sample_course, text_at }
 
 with Course = sample_course()
 
@@ -80,4 +80,46 @@ test "publishing the same bytes again makes no new edition" {
   Course.publish("welcome.txt", "Bienvenue")
   volume.refresh(volume.open(""))
   expect volume.read(welcome, 0, 9) == "Bienvenue"
+}
+
+// There are few of these, so that two are often the same, or differ in just one byte.
+data Draft { is_long: Bool, change: Change }
+type Change = nothing | first_byte | middle_byte | last_byte
+
+fn Draft.bytes(self) -> List<u8> {
+  var bytes = pattern(if @is_long { 10_000 } else { 3 })
+  match @change {
+    :nothing => {}
+    :first_byte => bytes[0] = 0
+    :middle_byte => bytes[bytes.size / 2] = 0
+    :last_byte => bytes[bytes.size - 1] = 0
+  }
+
+  bytes
+}
+
+type Lesson = a | b
+type Action = publish(Lesson, Draft) | withdraw(Lesson)
+
+// A run makes a new MemoryCourse, and ends by publishing a draft.
+data Run { earlier: List<Action>, lesson: Lesson, draft: Draft }
+
+fn Run.edition(self) -> Edition {
+  var course = MemoryCourse.new()
+  for action in @earlier {
+    match action {
+      :publish(lesson, draft) => course.publish(lesson.name, draft.bytes())
+      :withdraw(lesson) => course.withdraw(lesson.name)
+    }
+  }
+
+  course.publish(@lesson.name, @draft.bytes())
+  edition_in(course, "", @lesson.name)
+}
+
+test "two editions are the same just when their bytes are, in any two runs" (
+  first: Run,
+  second: Run,
+) {
+  expect (first.edition() == second.edition()) == (first.draft.bytes() == second.draft.bytes())
 }
