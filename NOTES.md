@@ -14,7 +14,7 @@
 3. I never download bytes that I've already replaced, unless I've since erased that note.
 4. A lesson that's marked ready offline has all of its bytes here, and so has every file below a
    folder that's marked ready, apart from the leftovers below it and what's inside them.
-5. One file never mixes two of the tutor's editions.
+5. One file never mixes two of the tutor's editions, even from one run to the next.
 6. Two gaps share a request only when that's cheaper than asking for them separately.
 7. The course never takes more space than I gave it.
 8. No size, listing or piece from the server makes the volume panic.

@@ -36,7 +36,12 @@ fn main() {
 `stet run demo/main.stet` follows a student through a week. For a real server, provide the two
 operations of the port in course.stet, as memory_course.stet does. Each edition of a file needs a tag
 of its own, such as an ETag, and each piece has to carry the tag and the file's size that the server
-sent with it.
+sent with it. Tags are saved, so one mustn't come to mean other bytes in a later run.
+
+A `MemoryCourse`'s tag is the SHA-256 of the file, so publishing the same bytes again makes no new edition.
+The chance that two editions of the same size are taken for one is about 1 in 2^256, and nobody knows
+how to make such a pair. A save from when its tags were 1, 2 and so on still restores, but a `MemoryCourse`
+no longer has those editions, so their missing bytes are `:gone`, and a refresh takes each file as revised.
 
 | Call | What it does | May call the server |
 |-|-|-|

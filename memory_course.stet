@@ -4,6 +4,8 @@ pub module
 
 must only panic explicitly
 
+import codec
+import sha256
 import ./course { Course, Edition, Entry, Piece, Request }
 import ./volume/problem
 import ./volume/remote
@@ -14,7 +16,6 @@ type Published { edition: Edition, bytes: List<u8> }
 
 pub shared type MemoryCourse {
   files: Map<Text, Published> = Map(),
-  editions: Int = 0,
   pub is_online: Bool = true,
   pub readonly requests: Int = 0,
   pub readonly bytes_sent: Int = 0,
@@ -22,14 +23,14 @@ pub shared type MemoryCourse {
 
 pub fn MemoryCourse.new() -> MemoryCourse { MemoryCourse {} }
 
-// Adds a file, or a new edition of one. A folder exists for as long as it has a file, and hides
-// any file of the same name.
+// Adds a file, or a new edition of one if its bytes differ. A folder exists for as long as it has a
+// file, and hides any file of the same name.
 pub fn MemoryCourse.publish(edit self, path: Str, bytes: [u8]) fails Problem {
   tidy_path = without_extra_slashes(path)
   if not tidy_path.split('/').all(name => remote.is_name(name)) { fail :bad_name }
 
-  @editions += 1
-  edition = Edition { tag: "{@editions}", size: bytes.size }
+  // Saves outlive a MemoryCourse, so a tag has to mean the same bytes in every run.
+  edition = Edition { tag: codec.hex(sha256.sha256(bytes)), size: bytes.size }
   @files[tidy_path] = Published { edition, bytes }
 }
 

@@ -59,7 +59,7 @@ type Steps = List<Step> where it.size <= 24
 type Cell = missing | fetched | note(u8)
 
 data ModelFile {
-  edition: Int,
+  edition: Int,  // This seeds its bytes. Empty files are one edition, whatever their numbers.
   original: List<u8>,
   cells: List<Cell>,
   is_pinned: Bool = false,
@@ -120,7 +120,8 @@ fn Model.blocks_for(self, pick: Int, start: Int, end: Int) -> Int {
 }
 
 fn Model.is_gone(self, pick: Int, start: Int, end: Int) -> Bool {
-  @files[pick].edition != @published[pick].edition and @files[pick].cells[start..end].has(:missing)
+  @files[pick].original != @published[pick].original
+    and @files[pick].cells[start..end].has(:missing)
 }
 
 fn expect_worth_requesting(cells: [Cell]) {
@@ -335,8 +336,9 @@ fn take_step(edit volume: Volume, edit model: Model, step: Step) {
       volume.refresh(volume.open(""))
       for pick, latest in model.published {
         edit file = model.files[pick]
-        if file.edition == latest.edition { continue }
-        if file.has_notes() or file.is_ready() {
+        if file.original == latest.original {
+          file.is_outdated = false
+        } else if file.has_notes() or file.is_ready() {
           file.is_outdated = true
         } else {
           file = ModelFile { ..latest, is_pinned: file.is_pinned }
