@@ -84,7 +84,7 @@ no limit. Placeholders take memory but no capacity, so a server that lists enoug
 
 ## Keeping a volume from one day to the next
 The volume uses no files, so your program stores what it returns. This one goes on from where it last
-stopped, even with no connection.
+stopped, even with no connection. It's also in saver/, with its tests.
 
 ```stet
 import io
@@ -104,7 +104,10 @@ fn load() -> Volume {
   Restored { volume, used, lost } = Volume.restore(io.read("course.save"), capacity)
   var file = io.open_appender("course.save")
   file.cut_to(used)  // The battery may have died during an append.
-  if lost > 0 { Console.print("{lost} damaged bytes will have to be downloaded again.") }
+  if lost > 0 {
+    Console.print("{lost} damaged bytes will have to be downloaded again.")
+  }
+
   volume
 }
 
@@ -120,7 +123,7 @@ fn main() {
 
   var volume = load()
   with Course = edit server {
-    workbook = volume.open("unit-1/workbook.txt")  // Handles don't carry over.
+    workbook = volume.open("unit-1/workbook.txt")              // Handles don't carry over.
     Console.print(volume.read(workbook, 0, 100).utf8_lossy())  // Next time, it has "suis".
     volume.write(workbook, 3, "suis")
     keep(edit volume)

@@ -1,0 +1,22 @@
+// Runs the program on a simulated machine.
+
+import server/scenarios { CommandResult, run_command }
+
+const readme: Str = embed "../README.md"
+const source: Str = embed "main.stet"
+
+test "README.md prints this program, apart from its imports" {
+  expect source.cut_text("const capacity").1 is some(rest) and readme.contains("{rest}```")
+}
+
+fn on_a_machine(scene: fn()) { scenarios.run(main, autostart: false, scene) }
+
+const blank = CommandResult { stdout: "Je ____ Anna.\n" }
+const answered = CommandResult { stdout: "Je suis Anna.\n" }
+
+test "each run goes on from where the last one stopped" with scenarios {
+  on_a_machine(() => {
+    expect run_command("") == blank
+    for _ in 0..2 { expect run_command("") == answered }
+  })
+}
