@@ -1,6 +1,6 @@
 // Runs the program on a simulated machine.
 
-import server/scenarios { CommandResult, run_command }
+import server/scenarios { CommandResult, run_command, set_disk_fault, start_command }
 
 const readme: Str = embed "../README.md"
 const source: Str = embed "main.stet"
@@ -18,5 +18,15 @@ test "each run goes on from where the last one stopped" with scenarios {
   on_a_machine(() => {
     expect run_command("") == blank
     for _ in 0..2 { expect run_command("") == answered }
+  })
+}
+
+test "two runs that start at once leave a save that the next can load" with scenarios {
+  has_save = each(false, true)
+  on_a_machine(() => {
+    if has_save { expect run_command("") == blank }
+    set_disk_fault(:slow(10ms))
+    for run in [start_command(""), start_command("")] { expect run.wait_for_exit(1m) == 0 }
+    expect run_command("") == answered
   })
 }
