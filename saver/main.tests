@@ -30,3 +30,11 @@ test "two runs that start at once leave a save that the next can load" with scen
     expect run_command("") == answered
   })
 }
+
+test "however two runs overlap, it's as if one came after the other" with scenarios {
+  has_save = each(false, true)
+  on_a_machine(() => {
+    if has_save { expect run_command("") == blank }
+    scenarios.check_concurrent("", "")
+  })
+}
