@@ -118,6 +118,10 @@ fn keep(edit volume: Volume) {
 }
 
 fn main() {
+  // Another run waits here until this one has ended, or been killed. The lock is on the save's
+  // folder, since a whole save puts a new file in the old one's place.
+  _lock = io.lock("./")
+
   var server = MemoryCourse.new()
   server.publish("unit-1/workbook.txt", "Je ____ Anna.")
 
@@ -130,6 +134,10 @@ fn main() {
   }
 }
 ```
+
+**Only one run may use a save at a time.** Otherwise each would append a part that follows the same one,
+and the second would be out of place. So hold a lock from before you read the save until the run ends.
+This program's lock is on its folder, which on a network drive may not keep out other machines.
 
 What either save returns is a *part*, unless it's empty. Each part is only returned once, so if you
 fail to store one, replace your copy with a whole save before you append any more.

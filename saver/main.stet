@@ -31,6 +31,10 @@ fn keep(edit volume: Volume) {
 }
 
 fn main() {
+  // Another run waits here until this one has ended, or been killed. The lock is on the save's
+  // folder, since a whole save puts a new file in the old one's place.
+  _lock = io.lock("./")
+
   var server = MemoryCourse.new()
   server.publish("unit-1/workbook.txt", "Je ____ Anna.")
 

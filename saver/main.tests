@@ -38,3 +38,18 @@ test "however two runs overlap, it's as if one came after the other" with scenar
     scenarios.check_concurrent("", "")
   })
 }
+
+test "a run that's killed doesn't hold up one that has waited for it" with scenarios {
+  on_a_machine(() => {
+    expect run_command("") == blank
+    set_disk_fault(:stalled("course.save"))
+    first = start_command("")
+    scenarios.wait(1s)
+    second = start_command("")
+    scenarios.wait(1m)
+
+    first.signal(:kill)
+    set_disk_fault(:ok)
+    expect second.wait_for_exit(1s) == 0 and second.stdout() == answered.stdout
+  })
+}
