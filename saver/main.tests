@@ -1,6 +1,8 @@
 // Runs the program on a simulated machine.
 
-import server/scenarios { CommandResult, run_command, set_disk_fault, start_command }
+import server/scenarios {
+  CommandResult, read_file_bytes, run_command, set_disk_fault, start_command, write_file,
+}
 
 const readme: Str = embed "../README.md"
 const source: Str = embed "main.stet"
@@ -13,6 +15,11 @@ fn on_a_machine(scene: fn()) { scenarios.run(main, autostart: false, scene) }
 
 const blank = CommandResult { stdout: "Je ____ Anna.\n" }
 const answered = CommandResult { stdout: "Je suis Anna.\n" }
+
+const refused = CommandResult {
+  exit_code: 1,
+  stderr: "error: the part of the save that starts at byte 0 is damaged or out of place\n",
+}
 
 test "each run goes on from where the last one stopped" with scenarios {
   on_a_machine(() => {
@@ -51,5 +58,40 @@ test "a run that's killed doesn't hold up one that has waited for it" with scena
     first.signal(:kill)
     set_disk_fault(:ok)
     expect second.wait_for_exit(1s) == 0 and second.stdout() == answered.stdout
+  })
+}
+
+fn save() -> List<u8> { read_file_bytes("course.save") else panic("a run has saved") }
+
+fn zeros(size: Size) -> List<u8> { List.filled(size, u8(0)) }
+
+// Returns what each file of bytes that were set aside holds.
+fn set_aside() -> List<List<u8>> {
+  var files = List<List<u8>>()
+  while read_file_bytes("course.aside-{files.size + 1}") is some(bytes) { files.push(bytes) }
+  files
+}
+
+fn notice(size: Size, number: Size) -> Text {
+  "Set {size} bytes aside in course.aside-{number}, since they couldn't be restored. "
+    + "Notes may be among them.\n"
+}
+
+test "zeros after a save are set aside, but a save with a bad start is left alone" with scenarios {
+  on_a_machine(() => {
+    expect run_command("") == blank
+    write_file("course.save", save() + zeros(4096))
+    expect run_command("") == CommandResult { stdout: notice(4096, 1) + answered.stdout }
+    expect run_command("") == answered
+
+    write_file("course.save", save() + zeros(10))
+    expect run_command("") == CommandResult { stdout: notice(10, 2) + answered.stdout }
+    expect set_aside() == [zeros(4096), zeros(10)]
+
+    var bad = save()
+    bad[0] ^= 1
+    write_file("course.save", bad)
+    expect run_command("") == refused
+    expect save() == bad and set_aside() == [zeros(4096), zeros(10)]
   })
 }
