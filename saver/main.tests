@@ -95,3 +95,80 @@ test "zeros after a save are set aside, but a save with a bad start is left alon
     expect save() == bad and set_aside() == [zeros(4096), zeros(10)]
   })
 }
+
+type Damage = zeros_added(u8) | junk_added(List<u8>) | cut(u16) | flipped(u16) | doubled
+
+fn Damage.done_to(self, take bytes: List<u8>) -> List<u8> {
+  match self {
+    :zeros_added(size) => bytes += zeros(size)
+    :junk_added(junk) => bytes += junk
+    :cut(size) => bytes.truncate(bytes.size - size % (bytes.size + 1))
+    :flipped(from_end) => bytes[bytes.size - 1 - from_end % bytes.size] ^= 1
+    :doubled => bytes += copy bytes
+  }
+
+  bytes
+}
+
+// Tries every length, and returns the longest start of these bytes that restores as it is.
+fn longest_good_start(bytes: [u8]) -> Restored? {
+  for size in reverse 0..=bytes.size {
+    restored = Volume.restore(bytes[..size], capacity) catch _ { continue }
+    if restored.used == size { return restored }
+  }
+
+  none
+}
+
+type Damages = List<Damage> where it.size <= 4
+
+test "whatever befalls a save, a run goes on from what's good and loses none of the rest" (
+  damages: Damages,
+) with scenarios {
+  var empty = Volume.new(capacity)
+  empty_size = empty.save().size
+  on_a_machine(() => {
+    expect run_command("") == blank
+    var cuts = List<List<u8>>()
+    for damage in damages {
+      bytes = damage.done_to(save())
+      write_file("course.save", bytes)
+      Restored { used, lost, .. } = longest_good_start(bytes) else {
+        expect run_command("") == refused
+        expect save() == bytes and set_aside() == cuts
+        return
+      }
+
+      var stdout = ""
+      if used < bytes.size {
+        cuts.push(bytes[used..])
+        stdout += notice(bytes.size - used, cuts.size)
+      }
+
+      if lost > 0 {
+        stdout += "{lost} damaged bytes will have to be downloaded again.\n"
+      }
+
+      stdout += if used == empty_size { blank.stdout } else { answered.stdout }
+      expect run_command("") == CommandResult { stdout }
+      expect save().starts_with(bytes[..used]) and set_aside() == cuts
+    }
+
+    expect run_command("") == answered
+  })
+}
+
+test "whatever fails, no byte is cut before it's been stored and reported" with scenarios {
+  on_a_machine(() => {
+    expect run_command("") == blank
+    good = save()
+    write_file("course.save", good + zeros(100))
+    run = simulate(() => run_command(""))
+    scenarios.power_loss()
+    if save() != good + zeros(100) {
+      expect set_aside() == [zeros(100)] and run.stdout.starts_with(notice(100, 1))
+    }
+
+    expect run_command("").stdout.ends_with(answered.stdout)
+  })
+}
