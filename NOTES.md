@@ -94,6 +94,8 @@
 - A `MemoryCourse` answers `:gone` to a request for bytes outside the file. It refuses to publish a
   path that's empty or has `.` or `..` as a name. If a file and a folder share a name, it lists the
   folder.
+- If README.md's saving program is stopped after it has stored bytes aside and before it has cut them from
+  the save, its next run stores them again, in another file. If it can't store or report them, it cuts nothing.
 - A whole save's size follows what's present and the entries that are known. The size of the changes
   follows what has changed, and one short note takes under 16 KiB. Neither save changes the answer of
   any call but those two.

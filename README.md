@@ -94,6 +94,30 @@ import tutor/lessons/memory_course { MemoryCourse }
 
 const capacity = 64 << 20
 
+// Restores the parts that come before the first bad one, and fails if there are none.
+fn restore_start(bytes: [u8]) -> Restored {
+  var end = bytes.size
+  loop {
+    return Volume.restore(bytes[..end], capacity) catch problem {
+      :bad_save(at) = problem else fail problem
+      if at == 0 { fail problem }
+      end = at
+      continue
+    }
+  }
+}
+
+// Stores bytes in a new file, and says so at once, in case this run goes no further.
+fn store_aside(bytes: [u8]) {
+  var number = 1
+  while io.exists("course.aside-{number}") { number += 1 }
+  io.save_new("course.aside-{number}", bytes)
+  io.write_stdout(
+    "Set {bytes.size} bytes aside in course.aside-{number}, "
+      + "since they couldn't be restored. Notes may be among them.\n"
+  )
+}
+
 fn load() -> Volume {
   if not io.exists("course.save") {
     var volume = Volume.new(capacity)
@@ -101,9 +125,14 @@ fn load() -> Volume {
     return volume
   }
 
-  Restored { volume, used, lost } = Volume.restore(io.read("course.save"), capacity)
-  var file = io.open_appender("course.save")
-  file.cut_to(used)  // The battery may have died during an append.
+  bytes = io.read("course.save")
+  Restored { volume, used, lost } = restore_start(bytes)
+  if used < bytes.size {  // The rest is damaged, or the battery died during an append.
+    store_aside(bytes[used..])
+    var file = io.open_appender("course.save")
+    file.cut_to(used)
+  }
+
   if lost > 0 {
     Console.print("{lost} damaged bytes will have to be downloaded again.")
   }
@@ -139,6 +168,10 @@ fn main() {
 and the second would be out of place. So hold a lock from before you read the save until the run ends.
 This program's lock is on its folder, which on a network drive may not keep out other machines.
 
+If the save has a bad part or an unfinished one, the program goes on from the bytes before it. It first
+stores the rest in a new file, course.aside-1, -2 and so on, and tells you. It never removes those files.
+If nothing can be restored, it fails and changes nothing.
+
 What either save returns is a *part*, unless it's empty. Each part is only returned once, so if you
 fail to store one, replace your copy with a whole save before you append any more.
 
@@ -146,13 +179,15 @@ fail to store one, replace your copy with a whole save before you append any mor
 erased or written over, and files that a refresh removed. So now and then, do
 `io.save(path, volume.save())`.
 
-- If the bytes end inside a later part, all of that part is ignored. Cut your copy to `used`.
+- If the bytes end inside a later part, all of that part is ignored. Store the bytes from `used` on
+  somewhere else, since notes may be among them, and then cut your copy there.
 - A damaged downloaded byte costs at most the downloaded bytes of its 4 KiB block. They become missing,
   and `lost` counts them. The notes and the pin stay, and pinning again fetches them. But if the server
   has dropped that edition, they can't be fetched, and a refresh then removes the rest of the file too,
   unless it has notes, or is withdrawn and pinned.
 - Any other damage, or a part that's out of place, fails with `:bad_save(at)`. Unless `at` is 0, you
-  can restore the bytes before it, and cut your copy there, at the cost of all that came later.
+  can restore the bytes before it, at the cost of all that came later. Store and cut the rest in the
+  same way.
 
 **What could go unnoticed.** Every byte is under a CRC-64, so one changed byte never passes for good
 data. But these can:

@@ -7,6 +7,30 @@ import memory_course { MemoryCourse }
 
 const capacity = 64 << 20
 
+// Restores the parts that come before the first bad one, and fails if there are none.
+fn restore_start(bytes: [u8]) -> Restored {
+  var end = bytes.size
+  loop {
+    return Volume.restore(bytes[..end], capacity) catch problem {
+      :bad_save(at) = problem else fail problem
+      if at == 0 { fail problem }
+      end = at
+      continue
+    }
+  }
+}
+
+// Stores bytes in a new file, and says so at once, in case this run goes no further.
+fn store_aside(bytes: [u8]) {
+  var number = 1
+  while io.exists("course.aside-{number}") { number += 1 }
+  io.save_new("course.aside-{number}", bytes)
+  io.write_stdout(
+    "Set {bytes.size} bytes aside in course.aside-{number}, "
+      + "since they couldn't be restored. Notes may be among them.\n"
+  )
+}
+
 fn load() -> Volume {
   if not io.exists("course.save") {
     var volume = Volume.new(capacity)
@@ -14,9 +38,14 @@ fn load() -> Volume {
     return volume
   }
 
-  Restored { volume, used, lost } = Volume.restore(io.read("course.save"), capacity)
-  var file = io.open_appender("course.save")
-  file.cut_to(used)  // The battery may have died during an append.
+  bytes = io.read("course.save")
+  Restored { volume, used, lost } = restore_start(bytes)
+  if used < bytes.size {  // The rest is damaged, or the battery died during an append.
+    store_aside(bytes[used..])
+    var file = io.open_appender("course.save")
+    file.cut_to(used)
+  }
+
   if lost > 0 {
     Console.print("{lost} damaged bytes will have to be downloaded again.")
   }
