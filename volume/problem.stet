@@ -13,6 +13,7 @@ pub type Problem =
   | name_taken
   | too_large
   | too_deep(Text)  // This folder's path has more than 64 names, so it's never listed.
+  | too_many_folders  // A pin would cover more than 10,000.
   | no_space(Int)   // This many more bytes would have to be free.
   | gone(Text)      // The server no longer has this path, or not at the edition that's here.
   | bad_reply
@@ -35,6 +36,7 @@ Problem is Shown {
       :name_taken => "that name is in use"
       :too_large => "that's more bytes than can be counted"
       :too_deep(path) => "/{path} is nested too deeply to be listed"
+      :too_many_folders => "one pin can't cover more than 10,000 folders"
       :no_space(short) => "the volume needs {short} more bytes of free space"
       :gone(path) => "the server has changed or removed /{path}"
       :bad_reply => "the server's reply doesn't fit what was asked"
