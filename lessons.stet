@@ -333,6 +333,7 @@ pub fn Volume.erase(edit self, file: Handle, at: Size, size: Size) -> Int fails 
 pub fn Volume.pin(edit self, handle: Handle) fails Problem uses Course {
   claim before Store.fetch(link: used) { used == old @link }
   claim before Store.pin(_) { remote.only_gone_so_far() }
+  claim Course.list.calls.size <= 10_000
 
   node = @node(handle)
   @tree.visit_all(edit @store, node)
