@@ -27,6 +27,7 @@
 14. Erasing changes no byte outside its range, and no byte that I didn't write.
 15. What I've erased is never passed off as the tutor's text.
 16. No refresh takes a byte from a withdrawn lesson that's pinned or complete.
+17. Whatever the server lists, one pin asks for 10,000 listings at most.
 
 ## Other rules
 - A workbook with notes stays at its edition, even when it's set aside, since its notes would be in
@@ -49,6 +50,8 @@
 - Only the server's own "gone" is passed over. If a listing is unreachable, interrupted or bad, a pin or
   a refresh stops there with that failure, and the pin pins and downloads nothing.
 - A pin stops at the first folder that's too deep to list, and pins and downloads nothing.
+- A folder that's gone counts toward a pin's limit for as long as its parent has it. What a pin has listed
+  stays known even if it then fails, so after `:too_many_folders` the same pin fails with no request.
 - A refresh that meets a folder that's gone refreshes the others, and then fails. It leaves that folder
   as it is, since only its parent's listing can remove it.
 - Capacity only counts files' contents, in blocks of 4 KiB. A released file keeps each block that has

@@ -79,8 +79,13 @@ Use a handle only with the volume that it came from, since in another it may mea
 Offsets and sizes are `Size`s, so check a number from outside with `Size.of`, or the call may panic.
 
 A folder whose path has more than 64 names shows in its parent, but is never listed. A call that would
-list it fails with `:too_deep`, so a link to a parent can't keep a pin going. The number of entries has
-no limit. Placeholders take memory but no capacity, so a server that lists enough can use up the memory.
+list it fails with `:too_deep`, so a link to a parent can't keep a pin going.
+
+A pin may cover 10,000 folders at most. That counts the one that's pinned and all that are known below it,
+visited or not, apart from the leftovers below it and what's inside them. As soon as there are more, the
+pin stops listing, pins and downloads nothing, and fails with `:too_many_folders`. You can still pin the
+smaller folders inside it. Files have no such limit, and nor has any other call. Placeholders take memory
+but no capacity, so a server that lists enough can use up the memory.
 
 ## Keeping a volume from one day to the next
 The volume uses no files, so your program stores what it returns. This one goes on from where it last

@@ -326,10 +326,10 @@ pub fn Volume.erase(edit self, file: Handle, at: Size, size: Size) -> Int fails 
   @store.erase(id, span)
 }
 
-// Saves a file, or everything in a folder, for use offline. If that can't fit or is too deep,
-// nothing is pinned or downloaded. After any other failure, call it again to go on from where it
-// stopped. It passes over the leftovers below a folder, which are what's been set aside, and what a
-// refresh has kept though the server no longer lists its name.
+// Saves a file, or everything in a folder, for use offline. If that can't fit, is too deep or
+// covers more than 10,000 folders, nothing is pinned or downloaded. After any other failure, call
+// it again to go on from where it stopped. It passes over the leftovers below a folder, which are
+// what's been set aside, and what a refresh has kept though the server no longer lists its name.
 pub fn Volume.pin(edit self, handle: Handle) fails Problem uses Course {
   claim before Store.fetch(link: used) { used == old @link }
   claim before Store.pin(_) { remote.only_gone_so_far() }

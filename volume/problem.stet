@@ -12,10 +12,10 @@ pub type Problem =
   | bad_name
   | name_taken
   | too_large
-  | too_deep(Text)  // This folder's path has more than 64 names, so it's never listed.
+  | too_deep(Text)    // This folder's path has more than 64 names, so it's never listed.
   | too_many_folders  // A pin would cover more than 10,000.
-  | no_space(Int)   // This many more bytes would have to be free.
-  | gone(Text)      // The server no longer has this path, or not at the edition that's here.
+  | no_space(Int)     // This many more bytes would have to be free.
+  | gone(Text)        // The server no longer has this path, or not at the edition that's here.
   | bad_reply
   | unreachable
   | interrupted     // The wait for the server timed out or was canceled.

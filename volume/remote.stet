@@ -8,6 +8,7 @@ const max_names = 64
 
 pub fn list(path: Str) -> List<Entry> fails Problem {
   claim if succeeds { has_distinct_names(result) }
+  claim Course.list.calls.size <= 1
 
   // A path with 64 slashes has 65 names. Such a one is refused unasked, and no other is.
   claim before Course.list(asked) { asked == path and asked.count("/") < 64 }

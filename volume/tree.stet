@@ -2,7 +2,7 @@
 
 part tree_shape
 
-import ../course { Entry }
+import ../course { Course, Entry }
 import ./file { Removal }
 import ./problem { Problem }
 import ./remote
@@ -68,6 +68,9 @@ pub type Tree {
   }
 
 pub const top = FolderId(0)
+
+// Folders that link to each other have a vast number of paths, even within the limit on depth.
+const max_pinned_folders = 10_000
 
 // What has a name in a folder, if anything.
 pub spec fn Tree.entry(self, id: FolderId, name: Str) -> Node? {
@@ -213,6 +216,7 @@ pub fn Tree.visit(edit self, edit store: Store, id: FolderId) fails Problem {
   claim @adds_no_leftovers(old self)
   claim @spares_all(store, old self, old store)
   claim if (old @folders)[id].is_visited { succeeds and identical(self, old self) }
+  claim Course.list.calls.size <= 1
 
   if not @folders[id].is_visited { @merge(edit store, id, remote.list(@folders[id].path)) }
 }
@@ -298,13 +302,14 @@ pub fn Tree.set_aside(edit self, edit store: Store, id: FolderId, name: Str, new
 }
 
 // Visits every folder at or below a node, apart from the leftovers below it and the folders that
-// the server has dropped.
+// the server has dropped. It stops as soon as it knows of more than a pin may cover.
 pub fn Tree.visit_all(edit self, edit store: Store, top_node: Node) fails Problem {
   proved require @is_sound(store) and @has(store, top_node)
   claim keeps_notes_and_editions(old store, store)
   claim @is_sound(store)
   claim @adds_no_leftovers(old self)
   claim @has(store, top_node)
+  claim Course.list.calls.size <= 10_000
 
   // Only a folder that's gone is passed over. Any other failure of a listing ends the call.
   claim before remote.list(_) { remote.only_gone_so_far() }
@@ -312,25 +317,66 @@ pub fn Tree.visit_all(edit self, edit store: Store, top_node: Node) fails Proble
     problem is :gone(_) or (fails failure and failure == problem)
   }
 
-  var waiting: List<Node> = [top_node]
-  while waiting.pop() is some(node) {
+  :folder(first) = top_node else return
+  known = @covered_folders(store, first)
+  var waiting = List<FolderId>(), count = known.size
+  for at, id in reverse known {
+    invariant waiting.size <= known.size - at and every other in waiting { @folders.has(other) }
+
+    if not @folders[id].is_visited { waiting.push(id) }
+  }
+
+  while waiting.pop() is some(id) {
     invariant keeps_notes_and_editions(old store, store) and @is_sound(store)
     invariant @adds_no_leftovers(old self)
-    invariant @has(store, top_node) and every other in waiting { @has(store, other) }
+    invariant @has(store, top_node) and every other in waiting { @has(store, :folder(other)) }
+    invariant Course.list.calls.size + waiting.size <= count <= max_pinned_folders
 
-    :folder(id) = node else continue
     @visit(edit store, id) catch :gone(_) { continue }
-
-    // Without this step, the proof only passes after a long search.
-    prove every name, child in @folders[id].entries {
-      @entry(id, name) == child and @has(store, child)
-    }
-
-    folder = @folders[id]
-    for name, child in folder.entries {
-      if not folder.leftovers.has(name) { waiting.push(child) }
-    }
+    inside = @subfolders(store, id)
+    count += inside.size
+    if count > max_pinned_folders { fail :too_many_folders }
+    waiting.append(inside)
   }
+}
+
+// Returns the known folders that a pin of this one covers, depth first.
+fn Tree.covered_folders(self, store: Store, first: FolderId) -> List<FolderId> fails Problem {
+  proved require @has_good_entries(store) and @folders.has(first)
+  claim if succeeds {
+    result.size <= max_pinned_folders and every id in result { @folders.has(id) }
+  }
+
+  var found = List<FolderId>(), waiting: List<FolderId> = [first]
+  while waiting.pop() is some(id) {
+    invariant found.size <= max_pinned_folders
+    invariant every other in found { @folders.has(other) }
+    invariant every other in waiting { @folders.has(other) }
+    decreases max_pinned_folders - found.size
+
+    if found.size == max_pinned_folders { fail :too_many_folders }
+    found.push(id)
+    waiting.append(@subfolders(store, id))
+  }
+
+  found
+}
+
+// Returns the folders in a folder, apart from its leftovers.
+fn Tree.subfolders(self, store: Store, id: FolderId) -> List<FolderId> {
+  proved require @has_good_entries(store) and @folders.has(id)
+  claim every inside in result { @folders.has(inside) }
+
+  folder = @folders[id]
+  var found = List<FolderId>()
+  for name, child in folder.entries {
+    invariant every inside in found { @folders.has(inside) }
+
+    prove @entry(id, name) == child
+    if child is :folder(inside) and not folder.leftovers.has(name) { found.push(inside) }
+  }
+
+  found
 }
 
 // Returns what's known to be at or below a node, without calling the server.
