@@ -230,6 +230,9 @@ Space and offline use:
   leaves out placeholders, the record of which bytes are present, and pieces on their way.
 - No release takes a byte from a pinned file. Nor does one take a byte from a file with notes, unless
   it's given that file's own handle.
+- When a refresh clears away a file or a folder whose name the server no longer lists, that takes no byte
+  from a file that's pinned or complete. That nothing else in a refresh takes one from a withdrawn
+  file is only tested.
 - A file that's marked ready offline has all of its bytes, though its edition may be outdated.
 - If a folder is marked ready offline, every file below it has all of its bytes, and every folder there
   has been visited. That leaves out its leftovers and what's inside them. It's only tested that a
@@ -247,6 +250,8 @@ Calls to the server:
   note, and the request still fits. That the volume sends the request as it was planned is only tested.
 - The server is never asked to list a path of more than 64 names, and no shorter one is refused as
   too deep.
+- Whatever the server lists, one pin asks for 10,000 listings at most. That it fails just when it covers
+  more than 10,000 folders is only tested.
 - A listing only counts as gone if the server said so. After one fails in any other way, a pin or a
   refresh lists no more folders, and the pin doesn't go on to pin or download. That the caller is told
   the right problem is only tested.
@@ -281,13 +286,16 @@ not end, but they're proved to.
   through a save and a restore. They're compared with that model too.
 - What a refresh or setting aside keeps, replaces and counts as outdated, and the totals in a status.
   They're compared with a table of paths, while files and folders are published and withdrawn.
-- That a pin ends when the server's folders link to each other.
+- How a pin ends when the server's folders link to each other.
+- That a `MemoryCourse`'s editions follow from their bytes alone.
 - That bad names and pieces that don't fit their request are refused.
 - Downloads in other tasks that overlap with writes, erases and releases.
 - That a restored volume has all that the saved one had, and answers as it would have. Both models
   are run while the volume is saved and restored, and one of them also while its copy is damaged.
 - What `used`, `lost` and `at` are, that parts out of order are refused, and how large a save is.
 - That a forged save with bad names, bad paths or two editions of one file is refused.
+- The saving program above, on a simulated machine: two runs at once, damaged saves, kills, power cuts
+  and a failing disk.
 
 ## Speed
 To time it with a server that answers at once, build with `stet build bench/main.stet -o tmp/bench`.

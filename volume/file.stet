@@ -42,6 +42,10 @@ pub spec fn File.note(self, at: Size) -> u8? {
   if @notes.has(at) { @byte(at) } else { none }
 }
 
+pub spec fn File.is_pinned_or_complete(self) -> Bool {
+  @is_pinned or every at in 0..@size { @byte(at) is not none }
+}
+
 // The space that the file's blocks take, in bytes.
 pub spec fn File.taken(self) -> Int {
   opaque
@@ -91,6 +95,10 @@ fn File.is_complete(self) -> Bool { @present.covers(@whole()) }
 
 // Whether the student relies on the file, so that it has to stay.
 pub fn File.outlives(self, removal: Removal) -> Bool {
+  claim if removal == :withdrawn and @is_pinned_or_complete() {
+    result or every at: Size { @byte(at) is none }
+  }
+
   if not @notes.is_empty() or @is_ready_offline() { return true }
   removal == :withdrawn and not @present.is_empty() and (@is_pinned or @is_complete())
 }

@@ -62,6 +62,15 @@ pub spec fn keeps_notes_and_editions(before: Store, after: Store) -> Bool {
   keeps_notes(before, after) and keeps_editions(before, after)
 }
 
+// Whether each file that was pinned or complete still has every byte that it had.
+pub spec fn keeps_last_copies(before: Store, after: Store) -> Bool {
+  every id, file in before.files {
+    if file.is_pinned_or_complete() {
+      every at: Size { after.byte(id, at) == file.byte(at) }
+    }
+  }
+}
+
 // Whether two stores only differ in what they have yet to save.
 pub spec fn Store.is_like(self, other: Store) -> Bool {
   identical(self, Store { ..other, unsaved: @unsaved })
@@ -268,6 +277,11 @@ pub fn Store.release(edit self, id: FileId) -> Int {
 pub fn Store.retire(edit self, id: FileId, removal: Removal) {
   proved require @files.has(id)
   claim every other: FileId { other == id or @files.has(other) == (old @files).has(other) }
+  claim every other: FileId {
+    other == id or identical(@files.get(other), (old @files).get(other))
+  }
+
+  claim if removal == :withdrawn { keeps_last_copies(old self, self) }
 
   edit file = @files[id]
   @unsaved.touch(id, file)

@@ -6,7 +6,7 @@ import ../course { Course, Entry }
 import ./file { Removal }
 import ./problem { Problem }
 import ./remote
-import ./store { FileId, Store, keeps_notes_and_editions }
+import ./store { FileId, Store, keeps_last_copies, keeps_notes_and_editions }
 
 // An id is never used for a second folder.
 pub type FolderId = distinct Int
@@ -491,6 +491,11 @@ fn Tree.merge(edit self, edit store: Store, id: FolderId, listing: [Entry]) {
   claim every entry in listing { @entry(id, entry.name()) is not none }
   claim (old @folders)[id].is_visited or @spares_all(store, old self, old store)
 
+  // An entry is only taken to be replaced if the server lists its name.
+  claim before Tree.retire(node: retired, removal: why) {
+    why == :withdrawn or any entry in listing { (old self).entry(id, entry.name()) == retired }
+  }
+
   // The folder's leftovers are just the entries that it still has and the server doesn't list.
   claim every name: Text {
     @is_leftover(id, name)
@@ -647,6 +652,7 @@ fn Tree.retire(edit self, edit store: Store, node: Node, removal: Removal) {
   proved require @has_good_entries(store) and @has(store, node) and Int(@parent(node)) >= 0
   claim keeps_notes_and_editions(old store, store)
   claim every id, file in old store.files { file.notes.is_empty() or store.files.has(id) }
+  claim if removal == :withdrawn { keeps_last_copies(old store, store) }
   claim @adds_no_leftovers(old self)
   claim @is_pruned(store, old self, old store, node)
   claim if (old self).is_sound_around(old store, @parent(node)) {
@@ -663,6 +669,12 @@ fn Tree.retire(edit self, edit store: Store, node: Node, removal: Removal) {
     invariant every other: FileId {
       if (old store).files.has(other) { store.files.has(other) or files[..at].has(other) }
     }
+
+    invariant every other: FileId {
+      files[..at].has(other) or identical(store.files.get(other), (old store).files.get(other))
+    }
+
+    invariant if removal == :withdrawn { keeps_last_copies(old store, store) }
 
     store.retire(id, removal)
   }
