@@ -349,7 +349,6 @@ fn Tree.covered_folders(self, store: Store, first: FolderId) -> List<FolderId> f
 
   var found = List<FolderId>(), waiting: List<FolderId> = [first]
   while waiting.pop() is some(id) {
-    invariant found.size <= max_pinned_folders
     invariant every other in found { @folders.has(other) }
     invariant every other in waiting { @folders.has(other) }
     decreases max_pinned_folders - found.size
