@@ -50,3 +50,12 @@ test "a save with erased notes restores" {
   expect volume.read_offline(book, 7, 99) == " Anna. Et toi"
   expect volume.status(book).present == 18 and volume.status(book).notes == 9
 }
+
+test "an edition that a MemoryCourse once numbered gets no bytes from today's" {
+  var volume = restored(codec.from_base64_wrapped(with_erasures) else panic("it's base64"))
+  Course.publish("book", "Tu ____ Marc?")
+  book = volume.open("book")
+  expect volume.read(book, 0, 99) fails :gone("book")
+  volume.refresh(volume.open(""))
+  expect volume.status(book).present == 18 and volume.status(book).outdated_files == 1
+}
