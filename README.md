@@ -89,7 +89,8 @@ but no capacity, so a server that lists enough can use up the memory.
 
 ## Keeping a volume from one day to the next
 The volume uses no files, so your program stores what it returns. This one goes on from where it last
-stopped, even with no connection. It's also in saver/, with its tests.
+stopped, even with no connection. It's also in saver/, with its tests. If your package.stet has limits
+for it, they need `may edit ./`.
 
 ```stet
 import io
@@ -269,10 +270,9 @@ Panics and endless loops:
 - Nothing that a server sends, a caller passes or a save holds can make an index, a lookup or a sum
   panic, and each loop that doesn't wait for the server ends.
 - That doesn't cover running out of memory, your own provider, Stet's libraries, or a counter that
-  overflows. A counter would take 2^48 separate spans, or 2^63 placeholders, editions, requests or
-  bytes sent.
+  overflows. A counter would take 2^48 separate spans, or 2^63 placeholders, requests or bytes sent.
 
-`stet add` reports those counters as 5 guards and 2 calls of `panic`. It also reports 7 loops that may
+`stet add` reports those counters as 4 guards and 2 calls of `panic`. It also reports 7 loops that may
 not end, but they're proved to.
 
 ## What's only tested
