@@ -2,7 +2,7 @@ import course { Course, Edition, Piece }
 import lessons { Download, Handle, Link, Problem, Volume }
 import sim
 import tasks
-import ./sample { audio, plenty, sample_course, welcome_edition }
+import ./sample { long_audio, plenty, sample_course, welcome_edition }
 
 with Course = sample_course()
 
@@ -55,7 +55,7 @@ test "a download needs space both when it starts and when it arrives" {
 test "a download only needs space for its own request, and not for the whole range" {
   var volume = Volume.new(4096, Link { max_request: 4096 })
   file = volume.open("unit-1/audio.ogg")
-  expect volume.next_download(file, 0, audio.size)?.request.end == 4096
+  expect volume.next_download(file, 0, long_audio.size)?.request.end == 4096
 }
 
 test "downloads are planned by the volume's own link, even after that's changed" {
@@ -106,7 +106,7 @@ fn download_from(at: Size) {
 const note_offsets = [0, 4094, 9000, 9002, 19_998]
 
 test "two downloads, a writer and a release can all overlap" {
-  var volume = Volume.new(plenty, Link { max_request: 3000 }), expected = copy audio
+  var volume = Volume.new(plenty, Link { max_request: 3000 }), expected = copy long_audio
   file = volume.open("unit-1/audio.ogg")
   expected.grow_by(2, 0)
   for at in note_offsets { expected[at..at + 4].copy_from("note") }
@@ -152,6 +152,6 @@ test "notes that are erased while downloads are under way give way to the tutor'
     download_from(0)
   }
 
-  expect desk.volume.read_offline(file, 0, plenty) == audio
+  expect desk.volume.read_offline(file, 0, plenty) == long_audio
   expect desk.volume.free_space() == plenty - 5 * 4096
 }

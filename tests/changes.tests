@@ -3,7 +3,8 @@
 import course { Course, Edition, Piece }
 import lessons { Restored, Volume }
 import ./sample {
-  after_a_day, book_course, book_size, edition_in, names_in, pairs, pattern, restored, with_answer,
+  after_a_day, book_course, book_size, edition_in, names_in, one_mib, pairs, pattern, restored,
+  revise_book, revised_book_text, short_audio, with_answer, withdraw_unit,
 }
 
 with Course = book_course()
@@ -36,7 +37,7 @@ test "the first changes are a whole save, and there are none straight after a sa
 test "a workbook that's been set aside comes back beside its new edition" {
   var volume = after_a_day()
   first = volume.save()
-  Course.publish("u/book", pattern(book_size, seed: 1))
+  revise_book()
   volume.refresh(volume.open(""))
   volume.set_aside(volume.open("u"), "book", "mine")
   volume.pin(volume.open("u"))
@@ -47,7 +48,7 @@ test "a workbook that's been set aside comes back beside its new edition" {
   expect unit.is_ready_offline
   expect (unit.size, unit.present, unit.outdated_files) == (48_192, 33_192, 1)
   expect names_in(edit again, "u") == ["book", "audio", "mine"]
-  expect again.read_offline(book, 0, book_size) == pattern(book_size, seed: 1)
+  expect again.read_offline(book, 0, book_size) == revised_book_text
   expect again.notes(book).is_empty() and again.read_offline(mine, 100, 4) == "suis"
   expect again.pin(mine) fails :gone("u/book")
 }
@@ -58,7 +59,7 @@ test "a withdrawn unit comes back half lost, and as a leftover" {
   volume.unpin(volume.open("u/audio"))
   _ = volume.release(volume.open("u/audio"))
   first = volume.save()
-  for path in ["u/book", "u/audio"] { Course.withdraw(path) }
+  withdraw_unit()
   volume.refresh(volume.open(""))
 
   var again = restored(first + volume.save_changes())
@@ -97,7 +98,7 @@ test "a part that's cut short is ignored, and I can go on from the one before it
 
   for end in 0..c.size {
     cut = concat([a, b, c[..end]])
-    var Restored { volume, used, lost } = Volume.restore(cut, 1 << 20)
+    var Restored { volume, used, lost } = Volume.restore(cut, one_mib)
     expect used == a.size + b.size and lost == 0
     expect notes_in(edit volume) == [(100, 104), (200, 202)] and is_ready(edit volume, "u/audio")
 
@@ -111,18 +112,18 @@ test "a part that isn't the one that followed is refused, where it starts" {
   (a, b, c) = three_parts()
   d = third_note(a + b)
   for (good, bad) in [(a, c), (a + b, b), (a + b + d, c), (List<u8>(), b)] {
-    expect Volume.restore(good + bad, 1 << 20) fails :bad_save(at) and at == good.size
+    expect Volume.restore(good + bad, one_mib) fails :bad_save(at) and at == good.size
   }
 }
 
 test "changes don't fit a save that differs in just one downloaded byte" {
   (a, b, _) = three_parts()
-  var other = with_answer(1 << 20), bytes = pattern(8192)
+  var other = with_answer(), bytes = copy short_audio
   bytes[5000] = 0
   edition = edition_in(book_course(), "u", "audio")
   Course.fetch.answer_next(:sent(Piece { edition, start: 0, bytes }))
   other.pin(other.open("u/audio"))
-  expect Volume.restore(other.save() + b, 1 << 20) fails :bad_save(at) and at == a.size
+  expect Volume.restore(other.save() + b, one_mib) fails :bad_save(at) and at == a.size
 }
 
 test "only the final contents have to fit" {
@@ -132,7 +133,7 @@ test "only the final contents have to fit" {
 }
 
 test "a saved note that's erased comes back neither as a note nor as the text that was under it" {
-  var volume = with_answer(1 << 20)
+  var volume = with_answer()
   book = volume.open("u/book")
   var bytes = volume.save()
   volume.write(book, 200, "es")
@@ -145,7 +146,7 @@ test "a saved note that's erased comes back neither as a note nor as the text th
 }
 
 test "what's fetched or written where a note was erased is saved in the same part" {
-  var volume = with_answer(1 << 20)
+  var volume = with_answer()
   book = volume.open("u/book")
   volume.write(book, book_size, "Et toi, Anna?")
   first = volume.save()
@@ -162,7 +163,7 @@ test "what's fetched or written where a note was erased is saved in the same par
 }
 
 test "a note that a later part erased needs no space" {
-  var volume = Volume.new(1 << 20)
+  var volume = Volume.new(one_mib)
   book = volume.open("u/book")
   volume.write(book, 0, pattern(book_size + 5000))
   first = volume.save()

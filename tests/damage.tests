@@ -2,25 +2,18 @@
 
 import course { Course }
 import lessons { Handle, Restored, Volume }
-import ./sample { after_a_day, book_course, pairs, pattern, requested, restored }
+import ./sample { after_a_day, book_course, damaged, one_mib, pairs, pattern, requested, restored }
 
 with Course = book_course()
-
-// Changes one byte, which is this far past where a copy first has some others.
-fn damaged(bytes: [u8], near: [u8], offset: Size = 0) -> List<u8> {
-  var result = copy bytes
-  result[offset + (bytes.find_bytes(near) else panic("the save doesn't have those bytes"))] ^= 1
-  result
-}
 
 test "bytes that don't begin with a complete whole save are refused" {
   var volume = after_a_day()
   bytes = volume.save()
   for end in 0..bytes.size {
-    expect Volume.restore(bytes[..end], 1 << 20) fails :bad_save(0)
+    expect Volume.restore(bytes[..end], one_mib) fails :bad_save(0)
   }
 
-  expect Volume.restore("Je suis Anna.", 1 << 20) fails :bad_save(0)
+  expect Volume.restore("Je suis Anna.", one_mib) fails :bad_save(0)
 }
 
 test "a whole save may be appended, but only to the part that it followed" {
@@ -35,10 +28,10 @@ test "a whole save may be appended, but only to the part that it followed" {
     expect pairs(again.notes(again.open("u/book"))) == [(100, 104), (200, 202)]
   }
 
-  expect Volume.restore(first + second[..second.size - 1], 1 << 20).used == first.size
-  expect Volume.restore(first + first, 1 << 20) fails :bad_save(at) and at == first.size
-  expect Volume.restore(first + third, 1 << 20) fails :bad_save(at) and at == first.size
-  expect Volume.restore(second + first, 1 << 20) fails :bad_save(at) and at == second.size
+  expect Volume.restore(first + second[..second.size - 1], one_mib).used == first.size
+  expect Volume.restore(first + first, one_mib) fails :bad_save(at) and at == first.size
+  expect Volume.restore(first + third, one_mib) fails :bad_save(at) and at == first.size
+  expect Volume.restore(second + first, one_mib) fails :bad_save(at) and at == second.size
 }
 
 test "a damaged byte of a lesson costs the downloaded bytes of its block, and not the note there" {
@@ -47,7 +40,7 @@ test "a damaged byte of a lesson costs the downloaded bytes of its block, and no
 
   // The book is saved first, and its byte 200 is 96 past the note.
   bytes = damaged(volume.save(), near: pattern(4096)[104..], offset: 96)
-  var Restored { volume: again, used, lost } = Volume.restore(bytes, 1 << 20)
+  var Restored { volume: again, used, lost } = Volume.restore(bytes, one_mib)
   expect used == bytes.size and lost == 4092
 
   (unit, book) = (again.open("u"), again.open("u/book"))
@@ -61,7 +54,7 @@ test "a damaged byte of a lesson costs the downloaded bytes of its block, and no
   expect requested()[requests..] == [(0, 100), (104, 4096)]
 
   var Restored { volume: mended, lost: still_lost, .. } =
-    Volume.restore(bytes + again.save_changes(), 1 << 20)
+    Volume.restore(bytes + again.save_changes(), one_mib)
   expect still_lost == 0 and mended.status(mended.open("u")).is_ready_offline
   expect mended.read_offline(mended.open("u/book"), 104, 3992) == pattern(4096)[104..]
 }
@@ -73,7 +66,7 @@ test "a loss is only counted until it's been appended, and stands even if the da
   var again = restored(bad)
   changes = again.save_changes()
 
-  var Restored { volume: later, lost, .. } = Volume.restore(each(good, bad) + changes, 1 << 20)
+  var Restored { volume: later, lost, .. } = Volume.restore(each(good, bad) + changes, one_mib)
   expect lost == 0 and pairs(later.present(later.open("u/book"))) == [(100, 104), (4096, 5000)]
   expect later.save_changes().is_empty()
 }
@@ -84,11 +77,11 @@ test "damaged bytes aren't counted as lost if a later part did away with them" {
   book = volume.open("u/book")
   volume.write(book, 4090, "0123456789")
   bytes += volume.save_changes()
-  expect Volume.restore(bytes, 1 << 20).lost == 4092 - 6
+  expect Volume.restore(bytes, one_mib).lost == 4092 - 6
 
   _ = volume.release(book)
   volume.fetch(book, 0, 10)
-  var Restored { volume: again, lost, .. } = Volume.restore(bytes + volume.save_changes(), 1 << 20)
+  var Restored { volume: again, lost, .. } = Volume.restore(bytes + volume.save_changes(), one_mib)
   expect lost == 0 and pairs(again.present(again.open("u/book"))) == pairs(volume.present(book))
 }
 
@@ -103,7 +96,7 @@ test "a damaged note or name is refused, even if the save is also too large" {
   var volume = after_a_day()
   volume.pin(volume.open("u"))
   bytes = damaged(volume.save(), near: each("suis", "audio"))
-  expect Volume.restore(bytes, each(0, 1 << 20)) fails :bad_save(0)
+  expect Volume.restore(bytes, each(0, one_mib)) fails :bad_save(0)
 }
 
 fn bytes_in(volume: Volume, file: Handle) -> List<u8?> {
@@ -114,7 +107,7 @@ fn bytes_in(volume: Volume, file: Handle) -> List<u8?> {
 
 test "no changed byte in any part passes for good data" {
   Course.publish("w/book", pattern(40))
-  var volume = Volume.new(1 << 20), bytes = List<u8>(), starts = List<Size>()
+  var volume = Volume.new(one_mib), bytes = List<u8>(), starts = List<Size>()
   book = volume.open("w/book")
   for at in [0, 10, 20] {
     volume.write(book, at + 3, "es")
@@ -128,7 +121,7 @@ test "no changed byte in any part passes for good data" {
   for at in 0..bytes.size {
     var bad = copy bytes
     bad[at] ^= flipped
-    var Restored { volume: again, used, lost } = Volume.restore(bad, 1 << 20) catch problem {
+    var Restored { volume: again, used, lost } = Volume.restore(bad, one_mib) catch problem {
       expect problem is :bad_save(start) and start == starts.last_where(each => each <= at)
       continue
     }

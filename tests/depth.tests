@@ -3,7 +3,7 @@
 import course { Course, Edition, Entry, Piece, Request }
 import lessons { Volume }
 import memory_course { MemoryCourse }
-import ./sample { names_in, plenty, text_at }
+import ./sample { names_in, one_mib, text_at }
 
 // Each folder has a file named f, and links to folders, which may be above it. A folder is named by
 // its letter, wherever it's seen, and the top is a.
@@ -32,7 +32,7 @@ fn nested(name: Str, depth: Size) -> Text { List.filled(depth, name).join("/") }
 
 test "a pin ends at a folder that links to its parent, and the rest of the volume still works" {
   Course.links["a"] = ["a"]
-  var volume = Volume.new(1 << 20)
+  var volume = Volume.new(one_mib)
   (top, file) = (volume.open(""), volume.open("f"))
   for _ in 0..2 {
     expect volume.pin(top) fails :too_deep(path) and path == nested("a", 65)
@@ -45,14 +45,14 @@ test "a pin ends at a folder that links to its parent, and the rest of the volum
 
 test "a pin stops at the first folder that's too deep, though there are 2^65 of them" {
   for letter in ["a", "b"] { Course.links[letter] = ["a", "b"] }
-  var volume = Volume.new(1 << 20)
+  var volume = Volume.new(one_mib)
   expect volume.pin(volume.open("")) fails :too_deep(_)
   expect Course.list.calls.size <= 200 and Course.fetch never called
 }
 
 test "a path of 64 names is listed, and one of 65 is only shown" with Course = MemoryCourse.new() {
   for folder in [nested("d", 64), nested("e", 65)] { Course.publish("{folder}/f", "salut") }
-  var volume = Volume.new(1 << 20)
+  var volume = Volume.new(one_mib)
   volume.pin(volume.open("d"))
   expect volume.status(volume.open("d")).is_ready_offline
   expect names_in(edit volume, nested("e", 64)) == ["e"]
@@ -81,7 +81,7 @@ test "however the server's folders link to each other, a pin ends and the notes 
 ) {
   for letter in Letter.all { Course.links[letter.name] = [] }
   for (from, to) in links { Course.links[from.name].push_unique(to.name) }
-  var volume = Volume.new(1 << 20)
+  var volume = Volume.new(one_mib)
   (top, file) = (volume.open(""), volume.open("f"))
   volume.write(file, 0, "S")
 

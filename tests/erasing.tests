@@ -1,24 +1,22 @@
 import course { Course }
 import lessons { Handle, Released, Volume }
-import ./sample { book_course, book_size, names_in, pairs, pattern, requested, with_answer }
+import ./sample {
+  book_course, book_size, book_text, names_in, one_mib, pairs, requested, revise_book,
+  revised_book_text, with_answer,
+}
 
 with Course = book_course()
 
-const capacity = 1 << 20
-const book_text = pattern(book_size)
-
 // Returns a volume that has read 0..5,000 of u/book, and has "suis" at 100 and "es" at 200.
-fn with_two_answers(room: Size = capacity) -> (Volume, Handle) {
+fn with_two_answers(room: Size = one_mib) -> (Volume, Handle) {
   var volume = with_answer(room)
   book = volume.open("u/book")
   volume.write(book, 200, "es")
   (volume, book)
 }
 
-fn revise_book() { Course.publish("u/book", pattern(book_size, seed: 1)) }
-
 test "erasing needs no server or space, and the tutor's text is fetched on the next read" {
-  var (volume, book) = with_two_answers(each(capacity, 8192))
+  var (volume, book) = with_two_answers(each(one_mib, 8192))
   Course.is_online = false
   expect volume.erase(book, 100, 4) == 4
   expect pairs(volume.notes(book)) == [(200, 202)]
@@ -97,7 +95,7 @@ test "a leftover with no notes left goes at the next refresh" {
 
   volume.refresh(top)
   expect names_in(edit volume, "u").sorted() == ["audio", "book"]
-  expect volume.free_space() == capacity
+  expect volume.free_space() == one_mib
   expect volume.erase(mine, 0, 20_000) fails :stale_handle
 }
 
@@ -126,5 +124,5 @@ test "an outdated workbook gets nothing from the new edition, until its last not
   volume.refresh(volume.open(""))
   latest = volume.open("u/book")
   expect volume.status(latest).is_pinned
-  expect volume.read(latest, 0, book_size) == pattern(book_size, seed: 1)
+  expect volume.read(latest, 0, book_size) == revised_book_text
 }

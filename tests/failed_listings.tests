@@ -3,7 +3,7 @@
 
 import course { Course }
 import lessons { Problem, Volume }
-import ./sample { book_course, names_in }
+import ./sample { book_course, names_in, one_mib }
 
 with Course = book_course()
 
@@ -38,7 +38,7 @@ FaultyLine is Course {
 
 test "a pin stops at a listing that fails, and pins and fetches nothing" {
   (folder, fault) = (each("v", "u"), each(Fault.all))
-  var volume = Volume.new(1 << 20)
+  var volume = Volume.new(one_mib)
   top = volume.open("")
   _ = volume.list(top)
   with Course = FaultyLine { folder, fault } {
@@ -53,7 +53,7 @@ test "a pin stops at a listing that fails, and pins and fetches nothing" {
 
 test "a refresh stops at a listing that fails" {
   (folder, fault) = (each("v", "u", ""), each(Fault.all))
-  var volume = Volume.new(1 << 20)
+  var volume = Volume.new(one_mib)
   for path in ["", "u", "v"] { _ = names_in(edit volume, path) }
   with Course = FaultyLine { folder, fault } {
     expect volume.refresh(volume.open("")) fails problem and problem == fault.problem
@@ -64,7 +64,7 @@ test "a refresh stops at a listing that fails" {
 
 test "a folder that's gone doesn't hide a later failure" {
   fault = each(Fault.all)
-  var volume = Volume.new(1 << 20)
+  var volume = Volume.new(one_mib)
   top = volume.open("")
   is_refresh = each(false, true)
   for path in ["", "u", "v"] {

@@ -3,11 +3,9 @@
 
 import course { Course }
 import lessons { Status, Volume }
-import ./sample { book_course, book_size, fetched_paths, names_in, pattern, with_answer }
+import ./sample { book_course, fetched_paths, names_in, revise_book, with_answer, withdraw_unit }
 
 with Course = book_course()
-
-fn revise_book() { Course.publish("u/book", pattern(book_size, seed: 1)) }
 
 test "a workbook that's set aside takes no part in its unit's pin" {
   var volume = with_answer(40_960)
@@ -36,7 +34,7 @@ test "a workbook that's set aside takes no part in its unit's pin" {
 }
 
 test "an outdated workbook counts for as long as the server lists its name" {
-  var volume = with_answer(1 << 20)
+  var volume = with_answer()
   (top, unit) = (volume.open(""), volume.open("u"))
   revise_book()
   volume.refresh(top)
@@ -56,9 +54,9 @@ test "an outdated workbook counts for as long as the server lists its name" {
 }
 
 test "a withdrawn unit doesn't keep the course from being ready, though it isn't ready itself" {
-  var volume = with_answer(1 << 20)
+  var volume = with_answer()
   (top, unit) = (volume.open(""), volume.open("u"))
-  for path in ["u/book", "u/audio"] { Course.withdraw(path) }
+  withdraw_unit()
   volume.refresh(top)
 
   requests = Course.requests
@@ -75,7 +73,7 @@ test "a withdrawn unit doesn't keep the course from being ready, though it isn't
 }
 
 test "a pin doesn't visit the folders inside a leftover" {
-  var volume = with_answer(1 << 20)
+  var volume = with_answer()
   (top, unit) = (volume.open(""), volume.open("u"))
   volume.set_aside(top, "u", "old")
   Course.publish("u/extra/song", "Frere Jacques")
@@ -92,7 +90,7 @@ test "a pin doesn't visit the folders inside a leftover" {
 }
 
 test "a withdrawn unit is half lost even if it only loses a leftover" {
-  var volume = with_answer(1 << 20)
+  var volume = with_answer()
   (top, unit) = (volume.open(""), volume.open("u"))
   volume.pin(top)
   Course.withdraw("u/audio")

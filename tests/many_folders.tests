@@ -2,7 +2,7 @@
 
 import course { Course, Edition, Entry, Piece, Request }
 import lessons { Volume }
-import ./sample { restored }
+import ./sample { one_mib, restored }
 
 // Each folder at a depth lists that many folders, named d0, d1 and so on. Those that are deeper
 // than the widths go are gone. The one file is d0/f.
@@ -30,7 +30,7 @@ with Course = WideServer {}
 
 test "a pin ends where folders link to each other, though they're gone before they're too deep" {
   Course.widths = List.filled(41, 2)
-  var volume = Volume.new(1 << 20)
+  var volume = Volume.new(one_mib)
   expect volume.pin(volume.open("")) fails :too_many_folders
   listings = Course.listings
   expect listings <= 10_000
@@ -43,7 +43,7 @@ test "a pin ends where folders link to each other, though they're gone before th
 
 test "a pin may cover 10,000 folders" {
   Course.widths = [9999, 0]
-  var volume = Volume.new(1 << 20)
+  var volume = Volume.new(one_mib)
   volume.pin(volume.open(""))
   expect Course.listings == 10_000 and Course.fetch.calls.size == 1
   expect volume.pin(volume.open("")) succeeds
@@ -51,7 +51,7 @@ test "a pin may cover 10,000 folders" {
 
 test "with one more it fails at once, but no other call does" {
   Course.widths = [10_000, 0]
-  var volume = Volume.new(1 << 20)
+  var volume = Volume.new(one_mib)
   top = volume.open("")
   expect volume.pin(top) fails :too_many_folders
   expect Course.listings == 1 and volume.list(top).size == 10_000
@@ -69,7 +69,7 @@ test "with one more it fails at once, but no other call does" {
 
 test "a leftover and the folders inside it only count for its own pin" {
   Course.widths = [1, 0]
-  var volume = Volume.new(1 << 20)
+  var volume = Volume.new(one_mib)
   top = volume.open("")
   volume.write(volume.open("d0/f"), 0, "S")
   volume.set_aside(top, "d0", "mine")
@@ -82,7 +82,7 @@ test "a leftover and the folders inside it only count for its own pin" {
 }
 
 test "a pin stops at whichever comes first, too many folders or one that's too deep" {
-  var volume = Volume.new(1 << 20), other = Volume.new(1 << 20)
+  var volume = Volume.new(one_mib), other = Volume.new(one_mib)
 
   // It goes straight down, and lists 65 folders before it meets one that's too deep.
   Course.widths = List.filled(70, 153)

@@ -1,6 +1,6 @@
 import course { Course, Edition, Entry }
 import lessons { Link, Status, Volume }
-import ./sample { audio, plenty, requested, sample_course }
+import ./sample { long_audio, plenty, requested, sample_course }
 
 with Course = sample_course()
 
@@ -21,7 +21,7 @@ test "a pinned unit can all be read offline" {
   }
 
   Course.is_online = false
-  expect volume.read(volume.open("unit-1/audio.ogg"), 0, audio.size) == audio
+  expect volume.read(volume.open("unit-1/audio.ogg"), 0, long_audio.size) == long_audio
   expect volume.read(volume.open("unit-1/workbook.txt"), 0, 99) == "Je suis Anna."
   expect volume.read(volume.open("unit-1/extra/song.txt"), 0, 99) == "Frere Jacques"
   expect Course.bytes_sent == 20_022
@@ -30,13 +30,13 @@ test "a pinned unit can all be read offline" {
 test "a lesson that lacks one byte isn't ready, and pinning again fetches just that" {
   var volume = Volume.new(plenty)
   file = volume.open("unit-1/audio.ogg")
-  volume.fetch(file, 0, audio.size - 1)
+  volume.fetch(file, 0, long_audio.size - 1)
   Course.fetch.answer_next(:unreachable)
   expect volume.pin(file) fails :unreachable
   expect volume.status(file).is_pinned and not volume.status(file).is_ready_offline
 
   volume.pin(file)
-  expect volume.status(file).is_ready_offline and Course.bytes_sent == audio.size
+  expect volume.status(file).is_ready_offline and Course.bytes_sent == long_audio.size
 }
 
 test "a folder isn't ready while one inside it is unvisited" {

@@ -1,15 +1,15 @@
 import course { Course, Edition, Piece }
 import lessons { Link, Volume }
-import ./sample { audio, pairs, pattern, plenty, requested, sample_course, welcome_edition }
+import ./sample { long_audio, pairs, pattern, plenty, requested, sample_course, welcome_edition }
 
 with Course = sample_course()
 
 test "a read fetches just what's missing" {
   var volume = Volume.new(plenty)
   file = volume.open("unit-1/audio.ogg")
-  expect volume.read(file, 4000, 200) == audio[4000..4200]
-  expect volume.read(file, 4100, 200) == audio[4100..4300]
-  expect volume.read(file, 4000, 300) == audio[4000..4300]
+  expect volume.read(file, 4000, 200) == long_audio[4000..4200]
+  expect volume.read(file, 4100, 200) == long_audio[4100..4300]
+  expect volume.read(file, 4000, 300) == long_audio[4000..4300]
   expect requested() == [(4000, 4200), (4200, 4300)]
   expect pairs(volume.present(file)) == [(4000, 4300)]
   expect volume.free_space() == plenty - 8192
@@ -28,7 +28,7 @@ test "nearby gaps share a request, and distant ones don't" {
   file = volume.open("unit-1/audio.ogg")
   volume.fetch(file, 100, 99)
   volume.fetch(file, 500, 100)
-  expect volume.read(file, 0, 1000) == audio[..1000]
+  expect volume.read(file, 0, 1000) == long_audio[..1000]
   expect requested()[2..] == [(0, 500), (600, 1000)]
 }
 
@@ -36,7 +36,7 @@ test "a gap is joined to a long one, if that saves a request" {
   var volume = Volume.new(plenty, Link { request_cost: 1000, max_request: 15_000 })
   file = volume.open("unit-1/audio.ogg")
   volume.fetch(file, 100, 10)
-  expect volume.read(file, 0, audio.size) == audio
+  expect volume.read(file, 0, long_audio.size) == long_audio
   expect requested()[1..] == [(0, 15_000), (15_000, 20_000)]
 }
 
@@ -78,11 +78,11 @@ test "a new edition's bytes never complete an old one" {
   var volume = Volume.new(plenty)
   file = volume.open("unit-1/audio.ogg")
   volume.fetch(file, 0, 10)
-  Course.publish("unit-1/audio.ogg", pattern(audio.size, seed: 1))
+  Course.publish("unit-1/audio.ogg", pattern(long_audio.size, seed: 1))
 
   // A careless server sends the new edition without saying that the old one has gone.
   if each(false, true) {
-    edition = Edition { tag: "new", size: audio.size }
+    edition = Edition { tag: "new", size: long_audio.size }
     Course.fetch.answer_next(:sent(Piece { edition, start: 10, bytes: pattern(10) }))
   }
 
@@ -93,7 +93,7 @@ test "a new edition's bytes never complete an old one" {
 test "a read that can't fit downloads nothing" {
   var volume = Volume.new(4 * 4096, Link { max_request: 1000 })
   file = volume.open("unit-1/audio.ogg")
-  expect volume.read(file, 0, audio.size) fails :no_space(4096)
+  expect volume.read(file, 0, long_audio.size) fails :no_space(4096)
   expect requested() == []
-  expect volume.read(file, 0, 4 * 4096) == audio[..4 * 4096] and volume.free_space() == 0
+  expect volume.read(file, 0, 4 * 4096) == long_audio[..4 * 4096] and volume.free_space() == 0
 }

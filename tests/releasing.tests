@@ -1,7 +1,8 @@
 import course { Course }
 import lessons { Released, Volume }
 import ./sample {
-  audio, book_course, book_size, pairs, pattern, plenty, requested, sample_course, with_answer,
+  book_course, book_size, book_text, long_audio, pairs, plenty, requested, sample_course,
+  with_answer, withdraw_unit,
 }
 
 with Course = sample_course()
@@ -23,25 +24,26 @@ test "releasing a finished unit makes room for the next" {
 test "a release keeps the notes, and the rest is fetched again around them" {
   var volume = Volume.new(plenty)
   file = volume.open("unit-1/audio.ogg")
-  volume.fetch(file, 0, audio.size)
+  volume.fetch(file, 0, long_audio.size)
   volume.write(file, 5000, "note")
   expect volume.release(file).freed == 4 * 4096
   expect pairs(volume.present(file)) == [(5000, 5004)]
   expect volume.read_offline(file, 4999, 2) fails :not_present
 
-  expect volume.read(file, 0, audio.size) == concat([audio[..5000], "note", audio[5004..]])
-  expect requested()[1..] == [(0, 5000), (5004, audio.size)]
+  expect volume.read(file, 0, long_audio.size)
+    == concat([long_audio[..5000], "note", long_audio[5004..]])
+  expect requested()[1..] == [(0, 5000), (5004, long_audio.size)]
 }
 
 test "a lesson that's larger than the volume can be played by releasing what's been heard" {
   var volume = Volume.new(4096), heard = List<u8>()
   file = volume.open("unit-1/audio.ogg")
-  while heard.size < audio.size {
+  while heard.size < long_audio.size {
     heard.append(volume.read(file, heard.size, 4096))
     _ = volume.release(file)
   }
 
-  expect heard == audio and Course.bytes_sent == audio.size
+  expect heard == long_audio and Course.bytes_sent == long_audio.size
 }
 
 test "releasing a unit spares a workbook that can't be fetched again" {
@@ -60,23 +62,23 @@ test "releasing a unit spares a workbook that can't be fetched again" {
 
 test "releasing a unit spares a workbook before it's known to be the last copy"
     with Course = book_course() {
-  var volume = with_answer(1 << 20)
+  var volume = with_answer()
   (unit, book) = (volume.open("u"), volume.open("u/book"))
   volume.pin(unit)
   volume.unpin(unit)
-  for path in ["u/book", "u/audio"] { Course.withdraw(path) }
+  withdraw_unit()
   expect volume.release(unit) == Released { freed: 8192, kept_files: 1 }
 
   volume.refresh(volume.open(""))
-  text = pattern(book_size)
-  expect volume.read_offline(book, 0, book_size) == concat([text[..100], "suis", text[104..]])
+  expect volume.read_offline(book, 0, book_size)
+    == concat([book_text[..100], "suis", book_text[104..]])
   expect volume.release(book) == Released { freed: 16_384, kept_files: 0 }
   expect pairs(volume.present(book)) == [(100, 104)]
 }
 
 test "a workbook that's pinned is counted once, and even its own release spares it"
     with Course = book_course() {
-  var volume = with_answer(1 << 20)
+  var volume = with_answer()
   book = volume.open("u/book")
   volume.pin(book)
   expect volume.release(volume.open(each("", "u", "u/book")))

@@ -1,4 +1,4 @@
-// The courses that most of the tests use.
+// The courses and helpers that most of the tests use.
 
 import course { Course, Edition }
 import lessons { Span, Volume }
@@ -9,13 +9,16 @@ pub fn pattern(size: Size, seed: Size = 0) -> List<u8> {
   List.filled_by(size, at => u8(1 + (at + at / 251 + seed) % 251))
 }
 
+// These are capacities.
+pub const one_mib = 1 << 20
 pub const plenty = 1 << 30
-pub const audio = pattern(20_000)
+
+pub const long_audio = pattern(20_000)
 
 pub fn sample_course() -> MemoryCourse {
   var course = MemoryCourse.new()
   course.publish("welcome.txt", "Bienvenue")
-  course.publish("unit-1/audio.ogg", audio)
+  course.publish("unit-1/audio.ogg", long_audio)
   course.publish("unit-1/workbook.txt", "Je ____ Anna.")
   course.publish("unit-1/extra/song.txt", "Frere Jacques")
   course.publish("unit-2/words.txt", "chat chien")
@@ -23,17 +26,29 @@ pub fn sample_course() -> MemoryCourse {
 }
 
 pub const book_size = 20_000
+pub const book_text = pattern(book_size)
+pub const revised_book_text = pattern(book_size, seed: 1)
+pub const short_audio = pattern(8192)
 
 pub fn book_course() -> MemoryCourse {
   var course = MemoryCourse.new()
-  course.publish("u/book", pattern(book_size))
-  course.publish("u/audio", pattern(8192))
+  course.publish("u/book", book_text)
+  course.publish("u/audio", short_audio)
   course.publish("v/audio", pattern(4096))
   course
 }
 
+// This only tells the helpers that the server is a MemoryCourse. Each test has its own.
+with Course = book_course()
+
+pub fn revise_book() { Course.publish("u/book", revised_book_text) }
+
+pub fn withdraw_unit() {
+  for path in ["u/book", "u/audio"] { Course.withdraw(path) }
+}
+
 // Returns a volume on which the student has read the start of u/book, and written an answer there.
-pub fn with_answer(capacity: Size) -> Volume {
+pub fn with_answer(capacity: Size = one_mib) -> Volume {
   var volume = Volume.new(capacity)
   book = volume.open("u/book")
   _ = volume.read(book, 0, 5000)
@@ -43,12 +58,19 @@ pub fn with_answer(capacity: Size) -> Volume {
 
 // Returns such a volume, on which u/audio has been pinned too.
 pub fn after_a_day() -> Volume {
-  var volume = with_answer(1 << 20)
+  var volume = with_answer()
   volume.pin(volume.open("u/audio"))
   volume
 }
 
-pub fn restored(bytes: [u8]) -> Volume { Volume.restore(bytes, 1 << 20).volume }
+pub fn restored(bytes: [u8]) -> Volume { Volume.restore(bytes, one_mib).volume }
+
+// Changes one byte, which is this far past where a copy first has some others.
+pub fn damaged(bytes: [u8], near: [u8], offset: Size = 0) -> List<u8> {
+  var result = copy bytes
+  result[offset + (bytes.find_bytes(near) else panic("the save doesn't have those bytes"))] ^= 1
+  result
+}
 
 pub fn pairs(spans: [Span]) -> List<(Size, Size)> { spans.map(span => (span.start, span.end)) }
 

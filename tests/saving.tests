@@ -3,8 +3,8 @@
 import course { Course, Edition, Piece }
 import lessons { Link, Restored, Volume }
 import ./sample {
-  after_a_day, book_course, fetched_paths, names_in, pairs, pattern, plenty, requested, restored,
-  with_answer,
+  after_a_day, book_course, fetched_paths, names_in, one_mib, pairs, pattern, plenty, requested,
+  restored, short_audio, with_answer,
 }
 
 with Course = book_course()
@@ -13,11 +13,11 @@ test "notes, downloads and pins come back with no server, and only the rest is f
   var volume = after_a_day()
   bytes = volume.save()
   Course.is_online = false
-  var Restored { volume: again, used, lost } = Volume.restore(bytes, 1 << 20)
+  var Restored { volume: again, used, lost } = Volume.restore(bytes, one_mib)
   expect used == bytes.size and lost == 0
 
   (book, audio) = (again.open("u/book"), again.open("u/audio"))
-  expect again.status(audio).is_ready_offline and again.read(audio, 0, plenty) == pattern(8192)
+  expect again.status(audio).is_ready_offline and again.read(audio, 0, plenty) == short_audio
   expect pairs(again.present(book)) == [(0, 5000)] and pairs(again.notes(book)) == [(100, 104)]
   expect again.read(book, 0, 5000) == concat([pattern(100), "suis", pattern(5000)[104..]])
   expect again.read_offline(book, 5000, 1) fails :not_present

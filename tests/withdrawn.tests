@@ -4,7 +4,10 @@
 import course { Course }
 import lessons { Released, Volume }
 import memory_course { MemoryCourse }
-import ./sample { book_course, book_size, names_in, pairs, pattern, restored }
+import ./sample {
+  book_course, book_text, damaged, names_in, one_mib, pairs, pattern, restored, revise_book,
+  short_audio, withdraw_unit,
+}
 
 fn one_unit() -> MemoryCourse {
   var course = book_course()
@@ -14,24 +17,17 @@ fn one_unit() -> MemoryCourse {
 
 with Course = one_unit()
 
-const capacity = 1 << 20
-const audio = pattern(8192)
-
 fn refresh(edit volume: Volume) { volume.refresh(volume.open("")) }
 
-fn withdraw_unit() {
-  for path in ["u/audio", "u/book"] { Course.withdraw(path) }
-}
-
 fn with_unit_pinned() -> Volume {
-  var volume = Volume.new(capacity)
+  var volume = Volume.new(one_mib)
   volume.pin(volume.open("u"))
   volume
 }
 
 // Returns a volume with all of u/audio and the start of u/book, and no pins.
 fn after_listening() -> Volume {
-  var volume = Volume.new(capacity)
+  var volume = Volume.new(one_mib)
   volume.fetch(volume.open("u/audio"), 0, 8192)
   volume.fetch(volume.open("u/book"), 0, 5000)
   volume
@@ -41,7 +37,7 @@ test "a withdrawn lesson outlives the updating of its unit, until it's released"
   var volume = with_unit_pinned()
   unit = volume.open("u")
   Course.withdraw("u/audio")
-  Course.publish("u/book", pattern(book_size, seed: 1))
+  revise_book()
   refresh(edit volume)
   volume.unpin(unit)
   refresh(edit volume)
@@ -52,7 +48,7 @@ test "a withdrawn lesson outlives the updating of its unit, until it's released"
   status = volume.status(unit)
   expect status.is_ready_offline and status.size == 28_192 and status.outdated_files == 1
   kept = volume.open("u/audio")
-  expect not volume.status(kept).is_pinned and volume.read_offline(kept, 0, 8192) == audio
+  expect not volume.status(kept).is_pinned and volume.read_offline(kept, 0, 8192) == short_audio
 
   expect volume.release(unit) == Released { freed: 8192, kept_files: 1 }
   refresh(edit volume)
@@ -80,9 +76,7 @@ test "a withdrawn lesson that's pinned outlives a damaged byte" {
   refresh(edit volume)
 
   // The book is saved before the audio, which starts with the same bytes.
-  var bytes = volume.save()
-  bytes[bytes.find_bytes(pattern(100)) else panic("the save has the book")] ^= 1
-  var again = restored(bytes)
+  var again = restored(damaged(volume.save(), near: book_text[..100]))
   refresh(edit again)
   expect pairs(again.present(again.open("u/book"))) == [(4096, 20_000)]
 }
@@ -92,7 +86,7 @@ test "a withdrawn unit keeps a complete lesson that was never pinned" {
   withdraw_unit()
   refresh(edit volume)
   expect names_in(edit volume, "u") == ["audio"]
-  expect volume.read_offline(volume.open("u/audio"), 0, 8192) == audio
+  expect volume.read_offline(volume.open("u/audio"), 0, 8192) == short_audio
   status = volume.status(volume.open(""))
   expect status.space == 8192 and status.outdated_files == 1
 }
@@ -100,9 +94,9 @@ test "a withdrawn unit keeps a complete lesson that was never pinned" {
 test "a complete lesson that isn't pinned gives way to a new edition" {
   var volume = after_listening()
   Course.publish("u/audio", pattern(8192, seed: 1))
-  Course.publish("u/book", pattern(book_size, seed: 1))
+  revise_book()
   refresh(edit volume)
-  expect names_in(edit volume, "u") == ["book", "audio"] and volume.free_space() == capacity
+  expect names_in(edit volume, "u") == ["book", "audio"] and volume.free_space() == one_mib
 }
 
 test "a complete lesson that isn't pinned gives way when a file and a folder are swapped" {
@@ -111,12 +105,12 @@ test "a complete lesson that isn't pinned gives way when a file and a folder are
   if each(false, true) { refresh(edit volume) }
   Course.publish(each("u", "u/audio/part-1"), "neuf")
   refresh(edit volume)
-  expect volume.free_space() == capacity
+  expect volume.free_space() == one_mib
 }
 
 test "a withdrawn file with no byte here goes, unless it's ready offline" {
   for name in ["empty", "pinned-empty"] { Course.publish("u/{name}", "") }
-  var volume = Volume.new(capacity)
+  var volume = Volume.new(one_mib)
   volume.pin(volume.open("u/pinned-empty"))
   withdraw_unit()
   for name in ["empty", "pinned-empty"] { Course.withdraw("u/{name}") }
@@ -137,5 +131,5 @@ test "a unit that's set aside keeps a complete lesson, whatever comes to have it
 
   Course.publish(each("other", "old", "old/other"), "autre")
   refresh(edit volume)
-  expect volume.read_offline(kept, 0, 8192) == audio
+  expect volume.read_offline(kept, 0, 8192) == short_audio
 }
