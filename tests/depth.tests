@@ -1,37 +1,17 @@
 // Tries folders that nest deeply, or forever.
 
-import course { Course, Edition, Entry, Piece, Request }
+import course { Course }
 import lessons { Volume }
 import memory_course { MemoryCourse }
+import ./maze_server { MazeServer }
 import ./sample { names_in, one_mib, text_at }
 
-// Each folder has a file named f, and links to folders, which may be above it. A folder is named by
-// its letter, wherever it's seen, and the top is a.
-shared type LinkedServer { links: Map<Text, List<Text>>, listings: Int = 0 }
-
-LinkedServer is Course {
-  fn list(edit self, path: Str) -> Course.list {
-    // This makes a pin that would never end fail its test, and not use up the memory.
-    @listings += 1
-    if @listings > 1000 { return :unreachable }
-
-    letter = if path.is_empty() { "a" } else { path.last_bytes(1) }
-    file = Entry.file("f", Edition { tag: "1", size: 5 })
-    :listed([file] + @links[letter].map(name => Entry.folder(name)))
-  }
-
-  fn fetch(self, request: Request) -> Course.fetch {
-    bytes = "salut".bytes[request.start..request.end]
-    :sent(Piece { edition: request.edition, start: request.start, bytes })
-  }
-}
-
-with Course = LinkedServer { links: Map() }
+with Course = MazeServer { max_listings: 1000 }
 
 fn nested(name: Str, depth: Size) -> Text { List.filled(depth, name).join("/") }
 
 test "a pin ends at a folder that links to its parent, and the rest of the volume still works" {
-  Course.links["a"] = ["a"]
+  Course.maze = :links(Map.of_pairs([("a", ["a"])]))
   var volume = Volume.new(one_mib)
   (top, file) = (volume.open(""), volume.open("f"))
   for _ in 0..2 {
@@ -44,7 +24,7 @@ test "a pin ends at a folder that links to its parent, and the rest of the volum
 }
 
 test "a pin stops at the first folder that's too deep, though there are 2^65 of them" {
-  for letter in ["a", "b"] { Course.links[letter] = ["a", "b"] }
+  Course.maze = :links(Map.of_pairs([("a", ["a", "b"]), ("b", ["a", "b"])]))
   var volume = Volume.new(one_mib)
   expect volume.pin(volume.open("")) fails :too_deep(_)
   expect Course.list.calls.size <= 200 and Course.fetch never called
@@ -72,21 +52,23 @@ test "a path of 64 names is listed, and one of 65 is only shown" with Course = M
 type Letter = a | b | c | d
 
 // Whether a folder has others nested this far inside it.
-fn nests(letter: Str, depth: Size) -> Bool {
-  depth == 0 or Course.links[letter].any(inside => nests(inside, depth - 1))
+fn nests(links: Map<Text, List<Text>>, letter: Str, depth: Size) -> Bool {
+  depth == 0 or links[letter].any(inside => nests(links, inside, depth - 1))
 }
 
 test "however the server's folders link to each other, a pin ends and the notes stay" (
-  links: List<(Letter, Letter)>,
+  arrows: List<(Letter, Letter)>,
 ) {
-  for letter in Letter.all { Course.links[letter.name] = [] }
-  for (from, to) in links { Course.links[from.name].push_unique(to.name) }
+  var links = Map<Text, List<Text>>()
+  for letter in Letter.all { links[letter.name] = [] }
+  for (from, to) in arrows { links[from.name].push_unique(to.name) }
+  Course.maze = :links(links)
   var volume = Volume.new(one_mib)
   (top, file) = (volume.open(""), volume.open("f"))
   volume.write(file, 0, "S")
 
   // With only four letters, a way that long has to go through a loop.
-  if nests("a", 4) {
+  if nests(links, "a", 4) {
     expect volume.pin(top) fails :too_deep(path) and path.split('/').count() == 65
     expect Course.fetch never called and not volume.status(file).is_pinned
     expect not volume.status(top).is_ready_offline
