@@ -3,6 +3,7 @@
 import course { Course, Edition, Entry, Piece, Request }
 import lessons { Handle, Link, Problem, Volume }
 import sim
+import ./offline { NoServer, in_sight }
 import ./sample { sample_course, welcome_edition }
 
 with Course = sample_course()
@@ -45,28 +46,6 @@ CarelessServer is Course {
   }
 }
 
-// Returns each file that can be reached without visiting another folder.
-fn files_in_sight(edit volume: Volume, folder: Handle) -> List<Handle> fails Problem {
-  var files = List<Handle>()
-  items = volume.list(folder) catch :unreachable { return [] }
-  for item in items {
-    if item.size is none {
-      files.append(files_in_sight(edit volume, item.handle))
-    } else {
-      files.push(item.handle)
-    }
-  }
-
-  files
-}
-
-type NoServer {}
-
-NoServer is Course {
-  fn list(self, _path: Str) -> Course.list { :unreachable }
-  fn fetch(self, _request: Request) -> Course.fetch { :unreachable }
-}
-
 // The handle may be stale, or of the wrong kind.
 fn any_call(edit volume: Volume, edit handles: List<Handle>, edit notes: List<(Handle, Size)>)
     fails Problem {
@@ -96,7 +75,7 @@ test "whatever a server says, the notes can be found offline, and the space adds
   for _ in 0..100 {
     any_call(edit volume, edit handles, edit notes) catch _ {}  // Most calls are refused.
     with Course = NoServer {} {
-      files = files_in_sight(edit volume, top)
+      files = in_sight(edit volume).filter(found => found.is_file).map(found => found.handle)
       expect volume.free_space() == capacity - files.sum(file => volume.status(file).space)
       for (file, at) in notes { expect files.has(file) and volume.read(file, at, 1) == "n" }
     }

@@ -1,9 +1,8 @@
 // Keeps a copy of a volume as a student's program would, for the tests that compare one with a
 // model.
 
-import course { Course }
-import lessons { Handle, Span, Status, Volume }
-import memory_course { MemoryCourse }
+import lessons { Span, Status, Volume }
+import ./offline { Found, in_sight }
 
 // To reopen is to append the changes, and go on with the volume that's restored from the copy.
 pub type Keeping = nothing | append | replace | reopen
@@ -16,33 +15,20 @@ data Sight {
   notes: List<Span> = [],
 }
 
-fn look_inside(edit volume: Volume, path: Str, folder: Handle, edit sights: List<Sight>) {
-  sights.push(Sight { path, status: volume.status(folder) })
-  for item in volume.list(folder) catch :unreachable { return } {
-    (inner, handle) = ("{path}/{item.name}", item.handle)
-    if item.size is none {
-      look_inside(edit volume, inner, handle, edit sights)
-      continue
+fn look(edit volume: Volume) -> List<Sight> {
+  var sights = List<Sight>()
+  for Found { path, handle, is_file } in in_sight(edit volume) {
+    var sight = Sight { path, status: volume.status(handle) }
+    if is_file {
+      sight.notes = volume.notes(handle)
+      for span in volume.present(handle) {
+        sight.present.push((span, volume.read_offline(handle, span.start, span.end - span.start)))
+      }
     }
 
-    present = volume.present(handle).map(span => {
-      (span, volume.read_offline(handle, span.start, span.end - span.start))
-    })
-
-    sights.push(Sight {
-      path: inner,
-      status: volume.status(handle),
-      present,
-      notes: volume.notes(handle),
-    })
+    sights.push(sight)
   }
-}
 
-// This is in the order of the listings.
-fn look(edit volume: Volume) -> List<Sight> {
-  var sights = List<Sight>(), server = MemoryCourse.new()
-  server.is_online = false
-  with Course = edit server { look_inside(edit volume, "", volume.open(""), edit sights) }
   sights
 }
 
