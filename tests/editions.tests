@@ -117,68 +117,6 @@ test "a dropped unit is ready offline only if all of it had been saved" {
   expect volume.status(first).is_ready_offline
 }
 
-test "a workbook with notes keeps its edition, and can be set aside for the new one" {
-  var volume = Volume.new(plenty)
-  (unit, workbook) = (volume.open("unit-1"), volume.open("unit-1/workbook.txt"))
-  volume.fetch(workbook, 0, 99)
-  volume.write(workbook, 3, "suis")
-  Course.publish("unit-1/workbook.txt", "Bonjour, tu __ Anna ?")
-  volume.refresh(unit)
-  expect text_at(edit volume, "unit-1/workbook.txt") == "Je suis Anna."
-
-  volume.set_aside(unit, "workbook.txt", "mine.txt")
-  volume.refresh(unit)
-  expect text_at(edit volume, "unit-1/workbook.txt") == "Bonjour, tu __ Anna ?"
-  expect text_at(edit volume, "unit-1/mine.txt") == "Je suis Anna."
-  expect volume.open("unit-1/mine.txt") == workbook and volume.status(workbook).outdated_files == 1
-}
-
-test "setting something aside never takes another's name" {
-  var volume = Volume.new(plenty)
-  unit = volume.open("unit-1")
-  volume.write(volume.open("unit-1/workbook.txt"), 3, "suis")
-  Course.publish("unit-1/new.txt", "neuf")
-  expect volume.set_aside(unit, "workbook.txt", each("extra", "new.txt")) fails :name_taken
-  expect volume.set_aside(unit, "workbook.txt", "../a") fails :bad_name
-  expect volume.set_aside(unit, "audio.ogg", "a") fails :no_notes
-  expect volume.set_aside(unit, "nothing", "a") fails :not_found
-  expect names_in(edit volume, "unit-1") == ["audio.ogg", "workbook.txt", "extra"]
-}
-
-test "a dropped folder that holds notes can be set aside too" {
-  var volume = Volume.new(plenty)
-  volume.write(volume.open("unit-2/words.txt"), 0, "CHAT")
-  Course.withdraw("unit-2/words.txt")
-  volume.set_aside(volume.open(""), "unit-2", "old")
-  expect names_in(edit volume, "") == ["welcome.txt", "unit-1", "old"]
-  expect volume.read(volume.open("old/words.txt"), 0, 4) == "CHAT"
-}
-
-test "the new edition takes the place of a workbook that's set aside, which goes last" {
-  var volume = Volume.new(plenty)
-  volume.write(volume.open("unit-1/workbook.txt"), 3, "suis")
-  volume.set_aside(volume.open("unit-1"), "workbook.txt", "mine.txt")
-  expect names_in(edit volume, "unit-1") == ["audio.ogg", "workbook.txt", "extra", "mine.txt"]
-}
-
-test "a lesson in an unvisited folder is refused for having no notes, and not for being missing" {
-  var volume = Volume.new(plenty)
-  expect volume.set_aside(volume.open("unit-2"), "words.txt", "mine.txt") fails :no_notes
-}
-
-test "a second workbook can't be set aside under the name of an earlier one" {
-  var volume = Volume.new(plenty)
-  unit = volume.open("unit-1")
-  volume.write(volume.open("unit-1/workbook.txt"), 3, "suis")
-  volume.set_aside(unit, "workbook.txt", "mine.txt")
-  volume.write(volume.open("unit-1/workbook.txt"), 3, "vois")
-
-  // The server doesn't list this name, so only the folder itself knows that it's in use.
-  expect volume.set_aside(unit, "workbook.txt", "mine.txt") fails :name_taken
-  expect text_at(edit volume, "unit-1/mine.txt") == "Je suis Anna."
-  expect text_at(edit volume, "unit-1/workbook.txt") == "Je vois Anna."
-}
-
 test "a course isn't ready offline while a unit anywhere below it is half lost" {
   var volume = Volume.new(plenty)
   top = volume.open("")
@@ -192,31 +130,6 @@ test "a course isn't ready offline while a unit anywhere below it is half lost" 
   status = volume.status(volume.open(each("", "unit-1", "unit-1/extra")))
   expect status.is_pinned and status.present == status.size and not status.is_ready_offline
   expect volume.pin(top) fails :gone("unit-1/extra")
-}
-
-test "a file that was set aside doesn't pass for one that's published under its new name" {
-  var volume = Volume.new(plenty)
-  (top, welcome) = (volume.open(""), volume.open("welcome.txt"))
-  volume.write(welcome, 0, "b")
-  volume.set_aside(top, "welcome.txt", "mine.txt")
-
-  // A tag only tells the editions of one file apart, so another file may have the same one.
-  Course.list.answer_next(:listed([:file("mine.txt", welcome_edition())]))
-  volume.refresh(top)
-  expect volume.open("mine.txt") == welcome and volume.status(welcome).outdated_files == 1
-}
-
-test "a folder that was set aside doesn't pass for one that's published under its new name" {
-  var volume = Volume.new(plenty)
-  (top, words) = (volume.open(""), volume.open("unit-2/words.txt"))
-  volume.write(words, 0, "CHAT")
-  volume.set_aside(top, "unit-2", "old")
-  Course.publish("old/other.txt", "autre")
-  volume.refresh(top)
-  expect volume.open("old/words.txt") == words and volume.status(words).outdated_files == 1
-
-  volume.set_aside(top, "old", "older")
-  expect names_in(edit volume, "old") == ["other.txt"]
 }
 
 // Has one file, whose tag is the day on which it was saved. It sends whatever it has now.

@@ -1,37 +1,10 @@
 // A leftover is an entry that was set aside, or that a refresh kept though the server no longer
-// lists its name.
+// lists its name. These tests are of how one affects the folders above it.
 
 import course { Course }
-import lessons { Status, Volume }
 import ./sample { book_course, fetched_paths, names_in, revise_book, with_answer, withdraw_unit }
 
 with Course = book_course()
-
-test "a workbook that's set aside takes no part in its unit's pin" {
-  var volume = with_answer(40_960)
-  (top, unit) = (volume.open(""), volume.open("u"))
-  revise_book()
-  volume.refresh(top)
-  volume.set_aside(unit, "book", "mine")
-
-  requests = Course.requests
-  volume.pin(unit)
-  expect Course.requests == requests + 2 and fetched_paths()[1..] == ["u/book", "u/audio"]
-  expect volume.status(unit) == Status {
-    size: 48_192,
-    present: 33_192,
-    notes: 4,
-    space: 36_864,
-    unvisited_folders: 0,
-    outdated_files: 1,
-    is_pinned: true,
-    is_ready_offline: true,
-  }
-
-  mine = volume.open("u/mine")
-  expect not volume.status(mine).is_pinned and not volume.status(mine).is_ready_offline
-  expect volume.pin(mine) fails :no_space(8192)
-}
 
 test "an outdated workbook counts for as long as the server lists its name" {
   var volume = with_answer()

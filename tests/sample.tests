@@ -38,6 +38,13 @@ pub fn book_course() -> MemoryCourse {
   course
 }
 
+// Is like book_course, without v.
+pub fn one_unit() -> MemoryCourse {
+  var course = book_course()
+  course.withdraw("v/audio")
+  course
+}
+
 // This only tells the helpers that the server is a MemoryCourse. Each test has its own.
 with Course = book_course()
 
@@ -62,6 +69,16 @@ pub fn after_a_day() -> Volume {
   volume.pin(volume.open("u/audio"))
   volume
 }
+
+// Returns a volume with all of u/audio and the start of u/book, and no pins.
+pub fn after_listening() -> Volume {
+  var volume = Volume.new(one_mib)
+  volume.fetch(volume.open("u/audio"), 0, 8192)
+  volume.fetch(volume.open("u/book"), 0, 5000)
+  volume
+}
+
+pub fn refresh_top(edit volume: Volume) { volume.refresh(volume.open("")) }
 
 pub fn restored(bytes: [u8]) -> Volume { Volume.restore(bytes, one_mib).volume }
 

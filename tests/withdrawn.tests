@@ -3,33 +3,16 @@
 
 import course { Course }
 import lessons { Released, Volume }
-import memory_course { MemoryCourse }
 import ./sample {
-  book_course, book_text, damaged, names_in, one_mib, pairs, pattern, restored, revise_book,
-  short_audio, withdraw_unit,
-}
-
-fn one_unit() -> MemoryCourse {
-  var course = book_course()
-  course.withdraw("v/audio")
-  course
+  after_listening, book_text, damaged, names_in, one_mib, one_unit, pairs, pattern, refresh_top,
+  restored, revise_book, short_audio, withdraw_unit,
 }
 
 with Course = one_unit()
 
-fn refresh(edit volume: Volume) { volume.refresh(volume.open("")) }
-
 fn with_unit_pinned() -> Volume {
   var volume = Volume.new(one_mib)
   volume.pin(volume.open("u"))
-  volume
-}
-
-// Returns a volume with all of u/audio and the start of u/book, and no pins.
-fn after_listening() -> Volume {
-  var volume = Volume.new(one_mib)
-  volume.fetch(volume.open("u/audio"), 0, 8192)
-  volume.fetch(volume.open("u/book"), 0, 5000)
   volume
 }
 
@@ -38,9 +21,9 @@ test "a withdrawn lesson outlives the updating of its unit, until it's released"
   unit = volume.open("u")
   Course.withdraw("u/audio")
   revise_book()
-  refresh(edit volume)
+  refresh_top(edit volume)
   volume.unpin(unit)
-  refresh(edit volume)
+  refresh_top(edit volume)
 
   requests = Course.requests
   volume.pin(unit)
@@ -51,7 +34,7 @@ test "a withdrawn lesson outlives the updating of its unit, until it's released"
   expect not volume.status(kept).is_pinned and volume.read_offline(kept, 0, 8192) == short_audio
 
   expect volume.release(unit) == Released { freed: 8192, kept_files: 1 }
-  refresh(edit volume)
+  refresh_top(edit volume)
   expect volume.open("u/audio") fails :not_found
 }
 
@@ -59,10 +42,10 @@ test "a withdrawn lesson that's pinned outlives an erased keystroke" {
   var volume = with_unit_pinned()
   book = volume.open("u/book")
   Course.withdraw("u/book")
-  refresh(edit volume)
+  refresh_top(edit volume)
   volume.write(book, 100, "x")
   expect volume.erase(book, 100, 1) == 1
-  refresh(edit volume)
+  refresh_top(edit volume)
 
   expect pairs(volume.present(volume.open("u/book"))) == [(0, 100), (101, 20_000)]
   expect volume.status(book).is_pinned and not volume.status(book).is_ready_offline
@@ -73,18 +56,18 @@ test "a withdrawn lesson that's pinned outlives an erased keystroke" {
 test "a withdrawn lesson that's pinned outlives a damaged byte" {
   var volume = with_unit_pinned()
   Course.withdraw("u/book")
-  refresh(edit volume)
+  refresh_top(edit volume)
 
   // The book is saved before the audio, which starts with the same bytes.
   var again = restored(damaged(volume.save(), near: book_text[..100]))
-  refresh(edit again)
+  refresh_top(edit again)
   expect pairs(again.present(again.open("u/book"))) == [(4096, 20_000)]
 }
 
 test "a withdrawn unit keeps a complete lesson that was never pinned" {
   var volume = after_listening()
   withdraw_unit()
-  refresh(edit volume)
+  refresh_top(edit volume)
   expect names_in(edit volume, "u") == ["audio"]
   expect volume.read_offline(volume.open("u/audio"), 0, 8192) == short_audio
   status = volume.status(volume.open(""))
@@ -95,16 +78,16 @@ test "a complete lesson that isn't pinned gives way to a new edition" {
   var volume = after_listening()
   Course.publish("u/audio", pattern(8192, seed: 1))
   revise_book()
-  refresh(edit volume)
+  refresh_top(edit volume)
   expect names_in(edit volume, "u") == ["book", "audio"] and volume.free_space() == one_mib
 }
 
 test "a complete lesson that isn't pinned gives way when a file and a folder are swapped" {
   var volume = after_listening()
   withdraw_unit()
-  if each(false, true) { refresh(edit volume) }
+  if each(false, true) { refresh_top(edit volume) }
   Course.publish(each("u", "u/audio/part-1"), "neuf")
-  refresh(edit volume)
+  refresh_top(edit volume)
   expect volume.free_space() == one_mib
 }
 
@@ -118,18 +101,6 @@ test "a withdrawn file with no byte here goes, unless it's ready offline" {
   expect volume.pin(book) fails :gone("u/book")
   expect volume.status(book).is_pinned
 
-  refresh(edit volume)
+  refresh_top(edit volume)
   expect names_in(edit volume, "u") == ["pinned-empty"]
-}
-
-test "a unit that's set aside keeps a complete lesson, whatever comes to have its new name" {
-  var volume = after_listening()
-  volume.write(volume.open("u/book"), 100, "suis")
-  volume.set_aside(volume.open(""), "u", "old")
-  kept = volume.open("old/audio")
-  expect volume.status(kept).outdated_files == 1
-
-  Course.publish(each("other", "old", "old/other"), "autre")
-  refresh(edit volume)
-  expect volume.read_offline(kept, 0, 8192) == short_audio
 }
