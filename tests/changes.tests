@@ -3,8 +3,8 @@
 import course { Course, Edition, Piece }
 import lessons { Restored, Volume }
 import ./sample {
-  after_a_day, book_course, book_size, edition_in, names_in, one_mib, pairs, pattern, restored,
-  revise_book, revised_book_text, short_audio, with_answer, withdraw_unit,
+  after_a_day, book_course, book_size, edition_in, names_in, one_mib, one_unit, pairs, pattern,
+  restored, revise_book, revised_book_text, short_audio, with_answer, withdraw_unit,
 }
 
 with Course = book_course()
@@ -114,6 +114,20 @@ test "a part that isn't the one that followed is refused, where it starts" {
   for (good, bad) in [(a, c), (a + b, b), (a + b + d, c), (List<u8>(), b)] {
     expect Volume.restore(good + bad, one_mib) fails :bad_save(at) and at == good.size
   }
+}
+
+test "changes only follow the last whole save, even if that was stored somewhere else"
+    with Course = one_unit() {
+  var volume = Volume.new(one_mib)
+  a = volume.save()
+  volume.write(volume.open("u/book"), 100, "suis")
+  b = volume.save()
+  volume.write(volume.open("u/book"), 200, "es")
+  c = volume.save_changes()
+
+  expect Volume.restore(a + c, one_mib) fails :bad_save(at) and at == a.size
+  var again = restored(each(b + c, a + b + c))
+  expect notes_in(edit again) == [(100, 104), (200, 202)]
 }
 
 test "changes don't fit a save that differs in just one downloaded byte" {

@@ -1,6 +1,8 @@
 import course { Course, Edition, Piece, Request }
 import lessons { Volume }
-import ./sample { names_in, plenty, sample_course, text_at, welcome_edition }
+import ./sample {
+  names_in, one_unit, pattern, plenty, refresh_top, sample_course, text_at, welcome_edition,
+}
 
 with Course = sample_course()
 
@@ -38,6 +40,24 @@ test "a lesson that's ready offline keeps its edition until it's unpinned" {
   volume.unpin(unit)
   volume.refresh(unit)
   expect text_at(edit volume, "unit-2/words.txt") == "lait"
+}
+
+test "updating a lesson drops the old edition, even if the new one can't fit"
+    with Course = one_unit() {
+  var volume = Volume.new(32_768)
+  book = volume.open("u/book")
+  volume.pin(book)
+  Course.publish("u/book", pattern(40_000))
+  refresh_top(edit volume)
+  expect volume.status(book).is_ready_offline and volume.status(book).size == 20_000
+
+  volume.unpin(book)
+  refresh_top(edit volume)
+  latest = volume.open("u/book")
+  requests = Course.requests
+  expect volume.pin(latest) fails :no_space(8192)
+  expect Course.requests == requests and volume.free_space() == 32_768
+  expect volume.status(latest).size == 40_000 and not volume.status(latest).is_pinned
 }
 
 test "a pin that was never completed moves to the new edition" {

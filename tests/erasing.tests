@@ -1,7 +1,7 @@
 import course { Course }
 import lessons { Handle, Released, Volume }
 import ./sample {
-  book_course, book_size, book_text, names_in, one_mib, pairs, requested, revise_book,
+  book_course, book_size, book_text, names_in, one_mib, one_unit, pairs, requested, revise_book,
   revised_book_text, with_answer,
 }
 
@@ -125,4 +125,21 @@ test "an outdated workbook gets nothing from the new edition, until its last not
   latest = volume.open("u/book")
   expect volume.status(latest).is_pinned
   expect volume.read(latest, 0, book_size) == revised_book_text
+}
+
+test "an empty file stays ready offline while a note is added and erased" with Course = one_unit() {
+  Course.publish("u/blank", "")
+  var volume = Volume.new(one_mib)
+  blank = volume.open("u/blank")
+  volume.pin(blank)
+  empty = volume.status(blank)
+  expect Course.fetch never called
+  expect empty.is_ready_offline and empty.size == 0 and empty.space == 0
+
+  volume.write(blank, 0, "oui")
+  written = volume.status(blank)
+  expect written.is_ready_offline and written.size == 3 and written.space == 4096
+
+  expect volume.erase(blank, 0, 1) fails :leaves_hole
+  expect volume.erase(blank, 0, 3) == 3 and volume.status(blank) == empty
 }

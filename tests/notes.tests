@@ -1,6 +1,6 @@
 import course { Course }
 import lessons { Volume }
-import ./sample { pairs, plenty, requested, sample_course }
+import ./sample { one_unit, pairs, plenty, requested, sample_course }
 
 with Course = sample_course()
 
@@ -34,4 +34,13 @@ test "a note that doesn't all fit isn't written at all" {
   audio = volume.open("unit-1/audio.ogg")
   expect volume.write(audio, 4094, "note") fails :no_space(4096)
   expect volume.present(audio).is_empty() and volume.free_space() == 4096
+}
+
+test "a write of no bytes needs no space, and makes no note" with Course = one_unit() {
+  var volume = Volume.new(0)
+  book = volume.open("u/book")
+  for at in [100, 20_000] { expect volume.write(book, at, "") succeeds }
+  expect volume.write(book, 20_001, "") fails :past_end
+  expect volume.present(book).is_empty()
+  expect volume.set_aside(volume.open("u"), "book", "mine") fails :no_notes
 }

@@ -3,8 +3,8 @@
 import course { Course }
 import lessons { Status, Volume }
 import ./sample {
-  after_listening, book_course, fetched_paths, names_in, one_unit, plenty, refresh_top, revise_book,
-  sample_course, short_audio, text_at, welcome_edition, with_answer,
+  after_listening, book_course, book_size, fetched_paths, names_in, one_mib, one_unit, plenty,
+  refresh_top, revise_book, sample_course, short_audio, text_at, welcome_edition, with_answer,
 }
 
 with Course = sample_course()
@@ -133,4 +133,37 @@ test "a unit that's set aside keeps a complete lesson, whatever comes to have it
   Course.publish(each("other", "old", "old/other"), "autre")
   refresh_top(edit volume)
   expect volume.read_offline(kept, 0, 8192) == short_audio
+}
+
+test "a unit that's set aside gets its lessons back by its own refresh, until one of the top"
+    with Course = one_unit() {
+  var volume = Volume.new(one_mib)
+  volume.write(volume.open("u/book"), 100, "suis")
+  volume.set_aside(volume.open(""), "u", "old")
+  aside = volume.open("old")
+  expect names_in(edit volume, "old") == ["book"] and volume.status(aside).outdated_files == 1
+
+  volume.refresh(aside)
+  expect names_in(edit volume, "old") == ["book", "audio"]
+  expect volume.present(volume.open("old/audio")).is_empty()
+  expect volume.status(aside).outdated_files == 0
+
+  refresh_top(edit volume)
+  expect names_in(edit volume, "old") == ["book"] and volume.status(aside).outdated_files == 1
+  expect volume.read_offline(volume.open("old/book"), 100, 4) == "suis"
+}
+
+test "a file that's set aside and has no notes left gives way to one under its new name"
+    with Course = one_unit() {
+  var volume = with_answer()
+  volume.set_aside(volume.open("u"), "book", "mine")
+  mine = volume.open("u/mine")
+  _ = volume.erase(mine, 100, 4)
+  volume.fetch(mine, 0, book_size)
+  refresh_top(edit volume)
+  expect volume.status(mine).present == book_size
+
+  Course.publish("u/mine", "neuf")
+  refresh_top(edit volume)
+  expect text_at(edit volume, "u/mine") == "neuf"
 }

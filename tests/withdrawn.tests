@@ -4,8 +4,8 @@
 import course { Course }
 import lessons { Released, Volume }
 import ./sample {
-  after_listening, book_text, damaged, names_in, one_mib, one_unit, pairs, pattern, refresh_top,
-  restored, revise_book, short_audio, withdraw_unit,
+  after_listening, book_size, book_text, damaged, names_in, one_mib, one_unit, pairs, pattern,
+  refresh_top, restored, revise_book, short_audio, withdraw_unit,
 }
 
 with Course = one_unit()
@@ -103,4 +103,42 @@ test "a withdrawn file with no byte here goes, unless it's ready offline" {
 
   refresh_top(edit volume)
   expect names_in(edit volume, "u") == ["pinned-empty"]
+}
+
+test "a withdrawn lesson is current again if the same edition comes back" {
+  var volume = Volume.new(one_mib)
+  (unit, audio) = (volume.open("u"), volume.open("u/audio"))
+  _ = volume.read(audio, 0, 8192)
+  Course.withdraw("u/audio")
+  refresh_top(edit volume)
+  expect volume.status(unit).outdated_files == 1
+
+  Course.publish("u/audio", short_audio)
+  refresh_top(edit volume)
+  expect volume.status(unit).outdated_files == 0 and volume.status(unit).present == 8192
+
+  requests = Course.requests
+  volume.pin(unit)
+  expect Course.requests == requests + 1
+  expect volume.status(audio).is_pinned and volume.status(audio).is_ready_offline
+}
+
+test "a file that takes its folder's name is a swap, even for a lesson that was already withdrawn" {
+  var volume = with_unit_pinned()
+  (top, book) = (volume.open(""), volume.open("u/book"))
+  withdraw_unit()
+  volume.refresh(top)
+  volume.unpin(book)
+  volume.refresh(top)
+  expect volume.read_offline(book, 0, book_size) == book_text
+
+  Course.publish("u", "neuf")
+  volume.refresh(top)
+  expect volume.open("u/book") fails :not_found
+  expect volume.status(volume.open("u/audio")).is_ready_offline
+  for path in ["u", ""] { expect not volume.status(volume.open(path)).is_ready_offline }
+
+  requests = Course.requests
+  expect volume.pin(top) fails :gone("u")
+  expect Course.requests == requests
 }
