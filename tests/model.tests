@@ -20,9 +20,23 @@ fn small_course() -> MemoryCourse {
 with Course = small_course()
 
 // These are near the ends of blocks and files, and there are few, so that steps often overlap.
-const offsets = [0, 1, 5, 9, 60, 4090, 4095, 4096, 4097, 4999, 5000, 5003, 8192, 8200]
+table Offset | bytes: Size {
+  at_0       | 0
+  at_1       | 1
+  at_5       | 5
+  at_9       | 9
+  at_60      | 60
+  at_4090    | 4090
+  at_4095    | 4095
+  at_4096    | 4096
+  at_4097    | 4097
+  at_4999    | 4999
+  at_5000    | 5000
+  at_5003    | 5003
+  at_8192    | 8192
+  at_8200    | 8200
+}
 
-type Offset = Int where 0 <= it < offsets.size
 type Pick = Int where 0 <= it < 3
 
 // The folder with a given number holds the files from that number on.
@@ -51,7 +65,7 @@ type Step =
   | release(Target)
   | start_download(Pick, Offset, Offset)
   | deliver(Pick, Offset)  // This picks a download, and says where its piece is cut short.
-  | publish(Pick, Offset)
+  | publish(Pick, Offset)  // This says where the new edition ends.
   | refresh
 
 type Steps = List<Step> where it.size <= 24
@@ -315,9 +329,9 @@ fn check_deliver(edit volume: Volume, edit model: Model, newest: Pick, cut_at: S
 
 fn take_step(edit volume: Volume, edit model: Model, step: Step) {
   match step {
-    :read(pick, a, b) => check_read(edit volume, edit model, pick, offsets[a], offsets[b])
-    :write(pick, at, byte) => check_write(edit volume, edit model, pick, offsets[at], byte)
-    :erase(pick, a, b) => check_erase(edit volume, edit model, pick, offsets[a], offsets[b])
+    :read(pick, a, b) => check_read(edit volume, edit model, pick, a.bytes, b.bytes)
+    :write(pick, at, byte) => check_write(edit volume, edit model, pick, at.bytes, byte)
+    :erase(pick, a, b) => check_erase(edit volume, edit model, pick, a.bytes, b.bytes)
     :pin(target) => check_pin(edit volume, edit model, target)
     :unpin(target) => {
       volume.unpin(volume.open(target.path()))
@@ -325,11 +339,11 @@ fn take_step(edit volume: Volume, edit model: Model, step: Step) {
     }
     :release(target) => check_release(edit volume, edit model, target)
     :start_download(pick, a, b) => {
-      check_next_download(edit volume, edit model, pick, offsets[a], offsets[b])
+      check_next_download(edit volume, edit model, pick, a.bytes, b.bytes)
     }
-    :deliver(newest, cut_at) => check_deliver(edit volume, edit model, newest, offsets[cut_at])
+    :deliver(newest, cut_at) => check_deliver(edit volume, edit model, newest, cut_at.bytes)
     :publish(pick, size) => {
-      model.published[pick] = placeholder(model.published[pick].edition + 1, offsets[size])
+      model.published[pick] = placeholder(model.published[pick].edition + 1, size.bytes)
       Course.publish(paths[pick], model.published[pick].original)
     }
     :refresh => {
@@ -386,17 +400,17 @@ test "a volume agrees with the model" (steps: Steps) {
 test "a volume agrees with the model when requests and replies are lost" {
   var (volume, model) = start()
   steps: List<Step> = [
-    :read(1, 2, 3),
-    :write(1, 6, 0),
-    :start_download(2, 0, 4),
+    :read(1, :at_5, :at_9),
+    :write(1, :at_4095, 0),
+    :start_download(2, :at_0, :at_60),
     :pin(:folder(1)),
-    :erase(1, 7, 13),
+    :erase(1, :at_4096, :at_8200),
     :unpin(:folder(2)),
-    :read(0, 0, 7),
+    :read(0, :at_0, :at_4096),
     :release(:folder(0)),
-    :deliver(0, 3),
-    :publish(2, 4),
-    :read(2, 0, 13),
+    :deliver(0, :at_9),
+    :publish(2, :at_60),
+    :read(2, :at_0, :at_8200),
     :pin(:folder(1)),
   ]
 
@@ -466,8 +480,9 @@ test "a volume agrees with the model while it's saved, damaged and restored" (
 test "a volume agrees with the model while one workbook is written in and erased" (seed: Int) {
   var rng = random.new(seed)
   keepings: List<Keeping> = [:append, :append, :reopen]
+  places = Offset.all.filter(offset => 4090 <= offset.bytes <= 8192)
   steps = List.filled_by(40, _ => {
-    (a, b) = (5 + rng.below(8), 5 + rng.below(8))
+    (a, b) = (places[rng.below(places.size)], places[rng.below(places.size)])
     step: Step = match rng.below(12) {
       0..=4 => :write(0, a, u8(rng.below(256)))
       5..=7 => :erase(0, a, b)

@@ -8,8 +8,9 @@ import ./sample { names_in, restored, text_at }
 
 with Course = MemoryCourse.new()
 
-// Two parts with every kind of record. The course was pinned and saved with a note in u/book. Then
-// v was released, u/audio was unpinned, and a refresh found that u had been withdrawn.
+// Two parts with each kind of record but :erased, which came later. The course was pinned and saved
+// with a note in u/book. Then v was released, u/audio was unpinned, and a refresh found that u had
+// been withdrawn.
 const first_format = """
   bGVzc29uczEAAAAAAAAAABUAAAAAAAAAUAEAAAAAAACCrAomRHm6DgH9XN45S5BwTkplICBBbm5hLmJvbmpvdXJzYWx1dMKz
   bACEwJDfqza2scnBs2wBAQBAwir6wbNsAYPfMDF4XtFBdQDBs2wCwir6wbNsAoPfMDF4XtFBdgDgwrNsAYTAkN+rNraxycGp

@@ -65,25 +65,57 @@ test "the records that the other tests spoil are sound" {
   }
 }
 
+type Forgery =
+  | note_with_no_path
+  | repeated_name
+  | bad_name
+  | endless_listing
+  | top_inside_a_folder
+  | entry_with_no_file
+  | folder_with_no_entry
+  | removed_but_still_needed
+  | top_with_a_path
+  | path_outside_its_folder
+  | unvisited_folder_with_entries
+  | second_edition_of_a_file
+  | note_past_the_end
+  | download_past_the_edition
+  | note_in_no_file
+  | download_in_no_file
+  | marks_on_no_file
+  | release_of_no_file
+  | erasure_in_no_file
+  | erasure_that_leaves_a_hole
+  | note_past_an_erased_end
+  | file_id_too_large
+
 test "changes that would break a rule are refused" {
   (first, seal) = forged(sound_records())
   (nowhere, huge) = (FileId(9), FileId(Int.max_value()))
-  records: List<Record> = match each(0..22) {
-    0 => [folder(unit, "u", :file(audio))]  // No path leads to the note.
-    1 => [place(:file(book), "audio", :file(audio))]
-    2 => [place(:file(book), each("", "..", "a/b"), :file(audio))]
-    3 => [place(:file(audio), "audio", :file(book))]  // The listing never ends.
-    4 => [place(:file(audio), "audio", :folder(FolderId(0))), place(:folder(FolderId(0)), "top")]
-    5 => [place(:file(audio), "audio", :file(nowhere)), place(:file(nowhere), "ghost")]
-    6 => [folder(FolderId(2), "v", none)]
-    7 => [:removed(each(Node.folder(FolderId(0)), :folder(unit), :file(book)))]
-    8 => [folder(FolderId(0), "elsewhere", :folder(unit))]
-    9 => [
+  records: List<Record> = match each(Forgery.all) {
+    :note_with_no_path => [folder(unit, "u", :file(audio))]
+    :repeated_name => [place(:file(book), "audio", :file(audio))]
+    :bad_name => [place(:file(book), each("", "..", "a/b"), :file(audio))]
+    :endless_listing => [place(:file(audio), "audio", :file(book))]
+    :top_inside_a_folder => [
+      place(:file(audio), "audio", :folder(FolderId(0))),
+      place(:folder(FolderId(0)), "top"),
+    ]
+    :entry_with_no_file => [
+      place(:file(audio), "audio", :file(nowhere)),
+      place(:file(nowhere), "ghost"),
+    ]
+    :folder_with_no_entry => [folder(FolderId(2), "v", none)]
+    :removed_but_still_needed => [
+      :removed(each(Node.folder(FolderId(0)), :folder(unit), :file(book))),
+    ]
+    :top_with_a_path => [folder(FolderId(0), "elsewhere", :folder(unit))]
+    :path_outside_its_folder => [
       :removed(:file(audio)),
       place(:file(audio), "audio"),
       :file(audio, each("u/..", "v/audio", "u//audio"), edition),
     ]
-    10 => [
+    :unvisited_folder_with_entries => [
       :folder(unit, SavedFolder {
         path: "u",
         is_visited: false,
@@ -91,17 +123,24 @@ test "changes that would break a rule are refused" {
         first: :file(book),
       }),
     ]
-    11 => [:file(book, "u/book", Edition { tag: "2", size: 10 })]  // That would mix two editions.
-    12 => [:note(book, 11, "hole")]
-    13 => [:note(book, 10, "long"), downloads(book, 9, 11)]
-    14 => [:note(nowhere, 0, "lost")]
-    15 => [downloads(nowhere, 0, 1)]
-    16 => [:marks(nowhere, Marks {})]
-    17 => [:dropped(nowhere, Span { start: 0, end: 1 })]
-    18 => [:erased(nowhere, Span { start: 0, end: 1 })]
-    19 => [:note(book, 10, "hole"), :erased(book, Span { start: 9, end: 12 })]
-    20 => [:note(book, 10, "a"), :erased(book, Span { start: 10, end: 11 }), :note(book, 11, "b")]
-    else => [
+    :second_edition_of_a_file => [:file(book, "u/book", Edition { tag: "2", size: 10 })]
+    :note_past_the_end => [:note(book, 11, "hole")]
+    :download_past_the_edition => [:note(book, 10, "long"), downloads(book, 9, 11)]
+    :note_in_no_file => [:note(nowhere, 0, "lost")]
+    :download_in_no_file => [downloads(nowhere, 0, 1)]
+    :marks_on_no_file => [:marks(nowhere, Marks {})]
+    :release_of_no_file => [:dropped(nowhere, Span { start: 0, end: 1 })]
+    :erasure_in_no_file => [:erased(nowhere, Span { start: 0, end: 1 })]
+    :erasure_that_leaves_a_hole => [
+      :note(book, 10, "hole"),
+      :erased(book, Span { start: 9, end: 12 }),
+    ]
+    :note_past_an_erased_end => [
+      :note(book, 10, "a"),
+      :erased(book, Span { start: 10, end: 11 }),
+      :note(book, 11, "b"),
+    ]
+    :file_id_too_large => [
       place(:file(audio), "audio", :file(huge)),
       place(:file(huge), "x"),
       :file(huge, "u/x", edition),
