@@ -59,26 +59,6 @@ spec fn Tree.is_sound_but_for(self, store: Store, nameless: Node, id: FolderId) 
     }
 }
 
-// Whether just the listed nodes have homes, each of them exists, and its home leads to it.
-spec fn are_homes(
-  homes: SpecMap<Node, Home>,
-  listed: Set<Node>,
-  folders: Map<FolderId, Folder>,
-  store: Store,
-) -> Bool {
-  every node: Node {
-    homes.has(node) == listed.has(node)
-      and if homes.get(node) is some(home) {
-        0 <= Int(home.folder)
-          and folders.get(home.folder)?.entries.get(home.name) == node
-          and match node {
-            :file(id) => store.files.has(id)
-            :folder(id) => folders.has(id) and Int(home.folder) < Int(id)
-          }
-      }
-  }
-}
-
 // Whether each node that was in an older folder than this one is still there, under the same name.
 spec fn Tree.spares_older(self, store: Store, was: Tree, was_store: Store, id: FolderId) -> Bool {
   every node: Node {
