@@ -105,7 +105,7 @@ spec fn Volume.is_complete(self, node: Node) -> Bool {
     :file(id) => @store.files.get(id) is some(file)
       and every at in 0..file.size { file.byte(at) is not none }
     :folder(id) =>
-      @tree.folders.get(id) is some(folder) and folder.is_visited and not folder.is_remnant
+      @tree.folders.get(id) is some(folder) and folder.is_visited and not folder.is_half_lost
   }
 }
 

@@ -23,7 +23,10 @@ pub type Record =
 
 Record is Bytes
 
-pub data SavedFolder { path: Text, is_visited: Bool, is_remnant: Bool, first: Node? }
+pub data SavedFolder { path: Text, is_visited: Bool, is_half_lost: Bool, first: Node? }
+
+// A field's name is part of the format, and this is the one that saves have always had.
+SavedFolder is Bytes { is_half_lost as "is_remnant" }
 
 // Where a node is in its folder. A listing is saved as a chain, so that adding, moving or removing
 // an entry only changes its neighbors' records, however many others there are.

@@ -147,8 +147,8 @@ fn with_entries(
   take places: Map<Node, Place>,
 ) -> Map<FolderId, Folder>? {
   var folders = Map<FolderId, Folder>(), unused = places
-  for id, SavedFolder { path, is_visited, is_remnant, first } in saved {
-    var folder = Folder { path, is_visited, is_remnant }, next = first
+  for id, SavedFolder { path, is_visited, is_half_lost, first } in saved {
+    var folder = Folder { path, is_visited, is_half_lost }, next = first
     while next is some(node) {
       decreases unused.size
 

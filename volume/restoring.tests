@@ -16,7 +16,7 @@ const audio = FileId(1)
 const unit = FolderId(1)
 
 fn folder(id: FolderId, path: Str, first: Node?) -> Record {
-  :folder(id, SavedFolder { path, is_visited: true, is_remnant: false, first })
+  :folder(id, SavedFolder { path, is_visited: true, is_half_lost: false, first })
 }
 
 fn place(node: Node, name: Str, next: Node? = none) -> Record {
@@ -119,7 +119,7 @@ test "changes that would break a rule are refused" {
       :folder(unit, SavedFolder {
         path: "u",
         is_visited: false,
-        is_remnant: false,
+        is_half_lost: false,
         first: :file(book),
       }),
     ]

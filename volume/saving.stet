@@ -61,8 +61,8 @@ fn write_folder_changes(edit out: Writer, id: FolderId, saved: Folder, folder: F
 }
 
 fn saved_folder(folder: Folder) -> SavedFolder {
-  Folder { path, is_visited, is_remnant, .. } = folder
-  SavedFolder { path, is_visited, is_remnant, first: node_at(folder, 0) }
+  Folder { path, is_visited, is_half_lost, .. } = folder
+  SavedFolder { path, is_visited, is_half_lost, first: node_at(folder, 0) }
 }
 
 fn place_at(folder: Folder, at: Size) -> Place {

@@ -19,9 +19,9 @@ pub data Folder {
   entries: Map<Text, Node> = Map(),
   is_visited: Bool = false,
 
-  // The server has dropped this folder, and only some of its entries were kept. What's left mustn't
-  // pass for a whole lesson.
-  is_remnant: Bool = false,
+  // This folder was replaced, withdrawn or set aside, and only some of its entries were kept.
+  // What's left mustn't pass for a whole lesson.
+  is_half_lost: Bool = false,
 
   // The names of the entries that were set aside, or that the last refresh of this folder kept
   // though the server didn't list them.

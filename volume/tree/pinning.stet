@@ -110,5 +110,5 @@ pub fn Tree.passed_over(self, store: Store, found: Subtree) -> Set<Node> {
 pub fn Tree.first_incomplete(self, ids: [FolderId]) -> Str? {
   proved require every id in ids { @folders.has(id) }
 
-  @folders[try ids.first_where(id => not @folders[id].is_visited or @folders[id].is_remnant)].path
+  @folders[try ids.first_where(id => not @folders[id].is_visited or @folders[id].is_half_lost)].path
 }

@@ -120,7 +120,7 @@ fn Tree.merge(edit self, edit store: Store, id: FolderId, listing: [Entry]) {
 
   @folders[id].is_visited = true
   @folders[id].entries = entries
-  @folders[id].is_remnant = false
+  @folders[id].is_half_lost = false
   @folders[id].leftovers = leftovers
 }
 
@@ -224,7 +224,7 @@ fn Tree.retire(edit self, edit store: Store, node: Node, removal: Removal) {
       @folders.swap_remove(id)
     } else if kept.size < @folders[id].entries.size {
       @folders[id].entries = kept
-      @folders[id].is_remnant = true
+      @folders[id].is_half_lost = true
     }
   }
 }
