@@ -14,7 +14,7 @@ pub type File {
   pub readonly present: SpanSet,
   pub readonly notes: SpanSet,  // These are the offsets that the student has written.
   pub is_pinned: Bool = false,
-  pub is_outdated: Bool = false,  // The server was last seen to list something else, or nothing.
+  pub is_outdated: Bool = false,  // It has outlived a Removal, and hasn't matched a listing since.
   blocks: Blocks,
 }
   claim every at: Int {
@@ -29,8 +29,11 @@ pub type File {
 
 pub data Marks { is_pinned: Bool = false, is_outdated: Bool = false }
 
-// Why a file is due to be removed. If it's withdrawn, the server has nothing to take its place.
-pub type Removal = replaced | withdrawn
+// Why an entry is due to be removed, along with all that's inside it.
+pub type Removal =
+  | replaced   // The server lists something else under its name.
+  | withdrawn  // The server doesn't list its name.
+  | set_aside  // The student has renamed it.
 
 // The byte at an offset, or none if it's missing.
 pub spec fn File.byte(self, at: Size) -> u8? {
@@ -95,12 +98,17 @@ fn File.is_complete(self) -> Bool { @present.covers(@whole()) }
 
 // Whether the student relies on the file, so that it has to stay.
 pub fn File.outlives(self, removal: Removal) -> Bool {
-  claim if removal == :withdrawn and @is_pinned_or_complete() {
+  claim if removal != :replaced and @is_pinned_or_complete() {
     result or every at: Size { @byte(at) is none }
   }
 
   if not @notes.is_empty() or @is_ready_offline() { return true }
-  removal == :withdrawn and not @present.is_empty() and (@is_pinned or @is_complete())
+  match removal {
+    :replaced => false
+
+    // Nothing is known to take its place, so this may be the last copy.
+    :withdrawn | :set_aside => not @present.is_empty() and (@is_pinned or @is_complete())
+  }
 }
 
 pub fn File.space(self) -> Int {

@@ -273,7 +273,8 @@ pub fn Store.release(edit self, id: FileId) -> Int {
   freed
 }
 
-// Removes a file that the server no longer lists, unless the student relies on it.
+// Removes a file that's been replaced, withdrawn or set aside. If the student relies on it, it
+// stays and is marked as outdated.
 pub fn Store.retire(edit self, id: FileId, removal: Removal) {
   proved require @files.has(id)
   claim every other: FileId { other == id or @files.has(other) == (old @files).has(other) }
@@ -281,7 +282,7 @@ pub fn Store.retire(edit self, id: FileId, removal: Removal) {
     other == id or identical(@files.get(other), (old @files).get(other))
   }
 
-  claim if removal == :withdrawn { keeps_last_copies(old self, self) }
+  claim if removal != :replaced { keeps_last_copies(old self, self) }
 
   edit file = @files[id]
   @unsaved.touch(id, file)

@@ -42,7 +42,7 @@ test "the marks that a file was saved with are kept, however often they change" 
   var (store, id) = saved_store()
   store.set_pinned([id], true)
   store.write(id, 0, "note")
-  store.retire(id, each(:replaced, :withdrawn))
+  store.retire(id, each(:replaced, :withdrawn, :set_aside))
   expect store.unsaved.files[id].saved_marks == Marks {}
 }
 

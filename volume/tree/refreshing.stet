@@ -37,7 +37,7 @@ pub fn Tree.refresh(edit self, edit store: Store, first: FolderId) fails Problem
       node = @folders[id].entries[entry.name()]
       if node is :folder(child)
           and @folders[child].is_visited
-          and @is_same(store, id, node, entry) {
+          and @removal_of(store, id, node, entry) is none {
         waiting.push(child)
       }
     }
@@ -144,17 +144,13 @@ fn Tree.update(edit self, edit store: Store, parent: FolderId, node: Node, entry
     }
   }
 
-  if @is_same(store, parent, node, entry) {
+  removal = @removal_of(store, parent, node, entry) else {
     if node is :file(id) { store.mark_current(id) }
     return node
   }
 
-  // A folder that was set aside only shares a name with the entry, which replaces none of its
-  // files.
-  is_set_aside =
-    node is :folder(folder) and @folders[folder].path != join(@folders[parent].path, entry.name())
   was_pinned = node is :file(id) and store.files[id].is_pinned
-  @retire(edit store, node, if is_set_aside { :withdrawn } else { :replaced })
+  @retire(edit store, node, removal)
   if @has(store, node) { return node }
 
   placeholder = @add(edit store, parent, entry)
@@ -162,18 +158,28 @@ fn Tree.update(edit self, edit store: Store, parent: FolderId, node: Node, entry
   placeholder
 }
 
-// Whether a node is the very folder or edition that an entry describes.
-fn Tree.is_same(self, store: Store, parent: FolderId, node: Node, entry: Entry) -> Bool {
+// Says why a node is due to be removed, now that the server lists this entry under its name. It
+// returns none if the node is the very folder or edition that the entry describes.
+fn Tree.removal_of(self, store: Store, parent: FolderId, node: Node, entry: Entry) -> Removal? {
   proved require @folders.has(parent) and @has(store, node)
 
+  // What's set aside keeps the path that it came from. If it's a folder, the entry replaces none of
+  // its files. But a file is replaced by whatever has its name, even if it was set aside.
   path = join(@folders[parent].path, entry.name())
   match node {
-    :folder(id) => entry is :folder(_) and @folders[id].path == path
+    :folder(id) => {
+      if @folders[id].path != path { return :set_aside }
+      if entry is :folder(_) { return none }
+    }
     :file(id) => {
       file = store.files[id]
-      entry is :file(_, edition) and file.edition == edition and file.path == path
+      if entry is :file(_, edition) and file.edition == edition and file.path == path {
+        return none
+      }
     }
   }
+
+  :replaced
 }
 
 // Removes what's at or below a node, apart from the files that the student relies on and the
@@ -182,7 +188,7 @@ fn Tree.retire(edit self, edit store: Store, node: Node, removal: Removal) {
   proved require @has_good_entries(store) and @has(store, node) and Int(@parent(node)) >= 0
   claim keeps_notes_and_editions(old store, store)
   claim every id, file in old store.files { file.notes.is_empty() or store.files.has(id) }
-  claim if removal == :withdrawn { keeps_last_copies(old store, store) }
+  claim if removal != :replaced { keeps_last_copies(old store, store) }
   claim @adds_no_leftovers(old self)
   claim @is_pruned(store, old self, old store, node)
   claim if (old self).is_sound_around(old store, @parent(node)) {
@@ -204,7 +210,7 @@ fn Tree.retire(edit self, edit store: Store, node: Node, removal: Removal) {
       files[..at].has(other) or identical(store.files.get(other), (old store).files.get(other))
     }
 
-    invariant if removal == :withdrawn { keeps_last_copies(old store, store) }
+    invariant if removal != :replaced { keeps_last_copies(old store, store) }
 
     store.retire(id, removal)
   }

@@ -27,7 +27,7 @@ pub fn Tree.set_aside(edit self, edit store: Store, id: FolderId, name: Str, new
   if listing.any(entry => entry.name() == new_name) { fail :name_taken }
 
   @touch(id)
-  @retire(edit store, node, :withdrawn)
+  @retire(edit store, node, :set_aside)
 
   // The workbook's notes keep it, and so the node that leads to it is still there to be renamed.
   proof @keeps_way_to(store, old self, old store, below, node, :file(workbook))
