@@ -272,7 +272,8 @@ pub fn Volume.deliver(edit self, download: Download, piece: Piece) fails Problem
 
   // If the download came from another volume, its handle may mean some other file here.
   if stored.path != request.path or stored.edition != request.edition { fail :stale_handle }
-  @store.fill(id, request, piece)
+  remote.check_reply(request, piece)
+  @store.fill(id, piece)
 }
 
 // Writes a note over a file's bytes, or at its end, without calling the server. It's all written or

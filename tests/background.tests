@@ -32,6 +32,16 @@ test "a piece that arrives after its edition was replaced is refused" {
   expect volume.status(volume.open("")).present == 0
 }
 
+test "a delivered piece that's empty, too long or from somewhere else is refused" {
+  var volume = Volume.new(plenty)
+  file = volume.open("welcome.txt")
+  download = volume.next_download(file, 2, 3) else panic("it's missing")
+  (start, text) = each((2, ""), (2, "enve"), (0, "Bie"), (3, "nv"))
+  piece = Piece { edition: welcome_edition(), start, bytes: text.bytes }
+  expect volume.deliver(download, piece) fails :bad_reply
+  expect volume.present(file).is_empty()
+}
+
 test "a download from an earlier volume isn't stored in some other lesson" {
   edition = welcome_edition()
   var earlier = Volume.new(plenty), volume = Volume.new(plenty)

@@ -3,7 +3,7 @@
 
 import crc
 import cursor { Cursor }
-import ../course { Piece, Request }
+import ../course { Piece }
 import ./blocks
 import ./file { size_after_erasing }
 import ./problem { Problem }
@@ -15,7 +15,7 @@ data Note { span: Span, bytes: List<u8> } where bytes.size == span.size()
 type Edit = wrote(Note) | erased(Span)
 
 // What became of the downloaded bytes in a span.
-data Download { span: Span, fate: Fate }
+data SavedSpan { span: Span, fate: Fate }
   where if fate is :intact(bytes) { bytes.size == span.size() }
 
 type Fate = intact([u8]) | damaged | dropped
@@ -36,14 +36,14 @@ spec fn newest_at(notes: [Note], at: Int) -> u8? {
 }
 
 // Whether one of these downloads is intact, and has this byte at this offset.
-spec fn vouch_for(downloads: [Download], at: Int, byte: u8) -> Bool {
+spec fn vouch_for(downloads: [SavedSpan], at: Int, byte: u8) -> Bool {
   any download in downloads {
     download.fate is :intact(bytes) and bytes.get(at - download.span.start) == byte
   }
 }
 
 // Whether each intact piece has just what an intact download has at the same offsets.
-spec fn are_cut_from(pieces: [Download], downloads: [Download]) -> Bool {
+spec fn are_cut_from(pieces: [SavedSpan], downloads: [SavedSpan]) -> Bool {
   every piece in pieces {
     if piece.fate is :intact(bytes) {
       every i, byte in bytes { vouch_for(downloads, piece.span.start + i, byte) }
@@ -56,12 +56,12 @@ pub type History {
   edition_size: Size,
   size: Size,
   edits: List<Edit> = [],
-  downloads: List<Download> = [],
+  downloads: List<SavedSpan> = [],
 }
 
 // What's left at the end of a history, newest first. Its downloads overlap neither each other nor
 // the notes.
-pub type Contents { notes: List<Note>, downloads: List<Download> }
+pub type Contents { notes: List<Note>, downloads: List<SavedSpan> }
 
 pub fn History.new(edition_size: Size) -> History { History { edition_size, size: edition_size } }
 
@@ -92,22 +92,22 @@ pub fn History.add_downloads(edit self, spans: [Span], checksum: u64, edit unrea
   }
 
   all = unread.rest
-  var downloads = List<Download>()
+  var downloads = List<SavedSpan>()
   for span in spans {
     if span.end > @edition_size { return false }
     bytes = unread.bytes(span.size()) catch _ { return false }
-    downloads.push(Download { span, fate: :intact(bytes) })
+    downloads.push(SavedSpan { span, fate: :intact(bytes) })
   }
 
   if crc.crc64(0, all[..all.size - unread.remaining()]) != checksum {
-    downloads = spans.map(span => Download { span, fate: :damaged })
+    downloads = spans.map(span => SavedSpan { span, fate: :damaged })
   }
 
   @downloads.append(downloads)
   true
 }
 
-pub fn History.drop(edit self, span: Span) { @downloads.push(Download { span, fate: :dropped }) }
+pub fn History.drop(edit self, span: Span) { @downloads.push(SavedSpan { span, fate: :dropped }) }
 
 // A note outranks any download, and what came later outranks what came before.
 pub fn History.settle(take self) -> Contents {
@@ -115,16 +115,16 @@ pub fn History.settle(take self) -> Contents {
   claim are_cut_from(result.downloads, old @downloads)
 
   notes = unerased(replace(edit @edits, []))
-  var settled = SpanSet.new(), downloads = List<Download>()
+  var settled = SpanSet.new(), downloads = List<SavedSpan>()
   for note in reverse notes { settled.add(note.span) }
-  for Download { span: whole, fate } in reverse @downloads {
+  for SavedSpan { span: whole, fate } in reverse @downloads {
     invariant are_cut_from(downloads, @downloads)
 
     if fate is not :dropped {
       for span in settled.gaps(whole) {
         (from, to) = (span.start - whole.start, span.end - whole.start)
         part: Fate = if fate is :intact(bytes) { :intact(bytes[from..to]) } else { :damaged }
-        downloads.push(Download { span, fate: part })
+        downloads.push(SavedSpan { span, fate: part })
       }
     }
 
@@ -210,10 +210,8 @@ pub fn Contents.put_in(self, edit store: Store, id: FileId) fails Problem {
 
   for note in reverse @notes { store.write(id, note.span.start, note.bytes) }
 
-  for Download { span, fate } in reverse @downloads {
+  for SavedSpan { span, fate } in reverse @downloads {
     :intact(bytes) = fate else continue
-    file = store.files[id]
-    request = Request { path: file.path, edition: file.edition, start: span.start, end: span.end }
-    store.fill(id, request, Piece { edition: file.edition, start: span.start, bytes })
+    store.fill(id, Piece { edition: store.files[id].edition, start: span.start, bytes })
   }
 }

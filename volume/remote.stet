@@ -49,11 +49,25 @@ pub spec fn has_distinct_names(listing: [Entry]) -> Bool {
 pub fn is_name(text: Str) -> Bool { not (text is "" | "." | ".." or text.has('/')) }
 
 pub fn fetch(request: Request) -> Piece fails Problem {
-  match take Course.fetch(request) {
-    :sent(piece) => piece
+  piece = match take Course.fetch(request) {
+    :sent(sent) => sent
     :gone => fail :gone(request.path)
     :unreachable => fail :unreachable
     :timed_out | :canceled => fail :interrupted
     :malformed => fail :bad_reply
   }
+
+  check_reply(request, piece)
+  piece
+}
+
+pub fn check_reply(request: Request, piece: Piece) fails Problem {
+  // A piece of another edition says that ours is gone, whatever bytes it has. File.fill reports
+  // that.
+  if piece.edition == request.edition and not answers(piece, request) { fail :bad_reply }
+}
+
+// A piece may stop short. But it has to have the first byte, or we could be asking forever.
+fn answers(piece: Piece, request: Request) -> Bool {
+  piece.start == request.start and 1 <= piece.bytes.size <= request.end - request.start
 }

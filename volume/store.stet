@@ -1,6 +1,6 @@
 // All of a volume's files, and the space that they share.
 
-import ../course { Course, Edition, Piece, Request }
+import ../course { Course, Edition, Piece }
 import ./file { File, Removal, check_space }
 import ./plan { Link }
 import ./problem { Problem }
@@ -142,7 +142,7 @@ pub fn Store.fetch(edit self, id: FileId, span: Span, link: Link) fails Problem 
     }
 
     prove file.suits_link(request, link)
-    @fill(id, request, remote.fetch(request))
+    @fill(id, remote.fetch(request))
   }
 }
 
@@ -154,8 +154,8 @@ pub fn Store.check_fits(self, id: FileId, span: Span) fails Problem {
   if not file.present.covers(span) { check_space(file.space_needed(span), @free_space) }
 }
 
-// Stores the answer to a request.
-pub fn Store.fill(edit self, id: FileId, request: Request, piece: Piece) fails Problem {
+// Stores the bytes of a piece that are still missing.
+pub fn Store.fill(edit self, id: FileId, piece: Piece) fails Problem {
   proved require @files.has(id)
   spec before = old @files[id]
 
@@ -166,9 +166,6 @@ pub fn Store.fill(edit self, id: FileId, request: Request, piece: Piece) fails P
         and @byte(id, at) is some(byte)
         and supplies(piece, before.edition, at, byte))
   }
-
-  // A piece of another edition says that ours is gone, whatever bytes it has.
-  if piece.edition == request.edition and not answers(piece, request) { fail :bad_reply }
 
   edit file = @files[id]
   @unsaved.add_gaps(id, file, file.clip(piece.start, piece.bytes.size))
@@ -319,11 +316,6 @@ pub fn Store.mark_lost(edit self, id: FileId, span: Span) {
   proved require @files.has(id)
 
   @unsaved.drop(id, @files[id], span)
-}
-
-// A piece may stop short. But it has to have the first byte, or we could be asking forever.
-fn answers(piece: Piece, request: Request) -> Bool {
-  piece.start == request.start and 1 <= piece.bytes.size <= request.end - request.start
 }
 
 // Files that are each counted once take no more than the capacity.

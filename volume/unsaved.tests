@@ -1,4 +1,4 @@
-import ../course { Edition, Piece, Request }
+import ../course { Edition, Piece }
 import ./store { Store }
 
 const edition = Edition { tag: "1", size: 100 }
@@ -6,8 +6,7 @@ const edition = Edition { tag: "1", size: 100 }
 fn span(start: Size, end: Size) -> Span { Span { start, end } }
 
 fn fetch(edit store: Store, id: FileId, start: Size, end: Size) {
-  piece = Piece { edition, start, bytes: List.filled(end - start, u8(1)) }
-  store.fill(id, Request { path: "a", edition, start, end }, piece)
+  store.fill(id, Piece { edition, start, bytes: List.filled(end - start, u8(1)) })
 }
 
 // Returns a store whose one file was saved with bytes 10..20.
