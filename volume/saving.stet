@@ -8,7 +8,7 @@ import ./record { Place, Record, SavedFolder }
 import ./spans { Span }
 import ./store { FileId, Store }
 import ./tree { Folder, FolderId, Node, Tree }
-import ./unsaved { FileChanges }
+import ./unsaved_files { FileChanges }
 
 pub fn write_whole(edit out: Writer, tree: Tree, store: Store) {
   for id, folder in tree.folders { write_folder(edit out, id, folder) }
@@ -17,7 +17,7 @@ pub fn write_whole(edit out: Writer, tree: Tree, store: Store) {
 
 // Writes nothing if the volume is as it was last saved.
 pub fn write_changes(edit out: Writer, tree: Tree, store: Store) {
-  for id, saved in tree.as_saved {
+  for id, saved in tree.unsaved.changed {
     if tree.folders.get(id) is some(folder) {
       write_folder_changes(edit out, id, saved, folder)
     } else {
@@ -25,7 +25,7 @@ pub fn write_changes(edit out: Writer, tree: Tree, store: Store) {
     }
   }
 
-  for id, changes in store.unsaved.files {
+  for id, changes in store.unsaved.files.changed {
     if store.files.get(id) is some(file) {
       write_file_changes(edit out, id, changes, file)
     } else {

@@ -6,23 +6,28 @@ import ./plan { Link }
 import ./problem { Problem }
 import ./remote
 import ./spans { Span }
-import ./unsaved { Unsaved }
+import ./unsaved { Numbered }
+import ./unsaved_files { UnsavedFiles }
 
 // An id is never used for a second file.
 pub type FileId = distinct Int
+
+pub FileId is Numbered {
+  fn number(self) -> Int { Int(self) }
+}
 
 pub type Store {
   pub readonly files: Map<FileId, File>,
   pub readonly capacity: Size,
   pub readonly free_space: Size,
-  pub readonly unsaved: Unsaved,
+  pub readonly unsaved: UnsavedFiles,
   next_id: Int,
 }
   // The files never take more than the capacity, and the free space is exactly what's left.
   claim 0 <= @free_space and @free_space == @capacity - space_taken(@files)
   claim every method { @capacity == old @capacity }
   claim every id, _ in @files { 0 <= Int(id) < @next_id }
-  claim 0 <= @unsaved.first_new <= @next_id and @unsaved.covers(@files)
+  claim 0 <= @unsaved.files.first_new <= @next_id and @unsaved.covers(@files)
   claim every method except [add, retire] {
     every id: FileId { @files.has(id) == (old @files).has(id) }
   }
@@ -82,7 +87,7 @@ pub spec fn supplies(piece: Piece, edition: Edition, at: Size, byte: u8) -> Bool
 }
 
 pub fn Store.new(capacity: Size) -> Store {
-  Store { files: Map(), capacity, free_space: capacity, unsaved: Unsaved.new(), next_id: 0 }
+  Store { files: Map(), capacity, free_space: capacity, unsaved: UnsavedFiles.new(), next_id: 0 }
 }
 
 // Makes a store for the files in a save. It returns none if one already takes space, or has an id
@@ -94,7 +99,7 @@ pub fn Store.of_placeholders(take files: Map<FileId, File>, capacity: Size) -> S
     next_id = max(next_id, (try Size.of(Int(id))) + 1)
   }
 
-  Store { files, capacity, free_space: capacity, unsaved: Unsaved.new(), next_id }
+  Store { files, capacity, free_space: capacity, unsaved: UnsavedFiles.new(), next_id }
 }
 
 pub fn Store.add(edit self, take path: Text, take edition: Edition) -> FileId {
@@ -168,7 +173,7 @@ pub fn Store.fill(edit self, id: FileId, piece: Piece) fails Problem {
   }
 
   edit file = @files[id]
-  @unsaved.add_gaps(id, file, file.clip(piece.start, piece.bytes.size))
+  @unsaved.before_fill(id, file, file.clip(piece.start, piece.bytes.size))
   space_before = file.space()
   file.fill(piece, @free_space)
   @free_space -= file.space() - space_before
@@ -191,7 +196,7 @@ pub fn Store.write(edit self, id: FileId, at: Size, bytes: [u8]) fails Problem {
   space_before = file.space()
   file.write(at, bytes, @free_space)
   @free_space -= file.space() - space_before
-  @unsaved.add(id, file, file.clip(at, bytes.size))
+  @unsaved.after_write(id, file, file.clip(at, bytes.size))
 }
 
 // Takes away the notes in a span, and returns how many bytes they had.
@@ -217,7 +222,7 @@ pub fn Store.erase(edit self, id: FileId, span: Span) -> Int fails Problem {
   space_before = file.space()
   erased = file.erase(span)
   @free_space += space_before - file.space()
-  @unsaved.erase(id, file, erased)
+  @unsaved.after_erase(id, file, erased)
   erased.sum(run => run.size())
 }
 
@@ -251,7 +256,7 @@ pub fn Store.set_pinned(edit self, ids: [FileId], is_pinned: Bool) {
 
   for id in ids {
     edit file = @files[id]
-    if file.is_pinned != is_pinned { @unsaved.touch(id, file) }
+    if file.is_pinned != is_pinned { @unsaved.before_change(id, file) }
     file.is_pinned = is_pinned
   }
 }
@@ -262,7 +267,7 @@ pub fn Store.release(edit self, id: FileId) -> Int {
   claim result == @free_space - old @free_space
 
   edit file = @files[id]
-  if @unsaved.tracks(id) and file.has_downloads() { @unsaved.drop(id, file, file.whole()) }
+  @unsaved.before_release(id, file)
   space_before = file.space()
   file.release()
   freed = space_before - file.space()
@@ -282,7 +287,7 @@ pub fn Store.retire(edit self, id: FileId, removal: Removal) {
   claim if removal != :replaced { keeps_last_copies(old self, self) }
 
   edit file = @files[id]
-  @unsaved.touch(id, file)
+  @unsaved.before_change(id, file)
   if file.outlives(removal) {
     file.is_outdated = true
   } else {
@@ -295,27 +300,21 @@ pub fn Store.mark_current(edit self, id: FileId) {
   proved require @files.has(id)
 
   edit file = @files[id]
-  if file.is_outdated { @unsaved.touch(id, file) }
+  if file.is_outdated { @unsaved.before_change(id, file) }
   file.is_outdated = false
 }
 
-// Returns the files that have been added since the last save, and are still here.
 pub fn Store.new_files(self) -> List<FileId> {
-  var ids = List<FileId>()
-  for number in @unsaved.first_new..@next_id {
-    if @files.has(FileId(number)) { ids.push(FileId(number)) }
-  }
-
-  ids
+  @unsaved.files.new_ids(@files, @next_id, number => FileId(number))
 }
 
-pub fn Store.mark_saved(edit self) { @unsaved = Unsaved.since(@files, @next_id) }
+pub fn Store.mark_saved(edit self) { @unsaved = UnsavedFiles.since(@files, @next_id) }
 
 // Records that the file lacks some downloaded bytes that its save has.
 pub fn Store.mark_lost(edit self, id: FileId, span: Span) {
   proved require @files.has(id)
 
-  @unsaved.drop(id, @files[id], span)
+  @unsaved.after_loss(id, @files[id], span)
 }
 
 // Files that are each counted once take no more than the capacity.

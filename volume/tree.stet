@@ -8,9 +8,14 @@ import ./file { Removal }
 import ./problem { Problem }
 import ./remote
 import ./store { FileId, Store, keeps_last_copies, keeps_notes_and_editions }
+import ./unsaved { Numbered, Unsaved }
 
 // An id is never used for a second folder.
 pub type FolderId = distinct Int
+
+pub FolderId is Numbered {
+  fn number(self) -> Int { Int(self) }
+}
 
 pub type Node = file(FileId) | folder(FolderId)
 
@@ -31,12 +36,7 @@ pub data Folder {
 pub type Tree {
   pub readonly folders: Map<FolderId, Folder>,
   next_id: Int,
-
-  // The folders from first_new on have never been saved. Each older one that may have changed since
-  // it was saved is in as_saved, as it was then.
-  first_new: Int = 0,
-  pub readonly as_saved: Map<FolderId, Folder> = Map(),
-
+  pub readonly unsaved: Unsaved<FolderId, Folder> = Unsaved.new(0),  // Each is as it was saved.
   homes: ProofOnly<SpecMap<Node, Home>>,  // tree/shape.stet ties these to the entries.
 }
   claim @folders.has(top)
@@ -71,7 +71,7 @@ pub spec fn Tree.is_leftover(self, id: FolderId, name: Str) -> Bool {
 
 // Whether two trees only differ in what they have yet to save.
 pub spec fn Tree.is_like(self, other: Tree) -> Bool {
-  identical(self, Tree { ..other, first_new: @first_new, as_saved: @as_saved })
+  identical(self, Tree { ..other, unsaved: @unsaved })
 }
 
 pub spec fn Tree.adds_no_leftovers(self, was: Tree) -> Bool {
@@ -137,27 +137,11 @@ pub fn Tree.visit(edit self, edit store: Store, id: FolderId) fails Problem {
   if not @folders[id].is_visited { @merge(edit store, id, remote.list(@folders[id].path)) }
 }
 
-// Returns the folders that have been added since the last save, and are still here.
 pub fn Tree.new_folders(self) -> List<FolderId> {
-  var ids = List<FolderId>()
-  for number in @first_new..@next_id {
-    if @folders.has(FolderId(number)) { ids.push(FolderId(number)) }
-  }
-
-  ids
+  @unsaved.new_ids(@folders, @next_id, number => FolderId(number))
 }
 
-pub fn Tree.mark_saved(edit self) {
-  @first_new = @next_id
-  @as_saved = Map()
-}
-
-// Call this before a folder is changed or removed.
-fn Tree.touch(edit self, id: FolderId) {
-  proved require @folders.has(id)
-
-  if Int(id) < @first_new and not @as_saved.has(id) { @as_saved[id] = @folders[id] }
-}
+pub fn Tree.mark_saved(edit self) { @unsaved = Unsaved.new(@next_id) }
 
 // Makes a placeholder for an entry in a folder's listing.
 fn Tree.add(edit self, edit store: Store, parent: FolderId, entry: Entry) -> Node {

@@ -23,18 +23,18 @@ test "a file that has never been saved isn't tracked" {
   id = store.add("b", edition)
   store.write(id, 0, "note")
   store.set_pinned([id], true)
-  expect store.unsaved.files.is_empty() and store.new_files() == [id]
+  expect store.unsaved.files.changed.is_empty() and store.new_files() == [id]
 }
 
 test "a piece only adds the gaps that it fills, and a release drops what was downloaded" {
   var (store, id) = saved_store()
   fetch(edit store, id, 0, 30)
   store.write(id, 50, "note")
-  expect store.unsaved.files[id].added.list() == [span(0, 10), span(20, 30), span(50, 54)]
-  expect store.unsaved.files[id].dropped.is_empty()
+  expect store.unsaved.files.changed[id].added.list() == [span(0, 10), span(20, 30), span(50, 54)]
+  expect store.unsaved.files.changed[id].dropped.is_empty()
 
   _ = store.release(id)
-  expect store.unsaved.files[id].dropped.list() == [span(0, 100)]
+  expect store.unsaved.files.changed[id].dropped.list() == [span(0, 100)]
 }
 
 test "the marks that a file was saved with are kept, however often they change" {
@@ -42,7 +42,7 @@ test "the marks that a file was saved with are kept, however often they change" 
   store.set_pinned([id], true)
   store.write(id, 0, "note")
   store.retire(id, each(:replaced, :withdrawn, :set_aside))
-  expect store.unsaved.files[id].saved_marks == Marks {}
+  expect store.unsaved.files.changed[id].saved_marks == Marks {}
 }
 
 test "calls that change nothing leave nothing to save" {
@@ -56,5 +56,5 @@ test "calls that change nothing leave nothing to save" {
   _ = store.release(id)
   expect store.erase(id, span(20, 100)) == 0
   expect store.write(id, 101, "note") fails :past_end
-  expect store.unsaved.files.is_empty() and store.new_files().is_empty()
+  expect store.unsaved.files.changed.is_empty() and store.new_files().is_empty()
 }
