@@ -18,7 +18,8 @@ import ./volume/restoring { Rebuilt }
 import ./volume/saving
 import ./volume/spans
 import ./volume/store { FileId, Store, keeps_editions, keeps_notes, space_taken, supplies }
-import ./volume/tree { FolderId, Node, Subtree, Tree, top }
+import ./volume/tally { Tally }
+import ./volume/tree { Coverage, FolderId, Node, Tree, top }
 
 // There's one way to download and one to list, so the claims on them cover every request.
 claim never uses Course.fetch except [Store.fetch]
@@ -337,12 +338,10 @@ pub fn Volume.pin(edit self, handle: Handle) fails Problem uses Course {
   claim Course.list.calls.size <= 10_000
 
   node = @node(handle)
-  @tree.visit_all(edit @store, node)
-  found = @tree.subtree(@store, node)
-  passed_over = @tree.passed_over(@store, found)
-  @store.pin(found.files.filter(id => not passed_over.has(:file(id))), @link)
-  folders = found.folders.filter(id => not passed_over.has(:folder(id)))
-  if @tree.first_incomplete(folders) is some(path) { fail :gone(path) }
+  @tree.visit_covered(edit @store, node)
+  Coverage { covered, .. } = @tree.coverage(@store, node)
+  @store.pin(covered.files, @link)
+  if @tree.first_incomplete(covered.folders) is some(path) { fail :gone(path) }
 }
 
 // Lets a file, or everything in a folder, be released. It frees nothing itself.
@@ -414,61 +413,27 @@ pub fn Volume.status(self, handle: Handle) -> Status fails Problem {
     }
   }
 
-  found = @tree.subtree(@store, @node(handle))
-  passed_over = @tree.passed_over(@store, found)
+  Coverage { covered, left_out } = @tree.coverage(@store, @node(handle))
   prove every names: List<Text> {
     if @tree.follow(handle.node, names) is some(node) {
-      found.has(node) and (not passed_over.has(node) or @tree.meets_leftover(handle.node, names))
+      covered.has(node) or @tree.meets_leftover(handle.node, names)
     }
   } by {
-    @tree.stays_inside(found, handle.node, names)
-    @tree.way_meets_leftover(@store, found, passed_over, handle.node, names)
+    @tree.stays_inside(covered, :covered, handle.node, names)
   }
 
-  Subtree { files, folders } = found
-  wanted_folders = folders.filter(id => not passed_over.has(:folder(id)))
-  var status = Status {
-    size: 0,
-    present: 0,
-    notes: 0,
-    space: 0,
-    unvisited_folders: folders.count(id => not @tree.folders[id].is_visited),
-    outdated_files: 0,
-    is_pinned: wanted_folders.all(id => @tree.folders[id].is_visited),
-    is_ready_offline: @tree.first_incomplete(wanted_folders) is none,
+  wanted = Tally.of(covered, @tree, @store)
+  rest = Tally.of(left_out, @tree, @store)
+  Status {
+    size: wanted.size.checked_add(rest.size) else fail :too_large,
+    present: wanted.present + rest.present,
+    notes: wanted.notes + rest.notes,
+    space: wanted.space + rest.space,
+    unvisited_folders: wanted.unvisited_folders + rest.unvisited_folders,
+    outdated_files: wanted.outdated_files + rest.outdated_files,
+    is_pinned: wanted.unpinned_files == 0 and wanted.unvisited_folders == 0,
+    is_ready_offline: wanted.unready_files == 0 and @tree.first_incomplete(covered.folders) is none,
   }
-
-  for index, id in files {
-    invariant if status.is_ready_offline {
-      every inside in folders {
-        passed_over.has(:folder(inside)) or @is_complete(:folder(inside))
-      }
-    }
-
-    invariant if status.is_ready_offline {
-      every done in files[..index] {
-        passed_over.has(:file(done))
-          or (@store.files.get(done) is some(seen) and seen.is_ready_offline())
-      }
-    }
-
-    invariant 0 <= status.present <= status.size and 0 <= status.notes <= status.size
-    invariant 0 <= status.outdated_files <= index
-    invariant status.space == @store.taken_by(files[..index])
-
-    proof @store.some_files_fit(files[..index + 1])
-    file = @store.files[id]
-    status.size = status.size.checked_add(file.size) else fail :too_large
-    status.present += file.present.count()
-    status.notes += file.notes.count()
-    status.space += file.space()
-    if file.is_outdated { status.outdated_files += 1 }
-    if passed_over.has(:file(id)) { continue }
-    if not file.is_pinned { status.is_pinned = false }
-    if not file.is_ready_offline() { status.is_ready_offline = false }
-  }
-
-  status
 }
 
 // Returns exactly which parts of a file are here, whether they were fetched or written.

@@ -5,9 +5,44 @@ part of tree
 // Folders that link to each other have a vast number of paths, even within the limit on depth.
 const max_pinned_folders = 10_000
 
-// Visits every folder at or below a node, apart from the leftovers below it and the folders that
-// the server has dropped. It stops as soon as it knows of more than a pin may cover.
-pub fn Tree.visit_all(edit self, edit store: Store, top_node: Node) fails Problem {
+// What's known to be at or below a node, split into what its pin covers and the rest.
+pub data Coverage { covered: Subtree, left_out: Subtree }
+
+pub fn Tree.coverage(self, store: Store, node: Node) -> Coverage {
+  proved require @has_good_entries(store) and @has(store, node)
+  claim result.covered.has(node) and @is_closed(result.covered, :covered)
+  claim @has_each_once(store, result.covered) and @has_each_once(store, result.left_out)
+  claim every other: Node {
+    not (result.covered.has(other) and result.left_out.has(other))
+  }
+
+  (covered, leftovers) = @walk(store, node, :covered)
+  var left_out = Subtree {}
+  for at, leftover in leftovers {
+    invariant @has_each_once(store, left_out) and @hangs_from(left_out, leftovers[..at], covered)
+
+    inside = @subtree(store, leftover)
+    prove every other: Node {
+      if inside.has(other) { not covered.has(other) and not left_out.has(other) }
+    } by {
+      @lies_apart(store, covered, node, left_out, leftovers, at, inside, other)
+    }
+
+    prove every id in inside.files { inside.has(:file(id)) and not left_out.has(:file(id)) }
+    spec earlier = left_out
+    left_out.files.extend(inside.files)
+    left_out.folders.extend(inside.folders)
+    prove every other: Node {
+      left_out.has(other) == (earlier.has(other) or inside.has(other))
+    }
+  }
+
+  Coverage { covered, left_out }
+}
+
+// Visits the folders that a node's pin covers, depth first, and passes over those that are gone. It
+// stops as soon as it knows of more than a pin may cover.
+pub fn Tree.visit_covered(edit self, edit store: Store, top_node: Node) fails Problem {
   proved require @is_sound(store) and @has(store, top_node)
   claim keeps_notes_and_editions(old store, store)
   claim @is_sound(store)
@@ -24,6 +59,8 @@ pub fn Tree.visit_all(edit self, edit store: Store, top_node: Node) fails Proble
   :folder(first) = top_node else return
   known = @covered_folders(store, first)
   var waiting = List<FolderId>(), count = known.size
+
+  // The last one to be pushed is visited first, so this keeps them in the order they were found.
   for at, id in reverse known {
     invariant waiting.size <= known.size - at and every other in waiting { @folders.has(other) }
 
@@ -37,14 +74,15 @@ pub fn Tree.visit_all(edit self, edit store: Store, top_node: Node) fails Proble
     invariant Course.list.calls.size + waiting.size <= count <= max_pinned_folders
 
     @visit(edit store, id) catch :gone(_) { continue }
-    inside = @subfolders(store, id)
+    inside = @covered_subfolders(store, id)
     count += inside.size
     if count > max_pinned_folders { fail :too_many_folders }
     waiting.append(inside)
   }
 }
 
-// Returns the known folders that a pin of this one covers, depth first.
+// Returns the known folders that a pin of this one covers, in the order that it visits them. Unlike
+// coverage, it stops at the limit, however many more there are.
 fn Tree.covered_folders(self, store: Store, first: FolderId) -> List<FolderId> fails Problem {
   proved require @has_good_entries(store) and @folders.has(first)
   claim if succeeds {
@@ -59,14 +97,14 @@ fn Tree.covered_folders(self, store: Store, first: FolderId) -> List<FolderId> f
 
     if found.size == max_pinned_folders { fail :too_many_folders }
     found.push(id)
-    waiting.append(@subfolders(store, id))
+    waiting.append(@covered_subfolders(store, id))
   }
 
   found
 }
 
-// Returns the folders in a folder, apart from its leftovers.
-fn Tree.subfolders(self, store: Store, id: FolderId) -> List<FolderId> {
+// Returns the folders in a folder that its pin covers.
+fn Tree.covered_subfolders(self, store: Store, id: FolderId) -> List<FolderId> {
   proved require @has_good_entries(store) and @folders.has(id)
   claim every inside in result { @folders.has(inside) }
 
@@ -76,34 +114,10 @@ fn Tree.subfolders(self, store: Store, id: FolderId) -> List<FolderId> {
     invariant every inside in found { @folders.has(inside) }
 
     prove @entry(id, name) == child
-    if child is :folder(inside) and not folder.leftovers.has(name) { found.push(inside) }
+    if child is :folder(inside) and Reach.covered.takes_in(folder, name) { found.push(inside) }
   }
 
   found
-}
-
-// Returns the leftovers in a subtree's folders, and all that's inside them.
-pub fn Tree.passed_over(self, store: Store, found: Subtree) -> Set<Node> {
-  proved require @has_good_entries(store) and every id in found.folders { @folders.has(id) }
-  claim @are_left_over(found, result)
-
-  // One pass is enough, since each folder comes before the ones inside it.
-  var nodes = Set<Node>()
-  for id in found.folders {
-    invariant @are_left_over(found, nodes)
-
-    folder = @folders[id]
-    is_inside = nodes.has(:folder(id))
-    if not is_inside and folder.leftovers.is_empty() { continue }
-    for name, child in folder.entries {
-      invariant @are_left_over(found, nodes) and (not is_inside or nodes.has(:folder(id)))
-
-      prove @entry(id, name) == child
-      if is_inside or folder.leftovers.has(name) { nodes.add(child) }
-    }
-  }
-
-  nodes
 }
 
 // Returns the path of the first of these folders that lacks some of its entries.
@@ -111,4 +125,36 @@ pub fn Tree.first_incomplete(self, ids: [FolderId]) -> Str? {
   proved require every id in ids { @folders.has(id) }
 
   @folders[try ids.first_where(id => not @folders[id].is_visited or @folders[id].is_half_lost)].path
+}
+
+// Whether each node that's left out is one of these leftovers or below one, and isn't covered.
+spec fn Tree.hangs_from(self, left_out: Subtree, leftovers: [Node], covered: Subtree) -> Bool {
+  every node: Node {
+    if left_out.has(node) {
+      not covered.has(node) and (leftovers.has(node) or left_out.has(:folder(@parent(node))))
+    }
+  }
+}
+
+// What's inside one leftover is neither covered nor inside an earlier one.
+proof fn Tree.lies_apart(
+  self,
+  store: Store,
+  covered: Subtree,
+  first: Node,
+  left_out: Subtree,
+  leftovers: [Node],
+  at: Size,
+  inside: Subtree,
+  node: Node,
+) {
+  require @is_laid_out(store, covered, first) and @are_just_outside(store, covered, leftovers)
+  require at < leftovers.size and @hangs_from(left_out, leftovers[..at], covered)
+  require @is_laid_out(store, inside, leftovers[at])
+  claim if inside.has(node) { not covered.has(node) and not left_out.has(node) }
+  decreases Int(@parent(node)) + 1
+
+  if inside.has(node) and node != leftovers[at] {
+    @lies_apart(store, covered, first, left_out, leftovers, at, inside, :folder(@parent(node)))
+  }
 }

@@ -167,35 +167,6 @@ pub spec fn Tree.is_laid_out(self, store: Store, found: Subtree, first: Node) ->
     }
 }
 
-// Whether each of these nodes is in one of a subtree's folders, and is either a leftover there or
-// inside another of them.
-pub spec fn Tree.are_left_over(self, found: Subtree, nodes: Set<Node>) -> Bool {
-  every node: Node {
-    if nodes.has(node) {
-      found.folders.has(@parent(node))
-        and (@is_leftover(@parent(node), @home(node).name) or nodes.has(:folder(@parent(node))))
-    }
-  }
-}
-
-// Every path to such a node meets a leftover.
-pub proof fn Tree.way_meets_leftover(
-  self,
-  store: Store,
-  found: Subtree,
-  nodes: Set<Node>,
-  first: Node,
-  names: [Text],
-) {
-  require @has_good_entries(store) and @is_laid_out(store, found, first)
-  require @are_left_over(found, nodes)
-  claim if @follow(first, names) is some(node) and nodes.has(node) { @meets_leftover(first, names) }
-
-  if not names.is_empty() {
-    @way_meets_leftover(store, found, nodes, first, names[..names.size - 1])
-  }
-}
-
 // The names that lead from the top to a node.
 pub spec fn Tree.route(self, node: Node) -> [Text] {
   decreases Int(@parent(node)) + 1
