@@ -143,6 +143,13 @@ pub fn Tree.new_folders(self) -> List<FolderId> {
 
 pub fn Tree.mark_saved(edit self) { @unsaved = Unsaved.new(@next_id) }
 
+// This is for any change to a folder, or its removal.
+fn Tree.before_change(edit self, id: FolderId) {
+  proved require @folders.has(id)
+
+  if @unsaved.needs_entry(id) { @unsaved.changed[id] = @folders[id] }
+}
+
 // Makes a placeholder for an entry in a folder's listing.
 fn Tree.add(edit self, edit store: Store, parent: FolderId, entry: Entry) -> Node {
   proved require @folders.has(parent)

@@ -16,9 +16,7 @@ pub fn Unsaved.new(first_new: Int) -> Unsaved<Id, Entry> { Unsaved { first_new, 
 pub fn Unsaved.tracks(self, id: Id) -> Bool { id.number() < @first_new }
 
 // An entry is only made before the first change, so it can tell how things were at the last save.
-pub fn Unsaved.before_change(edit self, id: Id, make_entry: fn() -> Entry) {
-  if @tracks(id) and not @changed.has(id) { @changed[id] = make_entry() }
-}
+pub fn Unsaved.needs_entry(self, id: Id) -> Bool { @tracks(id) and not @changed.has(id) }
 
 // Returns the ids of the items that have been added since the last save, and are still here.
 pub fn Unsaved.new_ids<Id: Key + Plain + Numbered, Entry: Owned, Item: Owned>(
@@ -27,6 +25,8 @@ pub fn Unsaved.new_ids<Id: Key + Plain + Numbered, Entry: Owned, Item: Owned>(
   next_id: Int,
   id_of: fn(Int) -> Id,
 ) -> List<Id> {
+  claim every id in result { items.has(id) }
+
   var ids = List<Id>()
   for number in @first_new..next_id {
     id = id_of(number)

@@ -95,10 +95,11 @@ pub fn UnsavedFiles.after_loss(edit self, id: FileId, file: File, span: Span) {
 
 // This only reads the file's marks, so it may come after a change to its bytes.
 fn UnsavedFiles.touch(edit self, id: FileId, file: File) {
-  @files.before_change(id, () => FileChanges {
+  if not @files.needs_entry(id) { return }
+  @files.changed[id] = FileChanges {
     saved_marks: file.marks(),
     dropped: SpanSet.new(),
     erased: SpanSet.new(),
     added: SpanSet.new(),
-  })
+  }
 }

@@ -74,7 +74,7 @@ fn Tree.merge(edit self, edit store: Store, id: FolderId, listing: [Entry]) {
     }
   }
 
-  @unsaved.before_change(id, () => @folders[id])
+  @before_change(id)
   before = replace(edit @folders[id].entries, Map())
   var entries = Map<Text, Node>()
   for at, entry in listing {
@@ -224,7 +224,7 @@ fn Tree.retire(edit self, edit store: Store, node: Node, removal: Removal) {
     invariant every done in at..folders.size { @is_tidied(store, old self, folders[done], node) }
 
     prove every done in at + 1..folders.size { @parent(:folder(id)) != folders[done] }
-    @unsaved.before_change(id, () => @folders[id])
+    @before_change(id)
     kept = @folders[id].entries.filter((_, child) => @has(store, child))
     if kept.is_empty() {
       @folders.swap_remove(id)

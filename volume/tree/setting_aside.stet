@@ -26,7 +26,7 @@ pub fn Tree.set_aside(edit self, edit store: Store, id: FolderId, name: Str, new
   listing = remote.list(@folders[id].path)
   if listing.any(entry => entry.name() == new_name) { fail :name_taken }
 
-  @unsaved.before_change(id, () => @folders[id])
+  @before_change(id)
   @retire(edit store, node, :set_aside)
 
   // The workbook's notes keep it, and so the node that leads to it is still there to be renamed.

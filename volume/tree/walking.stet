@@ -8,7 +8,8 @@ pub data Subtree { files: List<FileId> = [], folders: List<FolderId> = [] }
 // A walk takes in either everything, or just what a pin covers.
 pub type Reach = everything | covered
 
-// A pin covers neither the leftovers below its folder nor what's inside them.
+// A pin covers neither the leftovers below its folder nor what's inside them. Most folders have
+// none, and asking that first is quicker than looking up each name.
 fn Reach.takes_in(self, folder: Folder, name: Str) -> Bool {
   self == :everything or folder.leftovers.is_empty() or not folder.leftovers.has(name)
 }
