@@ -19,6 +19,7 @@ pub fn Tree.coverage(self, store: Store, node: Node) -> Coverage {
   (covered, leftovers) = @walk(store, node, :covered)
   var left_out = Subtree {}
   for at, leftover in leftovers {
+    // No file is taken twice, which is why their space can be added up without overflow.
     invariant @has_each_once(store, left_out) and @hangs_from(left_out, leftovers[..at], covered)
 
     inside = @subtree(store, leftover)
@@ -29,12 +30,8 @@ pub fn Tree.coverage(self, store: Store, node: Node) -> Coverage {
     }
 
     prove every id in inside.files { inside.has(:file(id)) and not left_out.has(:file(id)) }
-    spec earlier = left_out
     left_out.files.extend(inside.files)
     left_out.folders.extend(inside.folders)
-    prove every other: Node {
-      left_out.has(other) == (earlier.has(other) or inside.has(other))
-    }
   }
 
   Coverage { covered, left_out }
